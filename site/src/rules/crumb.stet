@@ -1,0 +1,92 @@
+// The crumb's shape: its squares, its handholds, and the corners that can break off.
+import ./grid { Direction, Vector }
+import ./motion { Pose }
+
+pub type Weight = Int where 1 <= it <= 9
+
+// One square of the crumb. The raisin's offset is zero.
+pub data Morsel { offset: Vector, weight: Weight }
+
+// A square that has broken off. It lies where it broke, and the crumb can be dragged over it.
+pub data Piece { cell: Vector, weight: Weight }
+
+// A bare side of the square at `offset`.
+pub data Handhold { offset: Vector, side: Direction }
+
+pub data Crumb { pose: Pose, morsels: List<Morsel> }
+
+// Where a hauler stands to use this handhold, as an offset from the raisin.
+pub fn Handhold.spot(self) -> Vector { @offset.plus(@side.step) }
+
+pub fn Crumb.weight(self) -> Int { @morsels.sum(morsel => morsel.weight) }
+
+pub fn Crumb.has(self, offset: Vector) -> Bool { @morsels.any(morsel => morsel.offset == offset) }
+
+pub fn Crumb.is_clear_of(self, obstacles: [Vector]) -> Bool {
+  @morsels.all(morsel => not obstacles.has(@pose.cell_of(morsel.offset)))
+}
+
+pub fn Crumb.offers(self, handhold: Handhold) -> Bool {
+  @has(handhold.offset) and not @has(handhold.spot())
+}
+
+pub fn Crumb.handholds(self) -> List<Handhold> {
+  var found = List<Handhold>()
+  for morsel in @morsels {
+    for side in Direction.all {
+      handhold = Handhold { offset: morsel.offset, side }
+      if not @has(handhold.spot()) { found.push(handhold) }
+    }
+  }
+
+  found
+}
+
+// A corner has two bare sides that meet. The raisin and the squares beside it don't count, so
+// however much breaks off, there's always something left to haul.
+pub fn Crumb.is_corner(self, offset: Vector) -> Bool {
+  offset.length_squared() > 1
+    and (@is_bare(offset, :east) or @is_bare(offset, :west))
+    and (@is_bare(offset, :north) or @is_bare(offset, :south))
+}
+
+pub fn Crumb.is_bare(self, offset: Vector, side: Direction) -> Bool {
+  not @has(offset.plus(side.step))
+}
+
+// Breaks off these corners, along with any squares that only they joined to the raisin.
+pub fn Crumb.break_off(edit self, corners: [Morsel]) -> List<Piece> {
+  claim @weight() + result.sum(piece => piece.weight) == old @weight()
+  claim @pose == old @pose
+  claim every morsel in @morsels { (old @morsels).has(morsel) }
+
+  joined = @joined_to_raisin(without: corners)
+  var kept = List<Morsel>(), pieces = List<Piece>()
+  for morsel in @morsels {
+    if joined.has(morsel.offset) {
+      kept.push(morsel)
+    } else {
+      pieces.push(Piece { cell: @pose.cell_of(morsel.offset), weight: morsel.weight })
+    }
+  }
+
+  @morsels = kept
+  pieces
+}
+
+// The offsets of the squares that can be reached from the raisin, side by side.
+pub fn Crumb.joined_to_raisin(self, without: [Morsel] = []) -> List<Vector> {
+  var joined: List<Vector> = [Vector {}]
+  var visited = 0
+  while visited < joined.size {
+    for side in Direction.all {
+      next = joined[visited].plus(side.step)
+      is_lost = without.any(morsel => morsel.offset == next)
+      if @has(next) and not is_lost and not joined.has(next) { joined.push(next) }
+    }
+
+    visited += 1
+  }
+
+  joined
+}
