@@ -1,0 +1,73 @@
+// Adding up the pulls, and deciding what they're enough for.
+import ./crew { Grip }
+import ./grid { Direction, Vector }
+import ./motion { Motion, Pose }
+
+// `twist` is the turning force round the raisin, and is positive when it's clockwise.
+pub data Effort { pull: Vector = Vector {}, twist: Int = 0 }
+
+// A motion that the haulers are strong enough for, and how much effort they have left over.
+pub data Attempt { motion: Motion, spare: Int }
+
+// One hauler's share. Their twist is their strength times the number of cells by which their line
+// of pull misses the raisin.
+pub fn effort_of(grip: Grip, pose: Pose) -> Effort {
+  // The same holds for someone who looks down on the meadow, however the crumb has turned.
+  claim result.twist == pose.cell_of(grip.handhold.spot()).minus(pose.raisin).cross(result.pull)
+
+  force = grip.pull.step.times(grip.hauler.strength)
+  Effort { pull: force.facing(pose.facing), twist: grip.handhold.spot().cross(force) }
+}
+
+pub fn total_effort(grips: [Grip], pose: Pose) -> Effort {
+  claim result.pull.x == grips.sum(grip => effort_of(grip, pose).pull.x)
+  claim result.pull.y == grips.sum(grip => effort_of(grip, pose).pull.y)
+  claim result.twist == grips.sum(grip => effort_of(grip, pose).twist)
+
+  var total = Effort {}
+  for grip in grips {
+    share = effort_of(grip, pose)
+    total = Effort { pull: total.pull.plus(share.pull), twist: total.twist + share.twist }
+  }
+
+  total
+}
+
+// Both needs are rounded up. Even a crumb with no weight would need some effort.
+pub fn pull_to_slide(weight: Int) -> Int { max(1, weight.ceil_div(10)) }
+pub fn twist_to_turn(weight: Int) -> Int { max(1, weight.ceil_div(2)) }
+
+// A turn goes before a slide.
+pub fn Effort.attempt(self, weight: Int) -> Attempt? {
+  spec can_turn = @twist != 0 and @twist.abs() * 2 >= weight
+  spec strongest = max(@pull.x.abs(), @pull.y.abs())
+  spec can_slide = strongest != 0 and strongest * 10 >= weight
+  claim match result?.motion {
+    none => not can_turn and not can_slide
+    some(:turn(spin)) => can_turn and (spin == :clockwise) == (@twist > 0)
+    some(:slide(way)) => can_slide and not can_turn and @pull_toward(way) == strongest
+  }
+
+  spare_twist = @twist.abs() - twist_to_turn(weight)
+  if spare_twist >= 0 {
+    motion = Motion.turn(if @twist > 0 { :clockwise } else { :counterclockwise })
+    return Attempt { motion, spare: spare_twist }
+  }
+
+  direction = @strongest_direction()
+  spare_pull = @pull_toward(direction) - pull_to_slide(weight)
+  if spare_pull >= 0 { Attempt { motion: :slide(direction), spare: spare_pull } } else { none }
+}
+
+pub fn Effort.pull_toward(self, direction: Direction) -> Int {
+  @pull.x * direction.step.x + @pull.y * direction.step.y
+}
+
+// A tie goes along the meadow, toward one of the barns.
+pub fn Effort.strongest_direction(self) -> Direction {
+  if @pull.x.abs() >= @pull.y.abs() {
+    if @pull.x > 0 { :east } else { :west }
+  } else {
+    if @pull.y > 0 { :south } else { :north }
+  }
+}
