@@ -1,0 +1,115 @@
+// The meadows that a game can be played on.
+import ./crew { Village }
+import ./crumb { Crumb, Morsel }
+import ./grid { Vector }
+import ./motion { Pose }
+
+pub const width = 12
+pub const height = 9
+
+const raisin_weight = 3
+
+pub table Meadow | title: Str    | blurb: Str {
+  picnic         | "Picnic Lawn" | "A plump bit of scone, and plenty of room."
+  path           | "Garden Path" | "A long crust that sweeps wide when it turns."
+  gate           | "Narrow Gate" | "Each barn has gateposts, and this shard is too wide."
+  rockery        | "The Rockery" | "A brittle flake, with pebbles all round."
+}
+
+// An o is a pebble, @ is the raisin, and a digit is a square of the crumb and its weight. Each
+// crumb's weight is odd, so that there are no draws.
+fn Meadow.map(self) -> Str {
+  match self {
+    :picnic => """
+      ............
+      ............
+      ..o...2.....
+      ....232.....
+      ....2@22....
+      .....221....
+      .........o..
+      ............
+      ............
+      """
+    :path => """
+      ............
+      ........o...
+      ....1.......
+      ....22......
+      .o..2@23..o.
+      .....223....
+      .......1....
+      ...o........
+      ............
+      """
+    :gate => """
+      ............
+      ............
+      ..o.12...o..
+      .....222....
+      ....2@2.....
+      .....222....
+      ..o...1..o..
+      ............
+      ............
+      """
+    :rockery => """
+      ....o.......
+      ..........o.
+      ..o..11.o...
+      ....12.1....
+      ....2@22....
+      ....2.21....
+      ...o..1..o..
+      .o..........
+      .......o....
+      """
+  }
+}
+
+fn Meadow.cells_marked(self, is_wanted: fn(u8) -> Bool) -> List<(Vector, u8)> {
+  var found = List<(Vector, u8)>()
+  for y, row in @map().lines() {
+    for x, mark in row.bytes {
+      if is_wanted(mark) { found.push((Vector { x, y }, mark)) }
+    }
+  }
+
+  found
+}
+
+pub fn Meadow.pebbles(self) -> List<Vector> {
+  @cells_marked(mark => mark == 'o').map(((cell, _)) => cell)
+}
+
+// The ring of stones just outside every meadow.
+pub fn wall() -> List<Vector> {
+  var stones = List<Vector>()
+  for x in -1..=width {
+    stones.extend([Vector { x, y: -1 }, Vector { x, y: height }])
+  }
+
+  for y in 0..height { stones.extend([Vector { x: -1, y }, Vector { x: width, y }]) }
+  stones
+}
+
+pub fn Meadow.obstacles(self) -> List<Vector> { @pebbles() + wall() }
+
+// The crumb as it has just landed.
+pub fn Meadow.crumb(self) -> Crumb {
+  (raisin, _) = @cells_marked(mark => mark == '@').first() else panic("the map has no raisin")
+  var morsels: List<Morsel> = [Morsel { offset: Vector {}, weight: raisin_weight }]
+  for (cell, digit) in @cells_marked(mark => mark.is_digit()) {
+    morsels.push(Morsel { offset: cell.minus(raisin), weight: Int(digit - '0') })
+  }
+
+  Crumb { pose: Pose { raisin }, morsels }
+}
+
+// A chalk line runs between the two middle columns, so every cell is on one village's side.
+pub fn owner_of(cell: Vector) -> Village {
+  if cell.x < width / 2 { :bluebell } else { :poppy }
+}
+
+// The column at each end is a barnyard.
+pub fn is_barnyard(cell: Vector) -> Bool { cell.x == 0 or cell.x == width - 1 }

@@ -1,0 +1,30 @@
+test "every map fills the meadow" {
+  rows = each(Meadow.all).map().lines()
+  expect rows.size == height and rows.all(row => row.size == width)
+}
+
+test "every crumb is in one piece, is lopsided, and can't be shared out evenly" {
+  crumb = each(Meadow.all).crumb()
+  expect crumb.joined_to_raisin().size == crumb.morsels.size
+  expect crumb.morsels.any(morsel => not crumb.has(morsel.offset.times(-1)))
+  expect crumb.weight() % 2 == 1
+}
+
+test "the picnic's map is read as it's drawn" {
+  expect Meadow.picnic.pebbles() == [Vector { x: 2, y: 2 }, Vector { x: 9, y: 6 }]
+  crumb = Meadow.picnic.crumb()
+  expect crumb.pose.raisin == Vector { x: 5, y: 4 } and crumb.weight() == 23
+  expect crumb.morsels.has(Morsel { offset: Vector { x: 2, y: 1 }, weight: 1 })
+}
+
+test "the wall has no gaps" {
+  for y in -1..=height {
+    for x in -1..=width {
+      expect wall().has(Vector { x, y }) == not (0 <= x < width and 0 <= y < height)
+    }
+  }
+}
+
+test "the villages have six columns each" {
+  expect owner_of(Vector { x: 5 }) == :bluebell and owner_of(Vector { x: 6 }) == :poppy
+}
