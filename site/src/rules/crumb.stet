@@ -22,8 +22,8 @@ pub fn Crumb.weight(self) -> Int { @morsels.sum(morsel => morsel.weight) }
 
 pub fn Crumb.has(self, offset: Vector) -> Bool { @morsels.any(morsel => morsel.offset == offset) }
 
-pub fn Crumb.is_clear_of(self, obstacles: [Vector]) -> Bool {
-  @morsels.all(morsel => not obstacles.has(@pose.cell_of(morsel.offset)))
+pub spec fn lies_clear(crumb: Crumb, obstacles: [Vector]) -> Bool {
+  every morsel in crumb.morsels { not obstacles.has(crumb.pose.cell_of(morsel.offset)) }
 }
 
 pub fn Crumb.offers(self, handhold: Handhold) -> Bool {

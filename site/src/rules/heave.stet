@@ -1,5 +1,5 @@
 // What one heave does to the crumb, among obstacles.
-import ./crumb { Crumb, Morsel, Piece }
+import ./crumb { Crumb, Morsel, Piece, lies_clear }
 import ./effort { Effort }
 import ./grid { Vector }
 import ./motion { Motion }
@@ -51,7 +51,7 @@ pub fn heave(edit crumb: Crumb, effort: Effort, obstacles: [Vector]) -> Outcome 
     result is not :moved(_) and crumb.pose == old crumb.pose
   }
 
-  claim if old crumb.is_clear_of(obstacles) { crumb.is_clear_of(obstacles) }
+  claim if lies_clear(old crumb, obstacles) { lies_clear(crumb, obstacles) }
   claim crumb.weight() + result.pieces().sum(piece => piece.weight) == old crumb.weight()
   claim result is :broke(_, _) or crumb.morsels == old crumb.morsels
 

@@ -1,0 +1,195 @@
+// A game: whose turn it is, which moves they have, and who wins.
+import ./crew { Grip, Hauler, Village }
+import ./crumb { Crumb, Handhold, Piece, lies_clear }
+import ./effort { Effort, total_effort }
+import ./grid { Direction, Vector }
+import ./heave { Outcome, has_room, heave }
+import ./meadow { Meadow, is_barnyard, owner_of }
+
+// The sun sets once each village has had this many turns.
+pub const rounds = 15
+
+// A hauler who grabs a handhold pulls straight out from it. An aim is by the meadow's compass.
+pub type Change = grab(Handhold) | aim(Direction)
+pub data Move { hauler: Hauler, change: Change }
+
+pub data IllegalMove {}
+
+pub type Game {
+  pub readonly obstacles: Frozen<List<Vector>>,
+  pub readonly crumb: Crumb,
+  pub readonly full_weight: Int,
+  pub readonly pieces: List<Piece> = [],
+  // A hauler who has no grip is waiting at the barn.
+  pub readonly grips: List<Grip> = [],
+  pub readonly turns_taken: Int = 0,
+  latest_hauler: Hauler? = none,
+  previous_hauler: Hauler? = none,
+}
+  claim lies_clear(@crumb, @obstacles.value)
+  claim @crumb.weight() + @pieces.sum(piece => piece.weight) == @full_weight
+  claim every grip in @grips { @crumb.offers(grip.handhold) }
+  claim are_apart(@grips)
+
+// Nobody pulls twice, and no two haulers stand on one spot.
+spec fn are_apart(grips: [Grip]) -> Bool {
+  (every hauler: Hauler { grips.count(grip => grip.hauler == hauler) <= 1 })
+    and every grip in grips { stands_alone(grip, grips) }
+}
+
+spec fn stands_alone(grip: Grip, grips: [Grip]) -> Bool {
+  every other in grips {
+    other.hauler == grip.hauler or other.handhold.spot() != grip.handhold.spot()
+  }
+}
+
+// The haulers begin in pairs on three rows, each pulling for home, so that everything cancels.
+pub fn Game.new(meadow: Meadow) -> Game {
+  crumb = meadow.crumb()
+  obstacles = Frozen.of(meadow.obstacles())
+  if crumb.morsels.any(morsel => obstacles.value.has(crumb.pose.cell_of(morsel.offset))) {
+    panic("the crumb has landed on a pebble")
+  }
+
+  var game = Game { obstacles, full_weight: crumb.weight(), crumb }
+  for hauler in Hauler.all {
+    handhold = game.first_handhold(hauler) else panic("the crumb misses a hauler's row")
+    if not game.is_free(handhold) { panic("two haulers start on one spot") }
+    game.grips = regripped(game.grips, Grip { hauler, handhold, pull: handhold.side })
+  }
+
+  game
+}
+
+fn Game.first_handhold(self, hauler: Hauler) -> Handhold? {
+  row = match hauler {
+    :bruno | :marge => 0
+    :wren | :otto => -1
+    :pip | :dot => 1
+  }
+
+  home = hauler.village.home
+  on_row = @crumb.handholds().filter(it => it.side == home and it.offset.y == row)
+  on_row.max_by(handhold => handhold.offset.x * home.step.x)
+}
+
+pub fn Game.to_move(self) -> Village {
+  if @turns_taken % 2 == 0 { :bluebell } else { :poppy }
+}
+
+// A hauler sits out their village's next turn, though they go on pulling. Without this, nearly
+// every move could be cancelled at once, and the crumb would hardly stir.
+pub fn Game.is_resting(self, hauler: Hauler) -> Bool {
+  @latest_hauler == hauler or @previous_hauler == hauler
+}
+
+pub fn Game.can_use(self, hauler: Hauler) -> Bool {
+  hauler.village == @to_move() and not @is_resting(hauler) and not @is_over()
+}
+
+pub fn Game.grip_of(self, hauler: Hauler) -> Grip? {
+  @grips.first_where(grip => grip.hauler == hauler)
+}
+
+pub fn Game.is_free(self, handhold: Handhold) -> Bool {
+  @crumb.offers(handhold) and @grips.all(grip => grip.handhold.spot() != handhold.spot())
+}
+
+// The grip that the hauler would have after this move, or none if the move isn't allowed.
+pub fn Game.grip_after(self, move: Move) -> Grip? {
+  claim if result is some(grip) { grip.hauler == move.hauler and stands_alone(grip, @grips) }
+
+  if not @can_use(move.hauler) { return none }
+  match move.change {
+    :grab(handhold) => {
+      if not @is_free(handhold) { return none }
+      Grip { hauler: move.hauler, handhold, pull: handhold.side }
+    }
+    :aim(direction) => {
+      grip = try @grip_of(move.hauler)
+      pull = direction.before_facing(@crumb.pose.facing)
+      if pull == grip.pull { none } else { Grip { ..grip, pull } }
+    }
+  }
+}
+
+pub fn Game.moves_of(self, hauler: Hauler) -> List<Move> {
+  aims = Direction.all.map(direction => Move { hauler, change: :aim(direction) })
+  grabs = @crumb.handholds().map(handhold => Move { hauler, change: :grab(handhold) })
+  (aims + grabs).filter(move => @grip_after(move) is not none)
+}
+
+pub fn Game.moves(self) -> List<Move> {
+  Hauler.all.filter(hauler => @can_use(hauler)).flat_map(hauler => @moves_of(hauler))
+}
+
+// The grips, with this one in place of any that its hauler had.
+pub fn regripped(grips: [Grip], grip: Grip) -> List<Grip> {
+  claim if are_apart(grips) and stands_alone(grip, grips) { are_apart(result) }
+
+  grips.filter(other => other.hauler != grip.hauler) + [grip]
+}
+
+fn still_holding(grips: [Grip], crumb: Crumb) -> List<Grip> {
+  claim if are_apart(grips) { are_apart(result) }
+
+  grips.filter(grip => crumb.offers(grip.handhold))
+}
+
+pub fn Game.effort(self) -> Effort { total_effort(@grips, @crumb.pose) }
+
+// Makes the move, and then everyone heaves. Whoever was holding a piece that breaks off lets go.
+pub fn Game.play(edit self, move: Move) -> Outcome {
+  spec allowed = old @grip_after(move)
+  claim succeeds == (allowed is not none)
+  claim if fails { identical(self, old self) }
+  claim @obstacles == old @obstacles and @full_weight == old @full_weight
+  claim if succeeds and allowed is some(grip) {
+    result.motion()
+      == total_effort(regripped(old @grips, grip), old @crumb.pose)
+        .attempt(old @crumb.weight())?.motion
+  }
+
+  claim if succeeds and result is :moved(motion) {
+    @crumb.pose == (old @crumb.pose).after(motion)
+      and has_room(old @crumb, motion, @obstacles.value)
+  } else {
+    @crumb.pose == old @crumb.pose
+  }
+
+  grip = @grip_after(move) else fail IllegalMove {}
+  grips = regripped(@grips, grip)
+  effort = total_effort(grips, @crumb.pose)
+  outcome = heave(edit @crumb, effort, @obstacles.value)
+  @pieces.append(outcome.pieces())
+  @grips = still_holding(grips, @crumb)
+  @previous_hauler = @latest_hauler
+  @latest_hauler = move.hauler
+  @turns_taken += 1
+  outcome
+}
+
+// The village whose barnyard the crumb has reached, if it has reached one.
+pub fn Game.delivered_to(self) -> Village? {
+  pose = @crumb.pose
+  morsel = try @crumb.morsels.first_where(morsel => is_barnyard(pose.cell_of(morsel.offset)))
+  owner_of(pose.cell_of(morsel.offset))
+}
+
+pub fn Game.is_over(self) -> Bool { @turns_taken >= 2 * rounds or @delivered_to() is not none }
+
+// The weight on a village's side of the line, whether it's in the crumb or has broken off.
+pub fn Game.share_of(self, village: Village) -> Int {
+  pose = @crumb.pose
+  @crumb.morsels.sum(it => if owner_of(pose.cell_of(it.offset)) == village { it.weight } else { 0 })
+    + @pieces.sum(piece => if owner_of(piece.cell) == village { piece.weight } else { 0 })
+}
+
+pub proof fn shares_add_up(game: Game) {
+  claim game.share_of(:bluebell) + game.share_of(:poppy) == game.full_weight
+}
+
+pub fn Game.winner(self) -> Village? {
+  if not @is_over() { return none }
+  if @share_of(:bluebell) > @share_of(:poppy) { :bluebell } else { :poppy }
+}

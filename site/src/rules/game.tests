@@ -1,0 +1,108 @@
+fn aim(hauler: Hauler, direction: Direction) -> Move { Move { hauler, change: :aim(direction) } }
+
+fn grab(hauler: Hauler, x: Int, y: Int, side: Direction) -> Move {
+  Move { hauler, change: :grab(Handhold { offset: Vector { x, y }, side }) }
+}
+
+fn picnic_after(moves: [Move]) -> Game {
+  var game = Game(:picnic)
+  for move in moves { _ = game.play(move) }
+  game
+}
+
+test "every meadow starts in balance, with Bluebell to move and just ahead" {
+  game = Game(each(Meadow.all))
+  expect game.grips.size == 6 and game.effort() == Effort {}
+  expect game.to_move() == :bluebell and game.winner() is none
+  expect game.share_of(:bluebell) == game.share_of(:poppy) + 1
+}
+
+test "a hauler can aim three other ways, or grab any handhold whose spot is free" {
+  // The scone has 16 handholds. Six are held, and Pip's and Otto's spots cover two more.
+  moves = Game(:picnic).moves_of(:bruno)
+  expect moves.count(move => move.change is :aim(_)) == 3
+  expect moves.count(move => move.change is :grab(_)) == 8
+}
+
+test "moves that aren't allowed" {
+  var game = Game(:picnic)
+  expect game.play(aim(:marge, :west)) fails IllegalMove {}
+  expect game.play(aim(:bruno, :west)) fails IllegalMove {}
+  expect game.play(grab(:pip, -1, 0, :west)) fails IllegalMove {}
+  expect game.play(grab(:pip, -1, 0, :south)) fails IllegalMove {}
+  expect game.play(grab(:pip, 0, 0, :east)) fails IllegalMove {}
+  expect game.play(grab(:pip, 4, 4, :east)) fails IllegalMove {}
+}
+
+test "a hauler rests for one of their village's turns" {
+  game = picnic_after([aim(:pip, :north), aim(:dot, :south)])
+  expect not game.can_use(:pip) and game.can_use(:wren)
+  expect picnic_after([
+    aim(:pip, :north), aim(:dot, :south), aim(:wren, :south), aim(:otto, :north),
+  ]).can_use(:pip)
+}
+
+test "a hauler who stops pulling for home lets the rivals take the crumb" {
+  var game = Game(:picnic)
+  expect game.play(aim(:wren, :south)) == :moved(:slide(:east))
+  expect (game.share_of(:bluebell), game.share_of(:poppy)) == (4, 19)
+}
+
+test "a turn swings everyone's pull round, and an aim is still by the compass" {
+  var game = picnic_after([aim(:pip, :north)])
+  expect game.play(aim(:marge, :south)) == :moved(:turn(:clockwise))
+  expect game.effort() == Effort { pull: Vector { x: -3, y: -3 }, twist: 15 }
+  expect game.grip_after(aim(:bruno, :north)) is none
+  expect game.grip_after(aim(:bruno, :west))?.pull == Direction.south
+}
+
+test "reaching a barnyard ends the game" {
+  var game =
+    picnic_after([aim(:pip, :east), aim(:dot, :north), aim(:wren, :east), aim(:otto, :north)])
+  expect not game.is_over()
+  _ = game.play(aim(:bruno, :east))
+  expect game.delivered_to() == Village.poppy and game.winner() == Village.poppy
+  expect game.play(aim(:marge, :north)) fails IllegalMove {}
+}
+
+test "a broken piece counts for the side that it lies on" {
+  var game =
+    picnic_after([aim(:pip, :north), aim(:marge, :west), aim(:wren, :north), aim(:otto, :west)])
+  expect game.play(aim(:pip, :west)) is :broke(_, _)
+  expect game.pieces == [Piece { cell: Vector { x: 3, y: 2 }, weight: 2 }]
+  expect game.crumb.weight() == 21 and game.share_of(:bluebell) == 23
+}
+
+test "a hauler whose corner breaks off lets go, and can only grab again" {
+  var game =
+    picnic_after([aim(:pip, :north), aim(:marge, :west), aim(:wren, :north), aim(:otto, :west)])
+  expect game.play(grab(:pip, 1, -2, :west)) is :broke(_, _)
+  expect game.grip_of(:pip) is none and game.grips.size == 5
+  _ = game.play(aim(:marge, :east))
+  _ = game.play(aim(:wren, :east))
+  _ = game.play(aim(:otto, :east))
+  expect game.can_use(:pip) and game.moves_of(:pip).all(move => move.change is :grab(_))
+}
+
+// Each number picks one of the moves that there are.
+test "a game always has a move until it ends, and the crumb stays whole and inside the wall" (
+  meadow: Meadow,
+  choices: [u8; 30],
+) {
+  var game = Game(meadow)
+  for choice in choices {
+    if game.is_over() { break }
+    moves = game.moves()
+    expect not moves.is_empty()
+    _ = game.play(moves[Int(choice) % moves.size])
+    expect game.crumb.joined_to_raisin().size == game.crumb.morsels.size
+    for morsel in game.crumb.morsels {
+      cell = game.crumb.pose.cell_of(morsel.offset)
+      expect 0 <= cell.x < 12 and 0 <= cell.y < 9
+    }
+  }
+
+  winner = game.winner() else panic("the game outlasted the sun")
+  expect game.share_of(winner) > game.share_of(winner.rival())
+  expect game.moves().is_empty()
+}
