@@ -34,14 +34,14 @@ pub fn total_effort(grips: [Grip], pose: Pose) -> Effort {
 }
 
 // Both needs are rounded up. Even a crumb with no weight would need some effort.
-pub fn pull_to_slide(weight: Int) -> Int { max(1, weight.ceil_div(10)) }
-pub fn twist_to_turn(weight: Int) -> Int { max(1, weight.ceil_div(2)) }
+pub fn pull_to_slide(weight: Int) -> Int { max(1, weight.ceil_div(12)) }
+pub fn twist_to_turn(weight: Int) -> Int { max(1, (2 * weight).ceil_div(5)) }
 
 // A turn goes before a slide.
 pub fn Effort.attempt(self, weight: Int) -> Attempt? {
-  spec can_turn = @twist != 0 and @twist.abs() * 2 >= weight
+  spec can_turn = @twist != 0 and @twist.abs() * 5 >= weight * 2
   spec strongest = max(@pull.x.abs(), @pull.y.abs())
-  spec can_slide = strongest != 0 and strongest * 10 >= weight
+  spec can_slide = strongest != 0 and strongest * 12 >= weight
   claim match result?.motion {
     none => not can_turn and not can_slide
     some(:turn(spin)) => can_turn and (spin == :clockwise) == (@twist > 0)

@@ -34,16 +34,16 @@ test "both villages' pulls go into one sum" {
   expect total_effort([], pose) == effort(0, 0, 0)
 }
 
-test "a crumb of 23 takes a pull of 3 or a twist of 12" {
-  expect effort(2, -2, 11).attempt(23) is none
-  expect effort(-3, 0, 11).attempt(23) == Attempt { motion: :slide(:west), spare: 0 }
-  expect effort(4, 7, 0).attempt(23) == Attempt { motion: :slide(:south), spare: 4 }
-  expect effort(10, 0, -13).attempt(23) == Attempt { motion: :turn(:counterclockwise), spare: 1 }
+test "a crumb of 26 takes a pull of 3 or a twist of 11" {
+  expect effort(2, -2, 10).attempt(26) is none
+  expect effort(-3, 0, 10).attempt(26) == Attempt { motion: :slide(:west), spare: 0 }
+  expect effort(4, 7, 0).attempt(26) == Attempt { motion: :slide(:south), spare: 4 }
+  expect effort(10, 0, -12).attempt(26) == Attempt { motion: :turn(:counterclockwise), spare: 1 }
 }
 
 test "a lighter crumb moves for less" {
-  expect effort(2, 0, 0).attempt(20) == Attempt { motion: :slide(:east), spare: 0 }
-  expect effort(0, 0, 10).attempt(20) == Attempt { motion: :turn(:clockwise), spare: 0 }
+  expect effort(2, 0, 0).attempt(24) == Attempt { motion: :slide(:east), spare: 0 }
+  expect effort(0, 0, 10).attempt(25) == Attempt { motion: :turn(:clockwise), spare: 0 }
 }
 
 test "a pull on the diagonal goes toward a barn" {

@@ -57,30 +57,34 @@ test "a turn swings everyone's pull round, and an aim is still by the compass" {
 }
 
 test "reaching a barnyard ends the game" {
-  var game =
-    picnic_after([aim(:pip, :east), aim(:dot, :north), aim(:wren, :east), aim(:otto, :north)])
+  var game = picnic_after([aim(:pip, :east), aim(:dot, :north), aim(:wren, :east)])
   expect not game.is_over()
-  _ = game.play(aim(:bruno, :east))
+  _ = game.play(aim(:otto, :south))
   expect game.delivered_to() == Village.poppy and game.winner() == Village.poppy
-  expect game.play(aim(:marge, :north)) fails IllegalMove {}
+  expect game.play(aim(:bruno, :north)) fails IllegalMove {}
+}
+
+// Pip takes the scone's northern tip, which is then dragged west into a pebble.
+fn after_a_break() -> Game {
+  picnic_after([
+    grab(:pip, 1, -2, :west),
+    aim(:marge, :west),
+    aim(:wren, :north),
+    aim(:otto, :west),
+    aim(:bruno, :north),
+  ])
 }
 
 test "a broken piece counts for the side that it lies on" {
-  var game =
-    picnic_after([aim(:pip, :north), aim(:marge, :west), aim(:wren, :north), aim(:otto, :west)])
-  expect game.play(aim(:pip, :west)) is :broke(_, _)
+  game = after_a_break()
   expect game.pieces == [Piece { cell: Vector { x: 3, y: 2 }, weight: 2 }]
   expect game.crumb.weight() == 21 and game.share_of(:bluebell) == 23
 }
 
 test "a hauler whose corner breaks off lets go, and can only grab again" {
-  var game =
-    picnic_after([aim(:pip, :north), aim(:marge, :west), aim(:wren, :north), aim(:otto, :west)])
-  expect game.play(grab(:pip, 1, -2, :west)) is :broke(_, _)
+  var game = after_a_break()
   expect game.grip_of(:pip) is none and game.grips.size == 5
   _ = game.play(aim(:marge, :east))
-  _ = game.play(aim(:wren, :east))
-  _ = game.play(aim(:otto, :east))
   expect game.can_use(:pip) and game.moves_of(:pip).all(move => move.change is :grab(_))
 }
 

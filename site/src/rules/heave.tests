@@ -4,15 +4,15 @@ fn at(x: Int, y: Int) -> Vector { Vector { x, y } }
 
 const tip = Morsel { offset: at(2, 0), weight: 2 }
 
-// It weighs 12, so it takes a pull of 2 or a twist of 6.
+// It weighs 15, so it takes a pull of 2 or a twist of 6.
 //
-// 3 @ 3 2
+// 3 7 3 2
 fn plank() -> Crumb {
   Crumb {
     pose: Pose { raisin: at(5, 5) },
     morsels: [
       Morsel { offset: at(-1, 0), weight: 3 },
-      Morsel { offset: at(0, 0), weight: 4 },
+      Morsel { offset: at(0, 0), weight: 7 },
       Morsel { offset: at(1, 0), weight: 3 },
       tip,
     ],
@@ -40,7 +40,7 @@ test "a corner holds until the effort to spare matches its weight" {
 
   pieces: List<Piece> = [Piece { cell: at(7, 5), weight: 2 }]
   expect heave(edit crumb, Effort { pull: at(0, 4) }, [at(7, 6)]) == :broke(snag, pieces)
-  expect crumb.pose == plank().pose and crumb.weight() == 10
+  expect crumb.pose == plank().pose and crumb.weight() == 13
   expect heave(edit crumb, Effort { pull: at(0, 4) }, [at(7, 6)]) == :moved(:slide(:south))
 }
 

@@ -12,7 +12,7 @@ const raisin_weight = 3
 pub table Meadow | title: Str    | blurb: Str {
   picnic         | "Picnic Lawn" | "A plump bit of scone, and plenty of room."
   path           | "Garden Path" | "A long crust that sweeps wide when it turns."
-  gate           | "Narrow Gate" | "Each barn has gateposts, and this shard is too wide."
+  gate           | "Narrow Gate" | "This shard won't fit between the gateposts as it lies."
   rockery        | "The Rockery" | "A brittle flake, with pebbles all round."
 }
 
@@ -33,36 +33,36 @@ fn Meadow.map(self) -> Str {
       """
     :path => """
       ............
-      ........o...
+      .........o..
       ....1.......
       ....22......
-      .o..2@23..o.
-      .....223....
+      ....3@23....
+      .....233....
       .......1....
-      ...o........
+      ..o.........
       ............
       """
     :gate => """
       ............
-      ............
-      ..o.12...o..
+      ..o.........
+      ....12...o..
       .....222....
       ....2@2.....
       .....222....
-      ..o...1..o..
-      ............
+      ..o...1.....
+      .........o..
       ............
       """
     :rockery => """
-      ....o.......
+      ...o...o....
       ..........o.
-      ..o..11.o...
-      ....12.1....
+      .o...11.....
+      ....12.1.o..
       ....2@22....
-      ....2.21....
-      ...o..1..o..
+      ..o.2.21....
+      ......1...o.
       .o..........
-      .......o....
+      ....o...o...
       """
   }
 }
