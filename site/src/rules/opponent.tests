@@ -1,0 +1,98 @@
+import ./effort { total_effort }
+import ./crew { Hauler }
+import ./grid { Direction }
+import ./meadow { Meadow }
+
+fn after_choices(meadow: Meadow, choices: [u8]) -> Game {
+  var game = Game(meadow)
+  for choice in choices {
+    moves = game.moves()
+    if moves.is_empty() { break }
+    _ = game.play(moves[Int(choice) % moves.size])
+  }
+
+  game
+}
+
+// The search with nothing skipped.
+fn plain_value(game: Game, depth: Int) -> Int {
+  if depth == 0 or game.is_over() { return appraise(game, game.to_move()) }
+  game.moves().map(move => -plain_value(after(game, move), depth - 1)).max() else panic("no move")
+}
+
+test "the chosen move is as good as any that a plain search finds" {
+  set_time_limit(120s)
+  var rng = random.new(each(0..3))
+  game = after_choices(each(Meadow.all), rng.bytes(rng.below(9)))
+  if choose_move(game, :crafty, 1) is some(move) {
+    expect -plain_value(after(game, move), 1) == plain_value(game, 2)
+  } else {
+    expect game.is_over()
+  }
+}
+
+test "skipping moves doesn't change a deeper search's answer" {
+  set_time_limit(120s)
+  game = after_choices(:picnic, [7, 30, 12])
+  expect value_of(game, 3, -unbounded, unbounded) == plain_value(game, 3)
+}
+
+test "every level has a legal move until the game is over" (meadow: Meadow, choices: List<u8>) {
+  game = after_choices(meadow, choices)
+  for level in [Level.dozy, Level.hasty] {
+    match choose_move(game, level, choices.size) {
+      some(move) => expect game.moves().has(move)
+      none => expect game.is_over()
+    }
+  }
+}
+
+fn aim(hauler: Hauler, direction: Direction) -> Move { Move { hauler, change: :aim(direction) } }
+
+test "it takes the crumb home when it can" {
+  var game = Game(:picnic)
+  for move in [aim(:pip, :east), aim(:dot, :north), aim(:wren, :east)] { _ = game.play(move) }
+  move = choose_move(game, each(Level.hasty, Level.crafty, Level.cunning), 1) else panic("no move")
+  expect after(game, move).delivered_to() == Village.poppy
+}
+
+fn winner_between(bluebell: Level, poppy: Level, meadow: Meadow) -> Village? {
+  var game = Game(meadow)
+  loop {
+    level = if game.to_move() == :bluebell { bluebell } else { poppy }
+    move = choose_move(game, level, game.turns_taken) else return game.winner()
+    _ = game.play(move)
+  }
+}
+
+test "Crafty beats Dozy from either side of every meadow" {
+  set_time_limit(120s)
+  meadow = each(Meadow.all)
+  expect winner_between(:crafty, :dozy, meadow) == Village.bluebell
+  expect winner_between(:dozy, :crafty, meadow) == Village.poppy
+}
+
+fn turns_the_crumb(game: Game, move: Move) -> Bool {
+  after(game, move).crumb.pose.facing != game.crumb.pose.facing
+}
+
+fn bluebell_pull_eastward(game: Game) -> Int {
+  grips = game.grips.filter(grip => grip.hauler.village == :bluebell)
+  total_effort(grips, game.crumb.pose).pull.x
+}
+
+test "it picks a handhold for its twist, to turn Bluebell's strength toward its own barn" {
+  var game = Game(:picnic)
+  for move in [aim(:pip, :east), aim(:dot, :south), aim(:bruno, :north)] { _ = game.play(move) }
+  move = choose_move(game, :crafty, 1) else panic("no move")
+  expect turns_the_crumb(game, move)
+  expect bluebell_pull_eastward(game) < 0 < bluebell_pull_eastward(after(game, move))
+
+  // The same pull from another handhold wouldn't have done it.
+  :grab(chosen) = move.change else panic("it didn't change handholds")
+  expect game.moves_of(move.hauler).any(other => {
+    other.change is :grab(handhold)
+      and handhold.side == chosen.side
+      and not turns_the_crumb(game, other)
+  })
+}
