@@ -24,11 +24,8 @@ test "the chosen move is as good as any that a plain search finds" {
   set_time_limit(120s)
   var rng = random.new(each(0..3))
   game = after_choices(each(Meadow.all), rng.bytes(rng.below(9)))
-  if choose_move(game, :crafty, 1) is some(move) {
-    expect -plain_value(after(game, move), 1) == plain_value(game, 2)
-  } else {
-    expect game.is_over()
-  }
+  move = choose_move(game, :crafty, 1) else panic("the game is already over")
+  expect -plain_value(after(game, move), 1) == plain_value(game, 2)
 }
 
 test "skipping moves doesn't change a deeper search's answer" {
