@@ -14,6 +14,8 @@ body { background: var(--paper); color: var(--ink) }
 /* The page: a header, and the meadow with a panel beside it. */
 
 .game {
+  background: var(--paper);
+  color: var(--ink);
   display: grid;
   grid-template: auto 1fr / minmax(0, 1fr) 21rem;
   gap: 0.75rem 1.25rem;

@@ -1,4 +1,5 @@
 import test_tabs { css, open_tab, wait }
+import ./playing { color_of, crumb_map, open_page }
 
 with test_tabs
 
@@ -10,4 +11,21 @@ test "the meadow stands on end in a tall window" {
   wait(100ms)
   tall = tab.bounding_box(css("canvas"))
   expect tall.width < tall.height and not tab.overflows_horizontally(css("html"))
+}
+
+test "the crumb, the pebbles and the haulers are drawn where the map has them" {
+  tab = open_page()
+  expect crumb_map(tab, 1, 6) == [
+    "..........",
+    ".....#....",
+    "...###....",
+    "...####...",
+    "....###...",
+    "..........",
+  ]
+
+  (pebble, bruno, marge) =
+    (color_of(tab, 9.0, 6.0), color_of(tab, 2.3, 4.0), color_of(tab, 8.7, 4.0))
+  expect (pebble.r, pebble.g, pebble.b) == (0x8c, 0x94, 0xa1)
+  expect bruno.b > 200 > bruno.r and marge.r > 200 > marge.b
 }

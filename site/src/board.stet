@@ -1,8 +1,13 @@
 // The canvas.
 import browser
 import ./picture/layout { Layout }
+import ./picture/picture { paint_scene }
+import ./picture/scene { scene_of }
+import ./rules/game { Game }
 import ./picture/scenery { paint_scenery }
 import ./rules/meadow { Meadow }
+
+var game = Game(:picnic)
 
 pub var layout = layout_for_window()
 
@@ -25,7 +30,7 @@ fn paint_frames(canvas: HTMLCanvasElement) {
   backdrop_pen = backdrop.get_context("2d") else return
   var painted: (Int, Layout, Meadow)? = none
   loop {
-    _ = await Window.next_frame()
+    now = await Window.next_frame()
     width = (F64(canvas.client_width) * window.device_pixel_ratio).to_int_clamped(1, 4096)
     scale = F64(width) / @layout.width
     if painted != (width, @layout, Meadow.picnic) {
@@ -41,6 +46,7 @@ fn paint_frames(canvas: HTMLCanvasElement) {
     pen.reset_transform()
     pen.draw_image(backdrop, 0, 0)
     pen.scale(scale, scale)
+    paint_scene(pen, @layout, scene_of(@game), now / 1000.0)
   }
 }
 

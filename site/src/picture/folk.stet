@@ -1,0 +1,81 @@
+// The haulers, and the arrows that show how they pull.
+import browser
+import ../rules/crew { Hauler }
+import ./brush { Pen, cream, disc, ink, line, oval, placed, polygon, stroke }
+import ./layout { Layout, Point }
+import ./scene { Figure }
+
+// An arrow's length goes by the hauler's strength.
+pub fn paint_pull(pen: Pen, layout: Layout, figure: Figure) {
+  hold = figure.hold else return
+  colors = brush.colors_of(figure.hauler.village)
+  (at, peg) = (layout.place(figure.at), layout.place(hold.peg))
+  line(pen, peg, at, "#5b3418", 11.0)
+  line(pen, peg, at, "#c99a5b", 5.0)
+  disc(pen, peg, 9.0, "#5b3418")
+
+  tip = 62.0 + 8.0 * F64(figure.hauler.strength)
+  half = 3.5 + 1.5 * F64(figure.hauler.strength)
+  neck = tip - 2.0 * half - 8.0
+  barb = half + 10.0
+  placed(pen, at, angle: layout.angle() + hold.angle, paint: () => {
+    edge = [(0.0, half), (neck, half), (neck, barb), (tip, 0.0)]
+    polygon(pen, edge[..] + edge.reversed().map(((x, y)) => (x, -y)), colors.main)
+    stroke(pen, cream, 3.5)
+  })
+}
+
+// `seconds` drives the tramping of their feet.
+pub fn paint_hauler(pen: Pen, layout: Layout, figure: Figure, seconds: F64) {
+  at = layout.place(figure.at)
+  way = figure.hold.map(hold => Point.polar(layout.angle() + hold.angle, 1.0)) else Point {}
+  stride = (seconds * 7.0 + F64(Int(figure.hauler)) * 2.0).sin() * way.length()
+  scale = 0.78 + 0.07 * F64(figure.hauler.strength)
+
+  oval(pen, at.shifted(0.0, 33.0 * scale), 27.0 * scale, 9.0 * scale, brush.shadow)
+  placed(pen, at, angle: way.x * (0.2 + stride * 0.03), scale: scale, paint: () => {
+    paint_body(pen, figure.hauler, stride)
+    paint_head(pen, figure, way)
+  })
+
+  if figure.is_resting { paint_snores(pen, at, seconds) }
+}
+
+fn paint_body(pen: Pen, hauler: Hauler, stride: F64) {
+  for side in [-1.0, 1.0] {
+    oval(pen, Point { x: side * 11.0, y: 31.0 + side * stride * 3.0 }, 9.0, 6.0, ink)
+  }
+
+  colors = brush.colors_of(hauler.village)
+  oval(pen, Point { y: 8.0 }, 24.0, 23.0, colors.main)
+  stroke(pen, colors.dark, 3.5)
+  brush.label(pen, "{hauler.strength}", Point { y: 12.0 }, 30, cream)
+}
+
+// They look the way that they're pulling.
+fn paint_head(pen: Pen, figure: Figure, way: Point) {
+  colors = brush.colors_of(figure.hauler.village)
+  oval(
+    pen,
+    Point { y: -17.0 },
+    17.0,
+    15.0,
+    ["#f7cfa4", "#b97c4e", "#e6ad7c"][Int(figure.hauler) % 3],
+  )
+  for side in [-1.0, 1.0] {
+    eye = Point { x: side * 6.5, y: -15.0 } + Point { x: way.x * 4.5, y: way.y * 2.0 }
+    if figure.is_resting { oval(pen, eye, 3.8, 1.3, ink) } else { oval(pen, eye, 2.4, 3.2, ink) }
+  }
+
+  polygon(pen, [(-19.0, -23.0), (19.0, -23.0), (-way.x * 14.0, -55.0)], colors.main)
+  stroke(pen, colors.dark, 3.5)
+  disc(pen, Point { x: -way.x * 14.0, y: -55.0 }, 5.0, cream)
+}
+
+fn paint_snores(pen: Pen, at: Point, seconds: F64) {
+  for i in 0..2 {
+    rise = (seconds * 0.5 + 0.3 + F64(i) * 0.5).floor_mod(1.0)
+    place = at.shifted(26.0 + rise * 16.0, -28.0 - rise * 30.0)
+    brush.label(pen, "z", place, 28, "rgb(51 38 26 / {1.0 - rise * rise})")
+  }
+}

@@ -1,0 +1,52 @@
+// What there is to see at one moment, in the meadow's cells. Nothing here touches the canvas.
+import ../rules/crew { Grip, Hauler }
+import ../rules/crumb { Crumb, Handhold, Piece }
+import ../rules/game { Game }
+import ../rules/motion { Pose }
+import ./layout { Point, angle_of }
+import ./village { behind_barnyard }
+
+// A pose that may be partway through a motion.
+pub data Stance { raisin: Point, angle: F64 }
+
+// A hauler's peg in the crumb, and the angle at which they pull.
+pub data Hold { peg: Point, angle: F64 }
+
+pub data Figure { hauler: Hauler, at: Point, hold: Hold? = none, is_resting: Bool = false }
+
+pub data Scene { crumb: Crumb, stance: Stance, pieces: List<Piece>, figures: List<Figure> }
+
+pub fn Stance.of(pose: Pose) -> Stance {
+  Stance { raisin: Point.of(pose.raisin), angle: angle_of(pose.facing) }
+}
+
+pub fn Stance.point_of(self, offset: Point) -> Point { @raisin + offset.rotated(@angle) }
+
+// A peg sticks out a little from the middle of its side.
+pub fn Stance.peg_of(self, handhold: Handhold) -> Point {
+  @point_of(Point.of(handhold.offset) + Point.of(handhold.side.step) * 0.55)
+}
+
+pub fn figure_of(hauler: Hauler, grip: Grip?, stance: Stance) -> Figure {
+  held = grip else return Figure { hauler, at: waiting_place(hauler) }
+  Figure {
+    hauler,
+    at: stance.point_of(Point.of(held.handhold.spot())),
+    hold: Hold { peg: stance.peg_of(held.handhold), angle: stance.angle + angle_of(held.pull) },
+  }
+}
+
+// A hauler who has let go waits on the wall by the barn.
+fn waiting_place(hauler: Hauler) -> Point {
+  behind_barnyard(hauler.village, 1.0, [2.0, 6.0, 7.0][Int(hauler) % 3])
+}
+
+pub fn scene_of(game: Game) -> Scene {
+  stance = Stance.of(game.crumb.pose)
+  figures = Hauler.all.map(hauler => Figure {
+    ..figure_of(hauler, game.grip_of(hauler), stance),
+    is_resting: game.is_resting(hauler),
+  })
+
+  Scene { crumb: game.crumb, stance, pieces: game.pieces, figures }
+}

@@ -1,0 +1,37 @@
+// Steps and questions that the page tests share. They find cells by their own arithmetic, so they
+// check the picture's too.
+import test_tabs { BrowserTab, TestColor, css, open_tab, wait }
+
+pub fn open_page() -> BrowserTab {
+  tab = open_tab("/")
+  tab.set_frame_rate(5)
+  wait(400ms)
+  tab
+}
+
+// Where a point in the meadow's cells is on a wide canvas, in pixels.
+pub fn pixel_of(tab: BrowserTab, x: F64, y: F64) -> (F64, F64) {
+  cell = tab.bounding_box(css("canvas")).width / 17.0
+  ((x + 3.0) * cell, (y + 1.6) * cell)
+}
+
+pub fn color_of(tab: BrowserTab, x: F64, y: F64) -> TestColor {
+  (across, down) = pixel_of(tab, x, y)
+  tab.color_at(css("canvas"), across, down)
+}
+
+// The cells in columns 1 to 10 of these rows, with a # for each that's painted as the crumb.
+pub fn crumb_map(tab: BrowserTab, top: Int, bottom: Int) -> List<Text> {
+  var rows = List<Text>()
+  for y in top..=bottom {
+    var row = ""
+    for x in 1..=10 {
+      color = color_of(tab, F64(x) + 0.25, F64(y) - 0.31)
+      row.add(if color.r > color.g > color.b and color.g > 140 { "#" } else { "." })
+    }
+
+    rows.push(row)
+  }
+
+  rows
+}
