@@ -31,6 +31,8 @@ h1 { margin: 0 auto 0 0; font-size: clamp(1.15rem, 4.6vw, 1.9rem); white-space: 
 /* The stage is as wide as it can be while all of the meadow is in the window. */
 .stage { position: relative; width: min(100%, max(28rem, (100dvh - 9.5rem) * 1700 / 1120)); margin: 0 auto auto }
 .board { display: block; width: 100%; border-radius: 18px; background: #6a9c48; box-shadow: 0 4px 18px #4a35152e }
+.board { touch-action: manipulation; user-select: none; -webkit-tap-highlight-color: transparent }
+.board.pointing { cursor: pointer }
 .board.wide { aspect-ratio: 1700 / 1120 }
 .board.tall { aspect-ratio: 1120 / 1700 }
 

@@ -1,13 +1,13 @@
 // The canvas.
 import browser
-import ./picture/layout { Layout }
+import ./picture/layout { Layout, Point }
 import ./picture/picture { paint_scene }
 import ./picture/scene { scene_of }
-import ./rules/game { Game }
+import ./hand
+import ./session
+import ./picture/targets { Target, target_at }
 import ./picture/scenery { paint_scenery }
 import ./rules/meadow { Meadow }
-
-var game = Game(:picnic)
 
 pub var layout = layout_for_window()
 
@@ -33,28 +33,39 @@ fn paint_frames(canvas: HTMLCanvasElement) {
     now = await Window.next_frame()
     width = (F64(canvas.client_width) * window.device_pixel_ratio).to_int_clamped(1, 4096)
     scale = F64(width) / @layout.width
-    if painted != (width, @layout, Meadow.picnic) {
-      painted = (width, @layout, Meadow.picnic)
+    if painted != (width, @layout, session.contest.meadow) {
+      painted = (width, @layout, session.contest.meadow)
       canvas.width = width
       canvas.height = (@layout.height * scale).to_int_clamped(1, 8192)
       backdrop.width = canvas.width
       backdrop.height = canvas.height
       backdrop_pen.scale(scale, scale)
-      paint_scenery(backdrop_pen, @layout, :picnic)
+      paint_scenery(backdrop_pen, @layout, session.contest.meadow)
     }
 
     pen.reset_transform()
     pen.draw_image(backdrop, 0, 0)
     pen.scale(scale, scale)
-    paint_scene(pen, @layout, scene_of(@game), now / 1000.0)
+    paint_scene(pen, @layout, scene_of(session.game), hand.offer, now / 1000.0)
   }
+}
+
+fn target_under(event: PointerEvent) -> Target? {
+  place = Point { x: event.x, y: event.y } * (@layout.width / event.width)
+  target_at(place, @layout, session.game, hand.markers)
 }
 
 pub view Board() {
   <canvas
     class="board {@layout.name}"
+    class.pointing={hand.pointed is not none}
     role="img"
     aria-label="The meadow"
     on.mount={await paint_frames(element)}
+    on.pointerdown={if event.button == 0 { hand.press(target_under(event)) }}
+    on.pointermove={hand.point_at(target_under(event))}
+    on.pointerup={hand.release(target_under(event), is_touch: event.touch)}
+    on.pointerleave={hand.point_at(none)}
+    on.pointercancel={hand.cancel_press()}
   ></canvas>
 }

@@ -20,6 +20,11 @@ pub fn color_of(tab: BrowserTab, x: F64, y: F64) -> TestColor {
   tab.color_at(css("canvas"), across, down)
 }
 
+// The crumb's top, its pores, or a blend of the two.
+fn is_dough(color: TestColor) -> Bool {
+  0xe3 <= color.r <= 0xf6 and 0xb4 <= color.g <= 0xd5 and 0x63 <= color.b <= 0x8d
+}
+
 // The cells in columns 1 to 10 of these rows, with a # for each that's painted as the crumb.
 pub fn crumb_map(tab: BrowserTab, top: Int, bottom: Int) -> List<Text> {
   var rows = List<Text>()
@@ -27,7 +32,7 @@ pub fn crumb_map(tab: BrowserTab, top: Int, bottom: Int) -> List<Text> {
     var row = ""
     for x in 1..=10 {
       color = color_of(tab, F64(x) + 0.25, F64(y) - 0.31)
-      row.add(if color.r > color.g > color.b and color.g > 140 { "#" } else { "." })
+      row.add(if is_dough(color) { "#" } else { "." })
     }
 
     rows.push(row)
@@ -35,3 +40,23 @@ pub fn crumb_map(tab: BrowserTab, top: Int, bottom: Int) -> List<Text> {
 
   rows
 }
+
+pub fn point(tab: BrowserTab, x: F64, y: F64) {
+  (across, down) = pixel_of(tab, x, y)
+  tab.point_at(css("canvas"), across, down)
+}
+
+pub fn click(tab: BrowserTab, x: F64, y: F64) {
+  point(tab, x, y)
+  tab.pointer_down()
+  tab.pointer_up()
+}
+
+pub fn tap(tab: BrowserTab, x: F64, y: F64) {
+  (across, down) = pixel_of(tab, x, y)
+  tab.finger_down(css("canvas"), across, down)
+  tab.finger_up()
+}
+
+// Long enough for one heave to play out.
+pub fn settle() { wait(2s) }

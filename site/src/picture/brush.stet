@@ -66,6 +66,13 @@ pub fn line(pen: Pen, from: Point, to: Point, color: Str, width: F64) {
   stroke(pen, color, width)
 }
 
+// An arrow along the x axis. Its barbs stick out that far from its shaft.
+pub fn arrow(pen: Pen, from: F64, to: F64, half_width: F64, barb: F64, color: Str) {
+  neck = to - (half_width + barb) * 1.25
+  edge = [(from, half_width), (neck, half_width), (neck, half_width + barb), (to, 0.0)]
+  polygon(pen, edge[..] + edge.reversed().map(((x, y)) => (x, -y)), color)
+}
+
 // A smooth, uneven lump, such as a stone.
 pub fn lump(pen: Pen, at: Point, radius: F64, seed: Int, color: Str) {
   corners = List.filled_by(7, i => {

@@ -14,13 +14,9 @@ pub fn paint_pull(pen: Pen, layout: Layout, figure: Figure) {
   line(pen, peg, at, "#c99a5b", 5.0)
   disc(pen, peg, 9.0, "#5b3418")
 
-  tip = 62.0 + 8.0 * F64(figure.hauler.strength)
-  half = 3.5 + 1.5 * F64(figure.hauler.strength)
-  neck = tip - 2.0 * half - 8.0
-  barb = half + 10.0
+  strength = F64(figure.hauler.strength)
   placed(pen, at, angle: layout.angle() + hold.angle, paint: () => {
-    edge = [(0.0, half), (neck, half), (neck, barb), (tip, 0.0)]
-    polygon(pen, edge[..] + edge.reversed().map(((x, y)) => (x, -y)), colors.main)
+    brush.arrow(pen, 0.0, 62.0 + 8.0 * strength, 3.5 + 1.5 * strength, 10.0, colors.main)
     stroke(pen, cream, 3.5)
   })
 }

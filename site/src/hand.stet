@@ -1,0 +1,73 @@
+// The move that a person is in the middle of choosing.
+import ./picture/picture { Offer }
+import ./picture/targets { Marker, Target, markers_of }
+import ./rules/crew { Hauler }
+import ./rules/game { Move }
+import ./rules/turn { Turn }
+import ./session
+
+pub var chosen: Hauler? = none
+
+// A move that's shown and waits to be confirmed. A finger can't hover, so it plans a move first.
+pub var planned: Move? = none
+
+// What the pointer is over, and what it was over when it was pressed.
+pub var pointed: Target? = none
+var pressed: Target? = none
+
+pub live usable = Hauler.all.filter(hauler => session.is_waiting and session.game.can_use(hauler))
+pub live markers = @chosen.map(hauler => markers_of(session.game, hauler)) else List<Marker>()
+
+live considered: Move? = if @pointed is some(:move(move)) { move } else { @planned }
+pub live preview = if @considered is some(move) { Turn.of(session.game, move) } else { none }
+pub live offer = Offer { haulers: @usable, chosen: @chosen, markers: @markers, preview: @preview }
+
+pub fn choose(hauler: Hauler) {
+  if not @usable.has(hauler) or @chosen == hauler { return }
+  @chosen = hauler
+  @planned = none
+  if @pointed is some(:move(_)) { @pointed = none }
+}
+
+pub fn clear() {
+  @chosen = none
+  @planned = none
+  @pointed = none
+  @pressed = none
+}
+
+fn play(move: Move) {
+  clear()
+  session.play(move)
+}
+
+pub fn point_at(target: Target?) {
+  @pointed = if target is some(:hauler(hauler)) and not @usable.has(hauler) { none } else { target }
+}
+
+pub fn press(target: Target?) {
+  match target {
+    some(:hauler(hauler)) => choose(hauler)
+    some(:move(_)) => {}
+    none => clear()
+  }
+
+  @pressed = target
+  point_at(target)
+}
+
+// A move is made by clicking its marker, or by dragging its hauler there.
+pub fn release(target: Target?, is_touch: Bool) {
+  start = @pressed
+  @pressed = none
+  if is_touch { @pointed = none }
+  some(:move(move)) = target else return
+  is_drag = start == Target.hauler(move.hauler)
+  if start != target and not is_drag { return }
+  if is_touch and @planned != move { @planned = move } else { play(move) }
+}
+
+pub fn cancel_press() {
+  @pressed = none
+  @pointed = none
+}

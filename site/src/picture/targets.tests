@@ -1,0 +1,28 @@
+import ../rules/meadow { Meadow }
+
+test "every marker has room, and pointing at it finds its own move" (
+  meadow: Meadow,
+  choices: List<u8>,
+) {
+  var game = Game(meadow)
+  for choice in choices {
+    moves = game.moves()
+    if not moves.is_empty() { _ = game.play(moves[Int(choice) % moves.size]) }
+  }
+
+  for hauler in Hauler.all {
+    markers = markers_of(game, hauler)
+    expect markers.map(marker => marker.move) == game.moves_of(hauler)
+    for marker in markers {
+      expect markers.count(other => (other.at - marker.at).length() < 0.5) == 1
+      expect target_at(Layout.tall.place(marker.at), :tall, game, markers)
+        == Target.move(marker.move)
+    }
+  }
+}
+
+test "only the moves that would turn the crumb are marked so" {
+  // Bruno's 5 needs two cells of leverage to make a twist of 10.
+  aims = markers_of(Game(:picnic), :bruno).filter(marker => marker.move.change is :aim(_))
+  expect aims.map(marker => marker.turns_crumb) == [false, true, true]
+}
