@@ -6,8 +6,16 @@
   --radius: 12px;
   --font-heading: "Iowan Old Style", "Palatino Linotype", Georgia, "Liberation Serif", serif;
   --paper: #fbf3df;
+  --cream: #fffdf7;
   --ink: #33261a;
+  --faded-ink: #6d5c47;
+  --bluebell: #3f6fe0;
+  --poppy: #e2462f;
+  --lift: 0 1px 6px #4a351524;
 }
+
+.bluebell { --village: var(--bluebell); --village-dark: #24408f; --village-pale: #e2eaff }
+.poppy { --village: var(--poppy); --village-dark: #a52a17; --village-pale: #ffe5de }
 
 body { background: var(--paper); color: var(--ink) }
 
@@ -26,6 +34,7 @@ body { background: var(--paper); color: var(--ink) }
 }
 
 .game > header { grid-column: 1 / -1; display: flex; align-items: center; gap: 0.4rem }
+aside { display: flex; flex-direction: column; gap: 0.7rem }
 h1 { margin: 0 auto 0 0; font-size: clamp(1.15rem, 4.6vw, 1.9rem); white-space: nowrap }
 
 /* The stage is as wide as it can be while all of the meadow is in the window. */

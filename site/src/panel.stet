@@ -1,0 +1,66 @@
+// The panel beside the meadow, which says what's happening and has the controls for a move.
+import ./board
+import ./hand
+import ./rules/crew { Hauler }
+import ./rules/turn { Turn }
+import ./session
+import ./words { describe_move, describe_outcome }
+
+pub view Prompt() {
+  live village = session.game.to_move()
+
+  <section class="prompt {@village.name}">
+    <div role="status">
+      <h2>"{@village.title}'s turn"</h2>
+      <p><Advice/></p>
+    </div>
+    <div class="crew">
+      for hauler in @village.haulers() { <HaulerButton hauler={hauler}/> }
+    </div>
+  </section>
+}
+
+view Advice() {
+  if hand.preview is some(turn) {
+    <Telling turn={turn}/>
+  } else if hand.chosen is some(hauler) {
+    if session.game.grip_of(hauler) is none {
+      "Pick a handhold for {hauler.title}."
+    } else {
+      "Pick a new way for {hauler.title} to pull, or a new handhold."
+    }
+    if hand.markers.any(marker => marker.turns_crumb) { " The gold ones turn the crumb." }
+  } else {
+    "Pick a hauler. Get the crumb to your barn, or have more of it on your side at sunset."
+  }
+}
+
+view HaulerButton(hauler: Hauler) {
+  <button
+    aria-label={hauler.title}
+    aria-pressed={hand.chosen == hauler}
+    disabled={not hand.usable.has(hauler)}
+    on.click={hand.choose(hauler)}
+  >
+    <b>"{hauler.strength}"</b>
+    <span>
+      {hauler.title}
+      if session.game.is_resting(hauler) { <small>"resting"</small> }
+    </span>
+  </button>
+}
+
+view Telling(turn: Turn) {
+  "{describe_move(turn, board.layout)} " <strong>{describe_outcome(turn, board.layout)}</strong>
+}
+
+// The latest turn of each village, with the newest first.
+pub view Story() {
+  live latest = session.turns[max(0, session.turns.size - 2)..].reversed()
+
+  <ol class="story" aria-label="The last two turns" aria-live="polite">
+    for turn in @latest key turn.after.turns_taken {
+      <li class={turn.move.hauler.village.name}><Telling turn={turn}/></li>
+    }
+  </ol>
+}

@@ -1,0 +1,34 @@
+import test_tabs { BrowserTab, css }
+import ./playing { click, open_page, point, settle }
+
+with test_tabs
+
+fn advice(tab: BrowserTab) -> Text { tab.texts(css(".prompt [role=status] p"))[0] }
+
+test "pointing at a marker says what would happen, and then that's what happens" {
+  tab = open_page()
+  expect tab.texts(css(".share")) == ["Bluebell 12", "Poppy 11"]
+  tab.click("Wren")
+  point(tab, 3.0, 2.4)
+  expect advice(tab) == "Wren pulls up. The crumb slides toward Poppy."
+  expect tab.texts(css(".share")) == ["Bluebell 12", "Poppy 11"]
+
+  click(tab, 3.0, 2.4)
+  settle()
+  expect tab.texts(css(".story li")) == ["Wren pulls up. The crumb slides toward Poppy."]
+  expect tab.texts(css(".share")) == ["Bluebell 4", "Poppy 19"]
+  expect tab.is_visible("Poppy's turn") and tab.is_visible("Round 1 of 15")
+}
+
+test "a hauler who has just moved is resting in the next round" {
+  tab = open_page()
+  tab.click("Wren")
+  click(tab, 3.0, 2.4)
+  settle()
+  tab.click("Marge")
+  click(tab, 8.4, 4.0)
+  settle()
+  expect tab.is_visible("Round 2 of 15")
+  expect tab.is_disabled("Wren") and tab.has_text("Wren", "resting") and tab.is_enabled("Pip")
+  expect tab.texts(css(".story li"))[0] == "Marge pulls left. The crumb slides toward Bluebell."
+}
