@@ -25,7 +25,7 @@ body { background: var(--paper); color: var(--ink) }
   background: var(--paper);
   color: var(--ink);
   display: grid;
-  grid-template: auto 1fr / minmax(0, 1fr) 21rem;
+  grid-template: auto 1fr / minmax(0, 1fr) 20rem;
   gap: 0.75rem 1.25rem;
   max-width: 110rem;
   min-height: 100dvh;

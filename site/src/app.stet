@@ -1,7 +1,9 @@
 import ./board { Board }
+import ./hand
 import ./panel { Prompt, Story }
 import ./scoreboard { Scoreboard }
 import ./session
+import ./sums { Sums }
 
 view Page() {
   <main class="game light">
@@ -12,6 +14,12 @@ view Page() {
     </div>
     <aside>
       <Prompt/>
+      <Sums
+        title={if hand.preview is none { "All the pulls, added up" } else { "If you do that" }}
+        grips={hand.preview?.grips else session.game.grips}
+        crumb={session.game.crumb}
+        layout={board.layout}
+      />
       <Story/>
     </aside>
   </main>

@@ -5,15 +5,19 @@ import ./brush { Pen, cream, disc, ink, line, oval, placed, polygon, stroke }
 import ./layout { Layout, Point }
 import ./scene { Figure }
 
-// An arrow's length goes by the hauler's strength.
-pub fn paint_pull(pen: Pen, layout: Layout, figure: Figure) {
+pub fn paint_peg(pen: Pen, layout: Layout, figure: Figure) {
   hold = figure.hold else return
-  colors = brush.colors_of(figure.hauler.village)
   (at, peg) = (layout.place(figure.at), layout.place(hold.peg))
   line(pen, peg, at, "#5b3418", 11.0)
   line(pen, peg, at, "#c99a5b", 5.0)
   disc(pen, peg, 9.0, "#5b3418")
+}
 
+// An arrow's size goes by the hauler's strength.
+pub fn paint_pull(pen: Pen, layout: Layout, figure: Figure) {
+  hold = figure.hold else return
+  colors = brush.colors_of(figure.hauler.village)
+  at = layout.place(figure.at)
   strength = F64(figure.hauler.strength)
   placed(pen, at, angle: layout.angle() + hold.angle, paint: () => {
     brush.arrow(pen, 0.0, 62.0 + 8.0 * strength, 3.5 + 1.5 * strength, 10.0, colors.main)

@@ -1,7 +1,7 @@
 // One turn from start to finish, which the page can show before it's taken, as it plays, or after.
 import ./crew { Grip, Hauler }
-import ./effort { Effort, total_effort }
 import ./game { Game, Move, regripped }
+import ./grid { Vector }
 import ./heave { Outcome }
 
 // `grip` is the mover's new one, and `grips` are everyone's as they heave.
@@ -22,7 +22,12 @@ pub fn Turn.of(before: Game, move: Move) -> Turn? {
   Turn { before, move, grip, grips: regripped(before.grips, grip), outcome, after }
 }
 
-pub fn Turn.effort(self) -> Effort { total_effort(@grips, @before.crumb.pose) }
+// The obstacles that stopped the crumb.
+pub fn Turn.struck_stones(self) -> List<Vector> {
+  snag = @outcome.snag() else return []
+  paths = snag.morsels.map(morsel => @before.crumb.pose.path_of(morsel.offset, snag.motion))
+  @before.obstacles.value.filter(cell => paths.any(path => path.strikes(cell)))
+}
 
 // The haulers who were holding a piece that broke off.
 pub fn Turn.fallen(self) -> List<Hauler> {

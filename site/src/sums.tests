@@ -1,0 +1,44 @@
+import test_tabs { BrowserTab, css, wait }
+import ./playing { click, color_of, open_page, point, settle }
+
+with test_tabs
+
+fn totals(tab: BrowserTab) -> List<Text> { tab.texts(css(".amount")) }
+fn rows(tab: BrowserTab) -> List<Text> { tab.texts(css(".shares tbody tr")) }
+
+test "at the start everything cancels" {
+  tab = open_page()
+  expect totals(tab) == ["0", "0", "0"]
+  expect rows(tab) == [
+    "Bruno 5 left 0",
+    "Wren 3 left 3 ↺",
+    "Pip 2 left 2 ↻",
+    "Marge 5 right 0",
+    "Otto 3 right 3 ↻",
+    "Dot 2 right 2 ↺",
+  ]
+  expect tab.texts(css(".needs"))
+    == ["At a weight of 23, a twist of 10 turns it. Failing that, a pull of 2 slides it."]
+}
+
+test "the sums follow a preview, and then turn with the crumb" {
+  tab = open_page()
+  tab.click("Bruno")
+  point(tab, 3.0, 3.4)
+  expect totals(tab) == ["5 right", "5 up", "10 ↻"] and rows(tab)[0] == "Bruno 5 up 10 ↻"
+
+  click(tab, 3.0, 3.4)
+  settle()
+  expect totals(tab) == ["5 right", "5 down", "10 ↻"]
+  expect rows(tab)[0] == "Bruno 5 right 10 ↻" and rows(tab)[3] == "Marge 5 down 0"
+}
+
+test "a preview shows where the crumb would land" {
+  tab = open_page()
+  tab.click("Wren")
+  grass = color_of(tab, 7.0, 2.0)
+  point(tab, 3.0, 2.4)
+  wait(400ms)
+  landing = color_of(tab, 7.0, 2.0)
+  expect grass.b < 0x80 and (landing.r, landing.g, landing.b) == (0xdc, 0xeb, 0xb4)
+}
