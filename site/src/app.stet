@@ -16,7 +16,7 @@ view Page() {
       <Prompt/>
       <Sums
         title={if hand.preview is none { "All the pulls, added up" } else { "If you do that" }}
-        grips={hand.preview?.grips else session.game.grips}
+        grips={hand.preview?.grips else session.playing?.grips else session.game.grips}
         crumb={session.game.crumb}
         layout={board.layout}
       />

@@ -2,7 +2,8 @@
 import browser
 import ./picture/layout { Layout, Point }
 import ./picture/picture { paint_scene }
-import ./picture/scene { scene_of }
+import ./picture/scene { Scene, scene_of }
+import ./picture/playback { scene_during }
 import ./hand
 import ./session
 import ./picture/targets { Target, target_at }
@@ -46,7 +47,15 @@ fn paint_frames(canvas: HTMLCanvasElement) {
     pen.reset_transform()
     pen.draw_image(backdrop, 0, 0)
     pen.scale(scale, scale)
-    paint_scene(pen, @layout, scene_of(session.game), hand.offer, now / 1000.0)
+    seconds = if session.prefers_stillness() { 0.0 } else { now / 1000.0 }
+    paint_scene(pen, @layout, current_scene(), hand.offer, seconds)
+  }
+}
+
+fn current_scene() -> Scene {
+  match session.playing {
+    some(turn) => scene_during(turn, session.progress)
+    none => scene_of(session.game)
   }
 }
 

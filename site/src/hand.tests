@@ -1,4 +1,4 @@
-import test_tabs { BrowserTab, css }
+import test_tabs { BrowserTab, css, wait }
 import ./playing { click, crumb_map, open_page, pixel_of, point, settle, tap }
 
 with test_tabs
@@ -69,4 +69,24 @@ test "a touch that's interrupted doesn't confirm a move" {
   tab.cancel_touch()
   tap(tab, 1.0, 8.0)
   expect middle_row(tab) == untouched
+}
+
+test "nothing can be chosen while a heave plays out, so a double click makes one move" {
+  tab = open_page()
+  click(tab, 3.0, 3.0)
+  click(tab, 3.0, 2.4)
+  click(tab, 3.0, 2.4)
+  click(tab, 3.0, 4.0)
+  click(tab, 3.0, 4.6)
+  expect tab.is_disabled("Bruno") and tab.is_visible("Wren pulls up. Heave!")
+  expect middle_row(tab) == slid_east and tab.count(css(".story li")) == 1
+}
+
+test "someone who prefers less motion gets the result at once" {
+  tab = open_page()
+  tab.set_reduced_motion(true)
+  click(tab, 3.0, 3.0)
+  click(tab, 3.0, 2.4)
+  wait(600ms)
+  expect tab.is_visible("Poppy's turn")
 }

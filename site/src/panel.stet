@@ -21,7 +21,9 @@ pub view Prompt() {
 }
 
 view Advice() {
-  if hand.preview is some(turn) {
+  if session.playing is some(turn) {
+    {describe_move(turn, board.layout)} " Heave!"
+  } else if hand.preview is some(turn) {
     <Telling turn={turn}/>
   } else if hand.chosen is some(hauler) {
     if session.game.grip_of(hauler) is none {

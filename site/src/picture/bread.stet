@@ -5,7 +5,7 @@ import ../rules/crumb { Crumb, Morsel }
 import ../rules/grid { Direction, Vector }
 import ./brush { Pen, disc, fill, lump, oval, placed, scatter, stroke }
 import ./layout { Layout, Point, angle_of, cell_size }
-import ./scene { Stance }
+import ./scene { Burst, Stance }
 
 const crust = "#a8621f"
 const dough = "#f6d58d"
@@ -117,4 +117,13 @@ pub fn paint_piece(pen: Pen, at: Point, weight: Int, seed: Int) {
   lump(pen, at, 32.0, seed, dough)
   stroke(pen, crust, 5.0)
   placed(pen, at, () => paint_chips(pen, weight, seed), scale: 0.9)
+}
+
+pub fn paint_burst(pen: Pen, layout: Layout, burst: Burst) {
+  for bit in 0..burst.count {
+    flight = Point.polar(scatter(bit, 1) * tau, (40.0 + scatter(bit, 2) * 110.0) * burst.age.sqrt())
+    at = layout.place(burst.at) + flight.shifted(0.0, -40.0 * (burst.age * pi).sin())
+    lump(pen, at, (6.0 + scatter(bit, 3) * 9.0) * (1.0 - burst.age), bit, dough)
+    stroke(pen, crust, 3.0 * (1.0 - burst.age))
+  }
 }

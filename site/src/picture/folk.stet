@@ -33,10 +33,16 @@ pub fn paint_hauler(pen: Pen, layout: Layout, figure: Figure, seconds: F64) {
   scale = 0.78 + 0.07 * F64(figure.hauler.strength)
 
   oval(pen, at.shifted(0.0, 33.0 * scale), 27.0 * scale, 9.0 * scale, brush.shadow)
-  placed(pen, at, angle: way.x * (0.2 + stride * 0.03), scale: scale, paint: () => {
-    paint_body(pen, figure.hauler, stride)
-    paint_head(pen, figure, way)
-  })
+  placed(
+    pen,
+    at.shifted(0.0, -70.0 * figure.leap),
+    angle: way.x * (0.2 + stride * 0.03),
+    scale: scale,
+    paint: () => {
+      paint_body(pen, figure.hauler, stride)
+      paint_head(pen, figure, way)
+    },
+  )
 
   if figure.is_resting { paint_snores(pen, at, seconds) }
 }

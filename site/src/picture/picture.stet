@@ -1,6 +1,6 @@
 // Paints everything that moves, from the ground up.
 import browser
-import ./bread { paint_crumb, paint_piece }
+import ./bread { paint_burst, paint_crumb, paint_piece }
 import ./brush { Pen }
 import ./folk { paint_hauler, paint_peg, paint_pull }
 import ./forecast { paint_forecast, paint_landing, paint_turned_pulls }
@@ -32,6 +32,7 @@ pub fn paint_scene(pen: Pen, layout: Layout, scene: Scene, offer: Offer, seconds
 
   if offer.preview is some(turn) { paint_turned_pulls(pen, layout, turn) }
   paint_figures(pen, layout, with_preview(scene, offer.preview), seconds)
+  for burst in scene.bursts { paint_burst(pen, layout, burst) }
   if offer.preview is some(turn) { paint_forecast(pen, layout, turn) }
   for marker in offer.markers {
     paint_marker(pen, layout, marker, offer.preview?.move == marker.move)

@@ -12,9 +12,25 @@ pub data Stance { raisin: Point, angle: F64 }
 // A hauler's peg in the crumb, and the angle at which they pull.
 pub data Hold { peg: Point, angle: F64 }
 
-pub data Figure { hauler: Hauler, at: Point, hold: Hold? = none, is_resting: Bool = false }
+// `leap` is how high they are off the ground, from 0 to 1.
+pub data Figure {
+  hauler: Hauler,
+  at: Point,
+  hold: Hold? = none,
+  leap: F64 = 0.0,
+  is_resting: Bool = false,
+}
 
-pub data Scene { crumb: Crumb, stance: Stance, pieces: List<Piece>, figures: List<Figure> }
+// A shower of bits, whose age runs from 0 to 1.
+pub data Burst { at: Point, age: F64, count: Int }
+
+pub data Scene {
+  crumb: Crumb,
+  stance: Stance,
+  pieces: List<Piece>,
+  figures: List<Figure>,
+  bursts: List<Burst> = [],
+}
 
 pub fn Stance.of(pose: Pose) -> Stance {
   Stance { raisin: Point.of(pose.raisin), angle: angle_of(pose.facing) }
