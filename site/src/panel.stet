@@ -8,10 +8,12 @@ import ./words { describe_move, describe_outcome }
 
 pub view Prompt() {
   live village = session.game.to_move()
+  live is_yours = session.contest.rival is not none and @village == :bluebell
+  live heading = if @is_yours { "Your turn" } else { "{@village.title}'s turn" }
 
   <section class="prompt {@village.name}">
     <div role="status">
-      <h2>"{@village.title}'s turn"</h2>
+      <h2>{@heading}</h2>
       <p><Advice/></p>
     </div>
     <div class="crew">
@@ -23,6 +25,8 @@ pub view Prompt() {
 view Advice() {
   if session.playing is some(turn) {
     {describe_move(turn, board.layout)} " Heave!"
+  } else if session.is_thinking {
+    "Poppy's haulers are putting their heads together…"
   } else if hand.preview is some(turn) {
     <Telling turn={turn}/>
   } else if hand.chosen is some(hauler) {

@@ -1,9 +1,16 @@
 // Steps and questions that the page tests share. They find cells by their own arithmetic, so they
 // check the picture's too.
-import test_tabs { BrowserTab, TestColor, css, open_tab, wait }
+import json
+import test_tabs { BrowserTab, TestColor, css, open_blank_tab, wait }
+import ./rules/contest { Contest }
 
-pub fn open_page() -> BrowserTab {
-  tab = open_tab("/")
+// Opens the page as if this had been saved. By default it's a new game between two people.
+pub fn open_page(contest: Contest = Contest {}) -> BrowserTab { open_saved(json.encode(contest)) }
+
+pub fn open_saved(text: Str?) -> BrowserTab {
+  tab = open_blank_tab()
+  tab.store(:local, "contest", text)
+  tab.visit("/")
   tab.set_frame_rate(5)
   wait(400ms)
   tab

@@ -1,11 +1,16 @@
 // The game that's being played.
+import storage
+import worker
+import ./rules/opponent { Level, choose_move }
 import ./rules/contest { Contest }
 import ./rules/game { Game, Move }
 import ./rules/turn { Turn }
 
 const turn_milliseconds = 1400.0
 
-pub var contest = Contest {}
+// Each tab plays its own game, and the one that moved last is there when the page is next opened.
+live saved = storage.slot("contest", Contest { rival: :dozy })
+pub var contest = @saved.value.mended()
 
 // The turn that's playing out on the meadow, and how far it has got, from 0 to 1.
 pub var playing: Turn? = none
@@ -16,7 +21,8 @@ pub live turns = @contest.turns()
 pub live game = @turns.last()?.after else Game(@contest.meadow)
 
 // Whether a person can make a move now.
-pub live is_waiting = @playing is none and not @game.is_over()
+pub live is_waiting = @playing is none and not @game.is_over() and not @contest.is_rivals_turn()
+pub live is_thinking = @playing is none and not @game.is_over() and @contest.is_rivals_turn()
 
 pub fn prefers_stillness() -> Bool { Window.matches_media("(prefers-reduced-motion: reduce)") }
 
@@ -31,6 +37,29 @@ pub action play(move: Move) {
     @progress = if prefers_stillness() { 1.0 } else { min((now - start) / turn_milliseconds, 1.0) }
   }
 
-  @contest.moves.push(move)
+  go_to(Contest { ..@contest, moves: @contest.moves + [move] })
+}
+
+fn go_to(contest: Contest) {
   @playing = none
+  @contest = contest
+  @saved.set(contest)
+}
+
+// The search runs on another core, so that the meadow keeps moving. If the worker's script can't
+// be loaded, it runs here instead.
+pub fn search(game: Game, level: Level) -> Move? {
+  seed = Random.below(1_000_000)
+  answer = await worker.run(() => choose_move(game, level, seed))
+  answer else choose_move(game, level, seed)
+}
+
+task take_rivals_turn {
+  run while @is_thinking
+  restart on @contest
+
+  // A pause lets the person take in their own move first.
+  await sleep(450ms)
+  move = await search(@game, @contest.rival else return)
+  play(move else panic("the game isn't over, but there's no move"))
 }

@@ -1,9 +1,13 @@
 // A game as it's set up and as it has been played so far. Everything else follows from this.
+import json { Json }
 import ./game { Game, Move }
 import ./meadow { Meadow }
+import ./opponent { Level }
 import ./turn { Turn }
 
-pub data Contest { meadow: Meadow = :picnic, moves: List<Move> = [] }
+// The page plays Poppy at the `rival` level. With no rival, two people take turns.
+pub data Contest { meadow: Meadow = :picnic, rival: Level? = none, moves: List<Move> = [] }
+pub Contest is Json
 
 // The turns so far, up to the first move that isn't allowed.
 pub fn Contest.turns(self) -> List<Turn> {
@@ -17,3 +21,10 @@ pub fn Contest.turns(self) -> List<Turn> {
 
   turns
 }
+
+// What's been saved may have been edited, so only the moves that can be played are kept.
+pub fn Contest.mended(self) -> Contest {
+  Contest { ..self, moves: @turns().map(turn => turn.move) }
+}
+
+pub fn Contest.is_rivals_turn(self) -> Bool { @rival is not none and @moves.size % 2 == 1 }

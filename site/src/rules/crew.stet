@@ -1,4 +1,5 @@
 // The two villages, their haulers, and how each hauler holds the crumb.
+import json { Json }
 import ./crumb { Handhold }
 import ./grid { Direction }
 
@@ -16,6 +17,8 @@ pub table Hauler | title: Str | village: Village | strength: Int {
   otto           | "Otto"     | :poppy           | 3
   dot            | "Dot"      | :poppy           | 2
 }
+
+pub Hauler is Json
 
 // Like the handhold, `pull` is in the crumb's own frame, so it turns when the crumb does.
 pub data Grip { hauler: Hauler, handhold: Handhold, pull: Direction }

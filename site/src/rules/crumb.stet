@@ -1,4 +1,5 @@
 // The crumb's shape: its squares, its handholds, and the corners that can break off.
+import json { Json }
 import ./grid { Direction, Vector }
 import ./motion { Pose }
 
@@ -12,6 +13,7 @@ pub data Piece { cell: Vector, weight: Weight }
 
 // A bare side of the square at `offset`.
 pub data Handhold { offset: Vector, side: Direction }
+pub Handhold is Json
 
 pub data Crumb { pose: Pose, morsels: List<Morsel> }
 

@@ -1,4 +1,5 @@
 // A game: whose turn it is, which moves they have, and who wins.
+import json { Json }
 import ./crew { Grip, Hauler, Village }
 import ./crumb { Crumb, Handhold, Piece, lies_clear }
 import ./effort { Effort, total_effort }
@@ -12,6 +13,8 @@ pub const rounds = 15
 // A hauler who grabs a handhold pulls straight out from it. An aim is by the meadow's compass.
 pub type Change = grab(Handhold) | aim(Direction)
 pub data Move { hauler: Hauler, change: Change }
+pub Change is Json
+pub Move is Json
 
 pub data IllegalMove {}
 

@@ -1,7 +1,10 @@
 // The whole-number geometry that the rules are written in. x grows eastward and y southward.
+import json { Json }
 
 // A cell of the meadow, the way from one cell to another, or a force.
 pub data Vector { x: Int = 0, y: Int = 0 }
+
+pub Vector is Json
 
 pub type Spin = clockwise | counterclockwise
 
@@ -11,6 +14,8 @@ pub table Direction | step: Vector {
   west              | Vector { x: -1 }
   north             | Vector { y: -1 }
 }
+
+pub Direction is Json
 
 pub fn Vector.plus(self, other: Vector) -> Vector { Vector { x: @x + other.x, y: @y + other.y } }
 pub fn Vector.minus(self, other: Vector) -> Vector { Vector { x: @x - other.x, y: @y - other.y } }

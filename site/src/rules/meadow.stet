@@ -1,4 +1,5 @@
 // The meadows that a game can be played on.
+import json { Json }
 import ./crew { Village }
 import ./crumb { Crumb, Morsel }
 import ./grid { Vector }
@@ -15,6 +16,8 @@ pub table Meadow | title: Str    | blurb: Str {
   gate           | "Narrow Gate" | "This shard won't fit between the gateposts as it lies."
   rockery        | "The Rockery" | "A brittle flake, with pebbles all round."
 }
+
+pub Meadow is Json
 
 // An o is a pebble, @ is the raisin, and a digit is a square of the crumb and its weight. Each
 // crumb's weight is odd, so that there are no draws.

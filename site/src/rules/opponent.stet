@@ -1,5 +1,6 @@
 // The page's player. It tries moves by the game's own rules, so it sees each handhold's twist as
 // well as its pull, and sees where a turn would leave its rival's haulers pointing.
+import json { Json }
 import random
 import ./crew { Village }
 import ./game { Game, Move }
@@ -12,6 +13,8 @@ pub table Level | title: Str | depth: Int | attention: Int | blurb: Str {
   crafty        | "Crafty"   | 2          | 999            | "They think about your answer before they pull."
   cunning       | "Cunning"  | 4          | 999            | "They look four turns ahead, and set traps."
 }
+
+pub Level is Json
 
 const victory = 10_000
 const unbounded = 1_000_000

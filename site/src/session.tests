@@ -1,0 +1,53 @@
+import test_tabs { BrowserTab, becomes_true, css }
+import ./playing { click, crumb_map, open_page, open_saved, settle }
+
+with test_tabs
+
+fn pull_up_with_wren(tab: BrowserTab) {
+  tab.click("Wren")
+  click(tab, 3.0, 2.4)
+}
+
+fn gets_your_turn_in(tab: BrowserTab, round: Int) -> Bool {
+  becomes_true(10s, () => tab.is_visible("Round {round} of 15") and tab.is_visible("Your turn"))
+}
+
+test "on a first visit the page plays Poppy, and its haulers can't be borrowed" {
+  tab = open_saved(none)
+  expect tab.is_visible("Your turn")
+  pull_up_with_wren(tab)
+  expect becomes_true(3s, () => tab.is_visible("Poppy's turn"))
+  expect tab.is_disabled("Marge") and tab.is_disabled("Otto") and tab.is_disabled("Dot")
+  expect gets_your_turn_in(tab, 2) and tab.count(css(".story li")) == 2
+}
+
+test "a game goes on after a reload, even one in the middle of the page's turn" {
+  tab = open_page(Contest { rival: :cunning })
+  pull_up_with_wren(tab)
+  expect becomes_true(3s, () => tab.is_visible("Poppy's turn"))
+  tab.reload()
+  expect gets_your_turn_in(tab, 2)
+  expect tab.texts(css(".story li"))[1] == "Wren pulls up. The crumb slides toward Poppy."
+}
+
+test "a saved game is kept up to its first impossible move" {
+  wren = `{"hauler":"wren","change":{"aim":"north"}}`
+  tab = open_saved("\{\"moves\":[{wren},{wren}]}")
+  expect tab.is_visible("Poppy's turn") and crumb_map(tab, 4, 4) == ["....####.."]
+  tab.click("Marge")
+  click(tab, 8.4, 4.0)
+  settle()
+  expect tab.is_visible("Round 2 of 15")
+}
+
+test "a save that can't be read gives a new game" {
+  tab = open_saved("crumbs")
+  expect tab.is_visible("Your turn") and tab.is_visible("Round 1 of 15")
+}
+
+test "a game can be played when nothing can be saved" {
+  tab = open_page(Contest { rival: :dozy })
+  tab.set_storage_full(true)
+  pull_up_with_wren(tab)
+  expect gets_your_turn_in(tab, 2)
+}
