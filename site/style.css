@@ -34,6 +34,8 @@ body { background: var(--paper); color: var(--ink) }
 }
 
 .game > header { grid-column: 1 / -1; display: flex; align-items: center; gap: 0.4rem }
+.matchup { margin: 0 0.5rem; color: var(--faded-ink) }
+.game > header button { background: var(--cream); box-shadow: var(--lift) }
 aside { display: flex; flex-direction: column; gap: 0.7rem }
 h1 { margin: 0 auto 0 0; font-size: clamp(1.15rem, 4.6vw, 1.9rem); white-space: nowrap }
 
@@ -47,5 +49,6 @@ h1 { margin: 0 auto 0 0; font-size: clamp(1.15rem, 4.6vw, 1.9rem); white-space: 
 
 @media (orientation: portrait) {
   .game { grid-template: none / minmax(0, 1fr); align-content: start; gap: 0.5rem; padding: 0.5rem }
+  .matchup { display: none }
   .stage { width: min(100%, max(19rem, (100dvh - 15.5rem) * 1120 / 1700)) }
 }

@@ -1,3 +1,5 @@
+import icons { Icon }
+import ./setup { Setup }
 import ./board { Board }
 import ./hand
 import ./panel { Prompt, Story }
@@ -6,8 +8,19 @@ import ./session
 import ./sums { Sums }
 
 view Page() {
+  var is_setting_up = false
+
   <main class="game light">
-    <header><h1>"The Enormous Crumb"</h1></header>
+    <header>
+      <h1>"The Enormous Crumb"</h1>
+      <p class="matchup">
+        "{session.contest.meadow.title}, against {session.contest.rival?.title else "a friend"}"
+      </p>
+      <button aria-label="New game" on.click={@is_setting_up = true}>
+        <Icon name={icons.plus}/>
+        <span class="wide-only">"New game"</span>
+      </button>
+    </header>
     <div class="stage">
       <Scoreboard game={session.game}/>
       <Board/>
@@ -22,5 +35,6 @@ view Page() {
       />
       <Story/>
     </aside>
+    if @is_setting_up { <Setup on.close={@is_setting_up = false}/> }
   </main>
 }

@@ -1,6 +1,7 @@
 // The game that's being played.
 import storage
 import worker
+import ./rules/meadow { Meadow }
 import ./rules/opponent { Level, choose_move }
 import ./rules/contest { Contest }
 import ./rules/game { Game, Move }
@@ -38,6 +39,11 @@ pub action play(move: Move) {
   }
 
   go_to(Contest { ..@contest, moves: @contest.moves + [move] })
+}
+
+pub fn start(meadow: Meadow, rival: Level?) {
+  play.stop()
+  go_to(Contest { meadow, rival })
 }
 
 fn go_to(contest: Contest) {
