@@ -47,6 +47,23 @@ h1 { margin: 0 auto 0 0; font-size: clamp(1.15rem, 4.6vw, 1.9rem); white-space: 
 .board.wide { aspect-ratio: 1700 / 1120 }
 .board.tall { aspect-ratio: 1120 / 1700 }
 
+/* The card at the top of the panel, in the color of whoever is to move or has won. */
+
+.prompt {
+  display: grid;
+  gap: 0.5rem;
+  padding: 0.75rem 0.9rem 0.9rem;
+  border-radius: var(--radius);
+  border-top: 5px solid var(--village);
+  background: var(--cream);
+  box-shadow: var(--lift);
+}
+
+.prompt h2 { margin: 0; font-size: 1.3rem; color: var(--village-dark) }
+
+/* The longest preview has room, so the buttons don't jump about under the pointer. */
+.prompt [role="status"] p { min-height: 4lh; margin: 0.15rem 0 0; line-height: 1.3 }
+
 @media (orientation: portrait) {
   .game { grid-template: none / minmax(0, 1fr); align-content: start; gap: 0.5rem; padding: 0.5rem }
   .matchup { display: none }

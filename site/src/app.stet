@@ -1,6 +1,7 @@
 import icons { Icon }
 import ./setup { Setup }
 import ./board { Board }
+import ./ending { Ending }
 import ./hand
 import ./panel { Prompt, Story }
 import ./scoreboard { Scoreboard }
@@ -26,7 +27,7 @@ view Page() {
       <Board/>
     </div>
     <aside>
-      <Prompt/>
+      if session.game.winner() is some(winner) { <Ending winner={winner}/> } else { <Prompt/> }
       <Sums
         title={if hand.preview is none { "All the pulls, added up" } else { "If you do that" }}
         grips={hand.preview?.grips else session.playing?.grips else session.game.grips}

@@ -3,6 +3,8 @@ import storage
 import worker
 import ./rules/meadow { Meadow }
 import ./rules/opponent { Level, choose_move }
+import ./ribbons
+import ./rules/crew { Village }
 import ./rules/contest { Contest }
 import ./rules/game { Game, Move }
 import ./rules/turn { Turn }
@@ -39,6 +41,9 @@ pub action play(move: Move) {
   }
 
   go_to(Contest { ..@contest, moves: @contest.moves + [move] })
+  if @game.winner() == Village.bluebell and @contest.rival is some(level) {
+    ribbons.award(@contest.meadow, level)
+  }
 }
 
 pub fn start(meadow: Meadow, rival: Level?) {

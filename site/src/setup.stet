@@ -1,5 +1,7 @@
 // The dialog that starts a new game.
+import icons { Icon }
 import widgets/dialog
+import ./ribbons
 import ./hand
 import ./rules/meadow { Meadow }
 import ./rules/opponent { Level }
@@ -32,6 +34,9 @@ pub view Setup(on.close) {
             <Sketch field={choice}/>
             <b>{choice.title}</b>
             <small>{choice.blurb}</small>
+            if ribbons.best_on(choice) is some(level) {
+              <span class="ribbon"><Icon name={icons.award}/>"Beat {level.title}"</span>
+            }
           </label>
         }
       </fieldset>

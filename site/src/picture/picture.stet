@@ -8,6 +8,7 @@ import ./layout { Layout }
 import ./markers { paint_marker, paint_ring }
 import ./scene { Figure, Scene, figure_of }
 import ./targets { Marker }
+import ./weather { paint_confetti, paint_evening }
 import ../rules/crew { Hauler }
 import ../rules/turn { Turn }
 
@@ -20,6 +21,7 @@ pub data Offer {
 }
 
 pub fn paint_scene(pen: Pen, layout: Layout, scene: Scene, offer: Offer, seconds: F64) {
+  paint_evening(pen, layout, scene.dusk)
   if offer.preview is some(turn) { paint_landing(pen, layout, turn) }
   for i, piece in scene.pieces {
     paint_piece(pen, layout.place_cell(piece.cell), piece.weight, i)
@@ -31,19 +33,27 @@ pub fn paint_scene(pen: Pen, layout: Layout, scene: Scene, offer: Offer, seconds
   }
 
   if offer.preview is some(turn) { paint_turned_pulls(pen, layout, turn) }
-  paint_figures(pen, layout, with_preview(scene, offer.preview), seconds)
+  paint_figures(pen, layout, figures_of(scene, offer.preview, seconds), seconds)
   for burst in scene.bursts { paint_burst(pen, layout, burst) }
   if offer.preview is some(turn) { paint_forecast(pen, layout, turn) }
   for marker in offer.markers {
     paint_marker(pen, layout, marker, offer.preview?.move == marker.move)
   }
+
+  if scene.winner is some(winner) { paint_confetti(pen, layout, winner, seconds) }
 }
 
-// A hauler is shown where the move would put them.
-fn with_preview(scene: Scene, preview: Turn?) -> List<Figure> {
-  turn = preview else return scene.figures
-  mover = figure_of(turn.move.hauler, turn.grip, scene.stance)
-  scene.figures.map(figure => if figure.hauler == mover.hauler { mover } else { figure })
+// A hauler is shown where the move in view would put them, and the winners jump for joy.
+fn figures_of(scene: Scene, preview: Turn?, seconds: F64) -> List<Figure> {
+  scene.figures.map(figure => {
+    if preview is some(turn) and turn.move.hauler == figure.hauler {
+      figure_of(figure.hauler, turn.grip, scene.stance)
+    } else if scene.winner == figure.hauler.village {
+      Figure { ..figure, leap: (seconds * 5.0 + F64(Int(figure.hauler))).sin().abs() * 0.4 }
+    } else {
+      figure
+    }
+  })
 }
 
 fn paint_figures(pen: Pen, layout: Layout, figures: [Figure], seconds: F64) {

@@ -19,6 +19,7 @@ pub fn scene_during(turn: Turn, progress: F64) -> Scene {
     ..scene_of(if has_struck { turn.after } else { turn.before }),
     stance,
     figures: Hauler.all.map(hauler => figure_during(turn, hauler, stance, progress)),
+    winner: none,
     bursts: if has_struck { bursts_of(turn, part(progress, impact, 1.0)) } else { [] },
   }
 }

@@ -1,7 +1,7 @@
 // What there is to see at one moment, in the meadow's cells. Nothing here touches the canvas.
-import ../rules/crew { Grip, Hauler }
+import ../rules/crew { Grip, Hauler, Village }
 import ../rules/crumb { Crumb, Handhold, Piece }
-import ../rules/game { Game }
+import ../rules/game { Game, rounds }
 import ../rules/motion { Pose }
 import ./layout { Point, angle_of }
 import ./village { behind_barnyard }
@@ -30,6 +30,9 @@ pub data Scene {
   pieces: List<Piece>,
   figures: List<Figure>,
   bursts: List<Burst> = [],
+  // How much of the day has gone, from 0 to 1.
+  dusk: F64,
+  winner: Village?,
 }
 
 pub fn Stance.of(pose: Pose) -> Stance {
@@ -61,8 +64,9 @@ pub fn scene_of(game: Game) -> Scene {
   stance = Stance.of(game.crumb.pose)
   figures = Hauler.all.map(hauler => Figure {
     ..figure_of(hauler, game.grip_of(hauler), stance),
-    is_resting: game.is_resting(hauler),
+    is_resting: game.is_resting(hauler) and not game.is_over(),
   })
 
-  Scene { crumb: game.crumb, stance, pieces: game.pieces, figures }
+  dusk = F64(game.turns_taken) / F64(2 * rounds)
+  Scene { crumb: game.crumb, stance, pieces: game.pieces, figures, dusk, winner: game.winner() }
 }

@@ -1,0 +1,43 @@
+// Who won and why, and what to play next.
+import ./hand
+import ./rules/crew { Village }
+import ./rules/game { Game }
+import ./rules/opponent { Level }
+import ./session
+
+fn verdict(game: Game, winner: Village) -> Text {
+  score = "{game.share_of(winner)} to {game.share_of(winner.rival())}"
+  match game.delivered_to() {
+    none => "The sun sets, and {winner.title} has more on its side of the line: {score}."
+    some(village) if village == winner =>
+      "The crumb is in {winner.title}'s barnyard, and the feast is theirs by {score}."
+    some(village) =>
+      "{village.title} has the crumb, but {winner.title}'s pieces outweigh it, {score}."
+  }
+}
+
+pub view Ending(winner: Village) {
+  live contest = session.contest
+  live is_yours = @contest.rival is not none and winner == :bluebell
+  live harder = @contest.rival.map(level => Level.all.get(Int(level) + 1)) else none
+
+  fn start(rival: Level?) {
+    hand.clear()
+    session.start(@contest.meadow, rival)
+  }
+
+  <section class="prompt ending {winner.name}">
+    <div role="status">
+      <h2>
+        if @is_yours { "You win!" } else { "{winner.title} wins!" }
+      </h2>
+      <p>{verdict(session.game, winner)}</p>
+    </div>
+    <div class="row">
+      if @is_yours and @harder is some(level) {
+        <button class="primary" on.click={start(level)}>"Take on {level.title}"</button>
+      }
+      <button on.click={start(@contest.rival)}>"Play again"</button>
+    </div>
+  </section>
+}

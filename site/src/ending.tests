@@ -1,0 +1,86 @@
+import test_tabs { BrowserTab, becomes_true, css }
+import ./playing { click, open_page, settle }
+import ./rules/contest { Contest }
+import ./rules/crew { Hauler }
+import ./rules/game { Move }
+import ./rules/grid { Direction }
+import ./rules/opponent { choose_move }
+
+with test_tabs
+
+fn aim(hauler: Hauler, direction: Direction) -> Move { Move { hauler, change: :aim(direction) } }
+
+// Poppy has been pulling the wrong way, and one more heave will reach Bluebell's barnyard.
+fn nearly_home(rival: Level?) -> Contest {
+  moves: List<Move> = [
+    aim(:pip, :north),
+    aim(:marge, :west),
+    aim(:wren, :south),
+    aim(:otto, :west),
+    aim(:pip, :west),
+    aim(:dot, :west),
+  ]
+
+  Contest { meadow: :picnic, rival, moves }
+}
+
+fn haul_it_home(tab: BrowserTab) {
+  tab.click("Wren")
+  click(tab, -0.6, 3.0)
+  settle()
+}
+
+test "a win earns a ribbon that lasts, and the offer of a harder rival" {
+  tab = open_page(nearly_home(:hasty))
+  haul_it_home(tab)
+  expect tab.is_visible("You win!")
+  expect tab.is_visible("The crumb is in Bluebell's barnyard, and the feast is theirs by 23 to 0.")
+
+  tab.click("Take on Crafty")
+  expect tab.texts(css(".matchup")) == ["Picnic Lawn, against Crafty"]
+    and tab.is_visible("Your turn")
+  tab.reload()
+  tab.click("New game")
+  expect tab.texts(css(".ribbon")) == ["Beat Hasty"]
+  expect tab.count(css(".choice:has(.ribbon)"), showing: "Picnic Lawn") == 1
+}
+
+test "beating a friend earns no ribbon" {
+  tab = open_page(nearly_home(none))
+  haul_it_home(tab)
+  expect tab.is_visible("Bluebell wins!")
+  tab.click("Play again")
+  expect tab.texts(css(".share")) == ["Bluebell 12", "Poppy 11"]
+  tab.click("New game")
+  expect tab.count(css(".ribbon")) == 0
+}
+
+test "losing to the page earns no ribbon" {
+  moves: List<Move> = [aim(:pip, :east), aim(:dot, :north), aim(:wren, :east)]
+  tab = open_page(Contest { rival: :hasty, moves })
+  expect becomes_true(5s, () => tab.is_visible("Poppy wins!"))
+  expect tab.texts(css(".ending button")) == ["Play again"]
+  tab.click("New game")
+  expect tab.count(css(".ribbon")) == 0
+}
+
+test "at sunset the crumb and its pieces are weighed where they lie" {
+  var contest = Contest { meadow: :rockery }, game = Game(:rockery)
+  while choose_move(game, :hasty, contest.moves.size) is some(move) {
+    contest.moves.push(move)
+    _ = game.play(move)
+  }
+
+  var west = game.pieces.filter(piece => piece.cell.x <= 5).sum(piece => piece.weight)
+  for morsel in game.crumb.morsels {
+    if game.crumb.pose.cell_of(morsel.offset).x <= 5 { west += morsel.weight }
+  }
+
+  expect contest.moves.size == 30 and not game.pieces.is_empty()
+  (winner, most) = if west > 10 { ("Bluebell", west) } else { ("Poppy", 21 - west) }
+  tab = open_page(contest)
+  expect tab.texts(css(".share")) == ["Bluebell {west}", "Poppy {21 - west}"]
+  expect tab.texts(css(".ending p"))
+    == ["The sun sets, and {winner} has more on its side of the line: {most} to {21 - most}."]
+  expect tab.is_visible("Round 15 of 15")
+}
