@@ -38,6 +38,7 @@ pub view Ending(winner: Village) {
         <button class="primary" on.click={start(level)}>"Take on {level.title}"</button>
       }
       <button on.click={start(@contest.rival)}>"Play again"</button>
+      if not @is_yours { <button on.click={hand.undo()}>"Undo"</button> }
     </div>
   </section>
 }

@@ -59,7 +59,7 @@ test "losing to the page earns no ribbon" {
   moves: List<Move> = [aim(:pip, :east), aim(:dot, :north), aim(:wren, :east)]
   tab = open_page(Contest { rival: :hasty, moves })
   expect becomes_true(5s, () => tab.is_visible("Poppy wins!"))
-  expect tab.texts(css(".ending button")) == ["Play again"]
+  expect tab.texts(css(".ending button")) == ["Play again", "Undo"]
   tab.click("New game")
   expect tab.count(css(".ribbon")) == 0
 }

@@ -30,6 +30,7 @@ pub fn choose(hauler: Hauler) {
 }
 
 pub fn clear() {
+  hint.stop()
   @chosen = none
   @planned = none
   @pointed = none
@@ -39,6 +40,30 @@ pub fn clear() {
 fn play(move: Move) {
   clear()
   session.play(move)
+}
+
+// What's planned takes the place of whatever the pointer happens to be resting on.
+fn plan(move: Move) {
+  @chosen = move.hauler
+  @planned = move
+  @pointed = none
+}
+
+pub fn confirm() {
+  if @preview is some(turn) { play(turn.move) }
+}
+
+pub fn undo() {
+  clear()
+  session.undo()
+}
+
+pub action hint() {
+  skip if running
+
+  if not session.is_waiting { return }
+  move = await session.search(session.game, :cunning)
+  plan(move else return)
 }
 
 pub fn point_at(target: Target?) {
@@ -64,7 +89,7 @@ pub fn release(target: Target?, is_touch: Bool) {
   some(:move(move)) = target else return
   is_drag = start == Target.hauler(move.hauler)
   if start != target and not is_drag { return }
-  if is_touch and @planned != move { @planned = move } else { play(move) }
+  if is_touch and @planned != move { plan(move) } else { play(move) }
 }
 
 pub fn cancel_press() {

@@ -7,3 +7,7 @@
 .story { display: grid; gap: 0.4rem; margin: 0; padding: 0; list-style: none; font-size: 0.85rem; line-height: 1.3 }
 .story li { margin: 0; padding-left: 0.6rem; border-left: 4px solid var(--village) }
 .story li + li { color: var(--faded-ink) }
+
+.controls { display: flex; gap: 0.3rem }
+.controls button { padding-inline: 0.55rem }
+.controls .primary { flex: 1 }

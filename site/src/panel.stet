@@ -19,6 +19,24 @@ pub view Prompt() {
     <div class="crew">
       for hauler in @village.haulers() { <HaulerButton hauler={hauler}/> }
     </div>
+    <div class="controls">
+      <button disabled={not session.can_undo} on.click={hand.undo()}>"Undo"</button>
+      <button
+        disabled={not session.is_waiting}
+        aria-busy={hand.hint.running}
+        on.click={hand.hint()}
+      >
+        "Hint"
+      </button>
+      <button
+        id="heave"
+        class="primary"
+        aria-disabled={hand.preview is none}
+        on.click={hand.confirm()}
+      >
+        "Heave!"
+      </button>
+    </div>
   </section>
 }
 

@@ -32,3 +32,23 @@ test "a hauler who has just moved is resting in the next round" {
   expect tab.is_disabled("Wren") and tab.has_text("Wren", "resting") and tab.is_enabled("Pip")
   expect tab.texts(css(".story li"))[0] == "Marge pulls left. The crumb slides toward Bluebell."
 }
+
+test "a hint is only shown, until Heave makes the very move that it describes" {
+  tab = open_page()
+  tab.click("Hint")
+  settle()
+  hinted = advice(tab)
+  expect hinted.contains("The crumb") and tab.count(css(".story li")) == 0
+  tab.click("Heave!")
+  settle()
+  expect tab.texts(css(".story li")) == [hinted]
+}
+
+test "Heave does nothing until a move is shown" {
+  tab = open_page()
+  tab.click("Wren")
+  expect tab.attribute("Heave!", "aria-disabled") == "true"
+  tab.press_in("Heave!", "enter")
+  settle()
+  expect tab.is_visible("Bluebell's turn")
+}

@@ -27,6 +27,8 @@ pub live game = @turns.last()?.after else Game(@contest.meadow)
 pub live is_waiting = @playing is none and not @game.is_over() and not @contest.is_rivals_turn()
 pub live is_thinking = @playing is none and not @game.is_over() and @contest.is_rivals_turn()
 
+pub live can_undo = @playing is not none or not @contest.moves.is_empty()
+
 pub fn prefers_stillness() -> Bool { Window.matches_media("(prefers-reduced-motion: reduce)") }
 
 pub action play(move: Move) {
@@ -40,7 +42,7 @@ pub action play(move: Move) {
     @progress = if prefers_stillness() { 1.0 } else { min((now - start) / turn_milliseconds, 1.0) }
   }
 
-  go_to(Contest { ..@contest, moves: @contest.moves + [move] })
+  go_to(@contest.with_move(move))
   if @game.winner() == Village.bluebell and @contest.rival is some(level) {
     ribbons.award(@contest.meadow, level)
   }
@@ -49,6 +51,12 @@ pub action play(move: Move) {
 pub fn start(meadow: Meadow, rival: Level?) {
   play.stop()
   go_to(Contest { meadow, rival })
+}
+
+// A turn that's still playing out counts as made, so that it's the one that's taken back.
+pub fn undo() {
+  play.stop()
+  go_to((if @playing is some(turn) { @contest.with_move(turn.move) } else { @contest }).undone())
 }
 
 fn go_to(contest: Contest) {

@@ -1,4 +1,4 @@
-import test_tabs { BrowserTab, becomes_true, css }
+import test_tabs { BrowserTab, becomes_true, css, wait }
 import ./playing { click, crumb_map, open_page, open_saved, settle }
 
 with test_tabs
@@ -50,4 +50,34 @@ test "a game can be played when nothing can be saved" {
   tab.set_storage_full(true)
   pull_up_with_wren(tab)
   expect gets_your_turn_in(tab, 2)
+}
+
+test "Undo takes back the page's answer along with your move" {
+  tab = open_page(Contest { rival: :hasty })
+  expect tab.is_disabled("Undo")
+  pull_up_with_wren(tab)
+  expect gets_your_turn_in(tab, 2)
+  tab.click("Undo")
+  expect tab.is_visible("Round 1 of 15") and tab.is_enabled("Wren") and tab.is_disabled("Undo")
+}
+
+test "Undo works during your heave, the page's thinking, and the page's heave" {
+  tab = open_page(Contest { rival: :hasty })
+  pull_up_with_wren(tab)
+  wait(each(600ms, 1800ms, 2800ms))
+  tab.click("Undo")
+  wait(4s)
+  expect tab.is_visible("Your turn") and tab.count(css(".story li")) == 0
+  expect crumb_map(tab, 4, 4) == ["...####..."]
+}
+
+test "between friends, Undo takes back one move" {
+  tab = open_page()
+  pull_up_with_wren(tab)
+  settle()
+  tab.click("Marge")
+  click(tab, 8.4, 4.0)
+  settle()
+  tab.click("Undo")
+  expect tab.is_visible("Poppy's turn") and tab.count(css(".story li")) == 1
 }

@@ -28,3 +28,13 @@ pub fn Contest.mended(self) -> Contest {
 }
 
 pub fn Contest.is_rivals_turn(self) -> Bool { @rival is not none and @moves.size % 2 == 1 }
+
+pub fn Contest.with_move(self, move: Move) -> Contest { Contest { ..self, moves: @moves + [move] } }
+
+// Takes back a person's latest move, and the page's answer to it.
+pub fn Contest.undone(self) -> Contest {
+  var earlier = copy self
+  _ = earlier.moves.pop()
+  if earlier.is_rivals_turn() { _ = earlier.moves.pop() }
+  earlier
+}
