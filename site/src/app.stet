@@ -3,25 +3,20 @@ import ./setup { Setup }
 import ./board { Board }
 import ./ending { Ending }
 import ./hand
+import ./help { Help }
+import ./keys
 import ./panel { Prompt, Story }
 import ./scoreboard { Scoreboard }
 import ./session
 import ./sums { Sums }
 
-view Page() {
-  var is_setting_up = false
+type Overlay = setup | help
 
-  <main class="game light">
-    <header>
-      <h1>"The Enormous Crumb"</h1>
-      <p class="matchup">
-        "{session.contest.meadow.title}, against {session.contest.rival?.title else "a friend"}"
-      </p>
-      <button aria-label="New game" on.click={@is_setting_up = true}>
-        <Icon name={icons.plus}/>
-        <span class="wide-only">"New game"</span>
-      </button>
-    </header>
+view Page() {
+  var overlay: Overlay? = none
+
+  <main class="game light" on.keydown={keys.press(event)}>
+    <Masthead on.open={@overlay = value}/>
     <div class="stage">
       <Scoreboard game={session.game}/>
       <Board/>
@@ -36,6 +31,24 @@ view Page() {
       />
       <Story/>
     </aside>
-    if @is_setting_up { <Setup on.close={@is_setting_up = false}/> }
+    if @overlay == Overlay.setup { <Setup on.close={@overlay = none}/> }
+    if @overlay == Overlay.help { <Help on.close={@overlay = none}/> }
   </main>
+}
+
+view Masthead(on.open: Overlay) {
+  live rival = session.contest.rival?.title else "a friend"
+
+  <header>
+    <h1>"The Enormous Crumb"</h1>
+    <p class="matchup">"{session.contest.meadow.title}, against {@rival}"</p>
+    <button aria-label="How to play" on.click={on.open(:help)}>
+      <Icon name={icons.book_open}/>
+      <span class="wide-only">"How to play"</span>
+    </button>
+    <button aria-label="New game" on.click={on.open(:setup)}>
+      <Icon name={icons.plus}/>
+      <span class="wide-only">"New game"</span>
+    </button>
+  </header>
 }

@@ -3,6 +3,7 @@ import ./picture/picture { Offer }
 import ./picture/targets { Marker, Target, markers_of }
 import ./rules/crew { Hauler }
 import ./rules/game { Move }
+import ./rules/grid { Direction }
 import ./rules/turn { Turn }
 import ./session
 
@@ -47,6 +48,23 @@ fn plan(move: Move) {
   @chosen = move.hauler
   @planned = move
   @pointed = none
+}
+
+pub fn aim(direction: Direction) {
+  move = Move { hauler: @chosen else return, change: :aim(direction) }
+  if @markers.any(marker => marker.move == move) { plan(move) }
+}
+
+// Steps through the chosen hauler's moves: first the aims, and then clockwise round the crumb.
+pub fn browse(step: Int) {
+  if @chosen is none { choose(@usable.first() else return) }
+  if @markers.is_empty() { return }
+  place = match @markers.find_where(marker => marker.move == @considered) {
+    some(current) => current + step
+    none => min(step, 0)
+  }
+
+  plan(@markers[place.floor_mod(@markers.size)].move)
 }
 
 pub fn confirm() {

@@ -1,4 +1,5 @@
 // The panel beside the meadow, which says what's happening and has the controls for a move.
+import icons { Icon }
 import ./board
 import ./hand
 import ./rules/crew { Hauler }
@@ -27,6 +28,16 @@ pub view Prompt() {
         on.click={hand.hint()}
       >
         "Hint"
+      </button>
+      <button
+        aria-label="Previous move"
+        disabled={not session.is_waiting}
+        on.click={hand.browse(-1)}
+      >
+        <Icon name={icons.chevron_left}/>
+      </button>
+      <button aria-label="Next move" disabled={not session.is_waiting} on.click={hand.browse(1)}>
+        <Icon name={icons.chevron_right}/>
       </button>
       <button
         id="heave"

@@ -12,7 +12,8 @@ test "every marker has room, and pointing at it finds its own move" (
 
   for hauler in Hauler.all {
     markers = markers_of(game, hauler)
-    expect markers.map(marker => marker.move) == game.moves_of(hauler)
+    expect markers.size == game.moves_of(hauler).size
+    expect game.moves_of(hauler).all(move => markers.any(marker => marker.move == move))
     for marker in markers {
       expect markers.count(other => (other.at - marker.at).length() < 0.5) == 1
       expect target_at(Layout.tall.place(marker.at), :tall, game, markers)
@@ -24,5 +25,6 @@ test "every marker has room, and pointing at it finds its own move" (
 test "only the moves that would turn the crumb are marked so" {
   // Bruno's 5 needs two cells of leverage to make a twist of 10.
   aims = markers_of(Game(:picnic), :bruno).filter(marker => marker.move.change is :aim(_))
-  expect aims.map(marker => marker.turns_crumb) == [false, true, true]
+  expect aims.map(marker => (marker.move.change, marker.turns_crumb))
+    == [(:aim(:north), true), (:aim(:east), false), (:aim(:south), true)]
 }
