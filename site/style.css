@@ -59,13 +59,23 @@ h1 { margin: 0 auto 0 0; font-size: clamp(1.15rem, 4.6vw, 1.9rem); white-space: 
   box-shadow: var(--lift);
 }
 
-.prompt h2 { margin: 0; font-size: 1.3rem; color: var(--village-dark) }
+.prompt h2 { margin: 0; font-size: 1.2rem; color: var(--village-dark) }
 
 /* The longest preview has room, so the buttons don't jump about under the pointer. */
 .prompt [role="status"] p { min-height: 4lh; margin: 0.15rem 0 0; line-height: 1.3 }
 
+/* A phone on its side has no height to spare, so the meadow stays in view as the panel scrolls. */
+@media (orientation: landscape) and (max-height: 32rem) {
+  .game { grid-template-columns: minmax(0, 1fr) 18.5rem; gap: 0.4rem 0.75rem; padding: 0.4rem 0.75rem }
+  .stage { position: sticky; top: 0.25rem; width: min(100%, (100dvh - 6rem) * 1700 / 1120) }
+  h1 { font-size: 1.15rem }
+}
+
 @media (orientation: portrait) {
   .game { grid-template: none / minmax(0, 1fr); align-content: start; gap: 0.5rem; padding: 0.5rem }
   .matchup { display: none }
-  .stage { width: min(100%, max(19rem, (100dvh - 15.5rem) * 1120 / 1700)) }
+  .prompt { gap: 0.35rem; padding: 0.35rem 0.7rem 0.6rem }
+  .prompt h2 { font-size: 1.05rem }
+  .prompt [role="status"] p { min-height: 3lh; font-size: 0.85rem }
+  .stage { width: min(100%, max(20rem, (100dvh - 18rem) * 1120 / 1700)) }
 }

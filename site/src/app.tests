@@ -29,3 +29,11 @@ test "the crumb, the pebbles and the haulers are drawn where the map has them" {
   expect (pebble.r, pebble.g, pebble.b) == (0x8c, 0x94, 0xa1)
   expect bruno.b > 200 > bruno.r and marge.r > 200 > marge.b
 }
+
+test "on a phone, the whole meadow and the Heave button are in view together" {
+  tab = open_page()
+  tab.resize(390, 844)
+  wait(400ms)
+  heave = tab.bounding_box("Heave!")
+  expect heave.y + heave.height <= 844.0 and tab.bounding_box(css("canvas")).width > 340.0
+}

@@ -14,7 +14,7 @@ pub var layout = layout_for_window()
 
 fn layout_for_window() -> Layout {
   (width, height) = Window.size()
-  if width < height { :tall } else { :wide }
+  if width <= height { :tall } else { :wide }
 }
 
 task follow_window {

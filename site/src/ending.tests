@@ -38,7 +38,7 @@ test "a win earns a ribbon that lasts, and the offer of a harder rival" {
 
   tab.click("Take on Crafty")
   expect tab.texts(css(".matchup")) == ["Picnic Lawn, against Crafty"]
-    and tab.is_visible("Your turn")
+    and tab.is_visible("Your turn, Bluebell")
   tab.reload()
   tab.click("New game")
   expect tab.texts(css(".ribbon")) == ["Beat Hasty"]

@@ -11,3 +11,10 @@
 .controls { display: flex; gap: 0.3rem }
 .controls button { padding-inline: 0.55rem }
 .controls .primary { flex: 1 }
+
+h2 { display: flex; align-items: baseline; justify-content: space-between; gap: 0.4rem; white-space: nowrap }
+h2 small { font-size: 0.75rem; font-weight: 400; color: var(--faded-ink) }
+
+@media (orientation: portrait) {
+  .crew button { height: 2.25rem }
+}

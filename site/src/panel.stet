@@ -10,11 +10,14 @@ import ./words { describe_move, describe_outcome }
 pub view Prompt() {
   live village = session.game.to_move()
   live is_yours = session.contest.rival is not none and @village == :bluebell
-  live heading = if @is_yours { "Your turn" } else { "{@village.title}'s turn" }
+  live heading = if @is_yours { "Your turn, Bluebell" } else { "{@village.title}'s turn" }
 
   <section class="prompt {@village.name}">
     <div role="status">
-      <h2>{@heading}</h2>
+      <h2>
+        {@heading}
+        if hand.planned is not none { <small>"Heave to confirm"</small> }
+      </h2>
       <p><Advice/></p>
     </div>
     <div class="crew">

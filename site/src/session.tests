@@ -9,12 +9,15 @@ fn pull_up_with_wren(tab: BrowserTab) {
 }
 
 fn gets_your_turn_in(tab: BrowserTab, round: Int) -> Bool {
-  becomes_true(10s, () => tab.is_visible("Round {round} of 15") and tab.is_visible("Your turn"))
+  becomes_true(
+    10s,
+    () => tab.is_visible("Round {round} of 15") and tab.is_visible("Your turn, Bluebell"),
+  )
 }
 
 test "on a first visit the page plays Poppy, and its haulers can't be borrowed" {
   tab = open_saved(none)
-  expect tab.is_visible("Your turn")
+  expect tab.is_visible("Your turn, Bluebell")
   pull_up_with_wren(tab)
   expect becomes_true(3s, () => tab.is_visible("Poppy's turn"))
   expect tab.is_disabled("Marge") and tab.is_disabled("Otto") and tab.is_disabled("Dot")
@@ -42,7 +45,7 @@ test "a saved game is kept up to its first impossible move" {
 
 test "a save that can't be read gives a new game" {
   tab = open_saved("crumbs")
-  expect tab.is_visible("Your turn") and tab.is_visible("Round 1 of 15")
+  expect tab.is_visible("Your turn, Bluebell") and tab.is_visible("Round 1 of 15")
 }
 
 test "a game can be played when nothing can be saved" {
@@ -67,7 +70,7 @@ test "Undo works during your heave, the page's thinking, and the page's heave" {
   wait(each(600ms, 1800ms, 2800ms))
   tab.click("Undo")
   wait(4s)
-  expect tab.is_visible("Your turn") and tab.count(css(".story li")) == 0
+  expect tab.is_visible("Your turn, Bluebell") and tab.count(css(".story li")) == 0
   expect crumb_map(tab, 4, 4) == ["...####..."]
 }
 

@@ -13,6 +13,6 @@ dt, dd { margin: 0 }
 
 .needs { margin: 0; color: var(--faded-ink); line-height: 1.3 }
 
-.shares { width: 100%; margin: 0; border: 0; border-radius: 0; background: none; font-size: inherit }
+.shares { width: 100%; margin: 0; padding: 0; border: 0; border-radius: 0; background: none; font-size: inherit }
 .shares :global(:is(th, td)) { height: auto; padding: 0.1rem 0; background: none; font-size: inherit }
 b { color: var(--village-dark); font-weight: 600 }

@@ -19,8 +19,12 @@ pub fn paint_pull(pen: Pen, layout: Layout, figure: Figure) {
   colors = brush.colors_of(figure.hauler.village)
   at = layout.place(figure.at)
   strength = F64(figure.hauler.strength)
-  placed(pen, at, angle: layout.angle() + hold.angle, paint: () => {
-    brush.arrow(pen, 0.0, 62.0 + 8.0 * strength, 3.5 + 1.5 * strength, 10.0, colors.main)
+  angle = layout.angle() + hold.angle
+
+  // An arrow that points up the screen has to clear the hauler's hat.
+  length = 62.0 + 8.0 * strength + 22.0 * max(0.0, -angle.sin())
+  placed(pen, at, angle: angle, paint: () => {
+    brush.arrow(pen, 0.0, length, 3.5 + 1.5 * strength, 10.0, colors.main)
     stroke(pen, cream, 3.5)
   })
 }

@@ -26,7 +26,7 @@ pub fn paint_landing(pen: Pen, layout: Layout, turn: Turn) {
 // faintly.
 pub fn paint_turned_pulls(pen: Pen, layout: Layout, turn: Turn) {
   if turn.outcome is not :moved(:turn(_)) { return }
-  pen.global_alpha = 0.4
+  pen.global_alpha = 0.6
   for figure in scene_of(turn.after).figures { paint_pull(pen, layout, figure) }
   pen.global_alpha = 1.0
 }
@@ -66,11 +66,16 @@ fn paint_motion(pen: Pen, motion: Motion, color: Str) {
   }
 }
 
-fn paint_cross(pen: Pen, at: Point) {
-  disc(pen, at, 24.0, alarm)
-  stroke(pen, cream, 4.0)
-  for y in [-9.0, 9.0] {
-    line(pen, at.shifted(-9.0, y), at.shifted(9.0, -y), cream, 6.0)
+// The cross is off to one side, since a hauler may be standing on the stone.
+fn paint_cross(pen: Pen, stone: Point) {
+  pen.begin_path()
+  pen.arc(stone.x, stone.y, 47, 0, 2.0 * pi)
+  stroke(pen, alarm, 6.0)
+  at = stone.shifted(-36.0, -36.0)
+  disc(pen, at, 17.0, alarm)
+  stroke(pen, cream, 3.0)
+  for y in [-6.0, 6.0] {
+    line(pen, at.shifted(-6.0, y), at.shifted(6.0, -y), cream, 4.5)
   }
 }
 

@@ -45,15 +45,19 @@ pub fn paint_scene(pen: Pen, layout: Layout, scene: Scene, offer: Offer, seconds
 
 // A hauler is shown where the move in view would put them, and the winners jump for joy.
 fn figures_of(scene: Scene, preview: Turn?, seconds: F64) -> List<Figure> {
-  scene.figures.map(figure => {
+  var figures = copy scene.figures
+  for edit figure in figures {
     if preview is some(turn) and turn.move.hauler == figure.hauler {
-      figure_of(figure.hauler, turn.grip, scene.stance)
-    } else if scene.winner == figure.hauler.village {
-      Figure { ..figure, leap: (seconds * 5.0 + F64(Int(figure.hauler))).sin().abs() * 0.4 }
-    } else {
-      figure
+      figure = figure_of(figure.hauler, turn.grip, scene.stance)
     }
-  })
+
+    figure.leap += scene.ground_height(figure.at)
+    if scene.winner == figure.hauler.village {
+      figure.leap += (seconds * 5.0 + F64(Int(figure.hauler))).sin().abs() * 0.4
+    }
+  }
+
+  figures
 }
 
 fn paint_figures(pen: Pen, layout: Layout, figures: [Figure], seconds: F64) {

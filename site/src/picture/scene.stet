@@ -2,6 +2,7 @@
 import ../rules/crew { Grip, Hauler, Village }
 import ../rules/crumb { Crumb, Handhold, Piece }
 import ../rules/game { Game, rounds }
+import ../rules/grid { Vector }
 import ../rules/motion { Pose }
 import ./layout { Point, angle_of }
 import ./village { behind_barnyard }
@@ -28,6 +29,7 @@ pub data Scene {
   crumb: Crumb,
   stance: Stance,
   pieces: List<Piece>,
+  stones: Frozen<List<Vector>>,
   figures: List<Figure>,
   bursts: List<Burst> = [],
   // How much of the day has gone, from 0 to 1.
@@ -60,6 +62,12 @@ fn waiting_place(hauler: Hauler) -> Point {
   behind_barnyard(hauler.village, 1.0, [2.0, 6.0, 7.0][Int(hauler) % 3])
 }
 
+// Haulers clamber over stones. This is how high that lifts one here, in the units of a leap.
+pub fn Scene.ground_height(self, at: Point) -> F64 {
+  nearest = @stones.value.map(stone => (Point.of(stone) - at).length()).min() else 1.0
+  0.35 * max(0.0, 1.0 - nearest)
+}
+
 pub fn scene_of(game: Game) -> Scene {
   stance = Stance.of(game.crumb.pose)
   figures = Hauler.all.map(hauler => Figure {
@@ -68,5 +76,13 @@ pub fn scene_of(game: Game) -> Scene {
   })
 
   dusk = F64(game.turns_taken) / F64(2 * rounds)
-  Scene { crumb: game.crumb, stance, pieces: game.pieces, figures, dusk, winner: game.winner() }
+  Scene {
+    crumb: game.crumb,
+    stance,
+    pieces: game.pieces,
+    stones: game.obstacles,
+    figures,
+    dusk,
+    winner: game.winner(),
+  }
 }
