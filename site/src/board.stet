@@ -1,6 +1,6 @@
 // The canvas.
 import browser
-import ./picture/layout { Layout, Point }
+import ./picture/layout { Layout, Point, cell_size }
 import ./picture/picture { paint_scene }
 import ./picture/scene { Scene, scene_of }
 import ./picture/playback { scene_during }
@@ -59,21 +59,37 @@ fn current_scene() -> Scene {
   }
 }
 
+fn place_of(event: PointerEvent) -> Point {
+  Point { x: event.x, y: event.y } * (@layout.width / event.width)
+}
+
 fn target_under(event: PointerEvent) -> Target? {
-  place = Point { x: event.x, y: event.y } * (@layout.width / event.width)
-  target_at(place, @layout, session.game, hand.markers)
+  target_at(place_of(event), @layout, session.game, hand.markers)
 }
 
 pub view Board() {
+  var pressed_at = Point {}
+
+  fn press(event: PointerEvent) {
+    if event.button != 0 { return }
+    @pressed_at = place_of(event)
+    hand.press(target_under(event))
+  }
+
+  fn release(event: PointerEvent) {
+    has_travelled = (place_of(event) - @pressed_at).length() > 0.3 * cell_size
+    hand.release(target_under(event), event.touch, has_travelled)
+  }
+
   <canvas
     class="board {@layout.name}"
     class.pointing={hand.pointed is not none}
     role="img"
     aria-label="The meadow"
     on.mount={await paint_frames(element)}
-    on.pointerdown={if event.button == 0 { hand.press(target_under(event)) }}
+    on.pointerdown={press(event)}
     on.pointermove={hand.point_at(target_under(event))}
-    on.pointerup={hand.release(target_under(event), is_touch: event.touch)}
+    on.pointerup={release(event)}
     on.pointerleave={hand.point_at(none)}
     on.pointercancel={hand.cancel_press()}
   ></canvas>

@@ -99,13 +99,14 @@ pub fn press(target: Target?) {
   point_at(target)
 }
 
-// A move is made by clicking its marker, or by dragging its hauler there.
-pub fn release(target: Target?, is_touch: Bool) {
+// A move is made by clicking its marker, or by dragging its hauler there. Markers appear under
+// the pointer when a hauler is pressed, so a press that has stayed put isn't a drag.
+pub fn release(target: Target?, is_touch: Bool, has_travelled: Bool) {
   start = @pressed
   @pressed = none
   if is_touch { @pointed = none }
   some(:move(move)) = target else return
-  is_drag = start == Target.hauler(move.hauler)
+  is_drag = has_travelled and start == Target.hauler(move.hauler)
   if start != target and not is_drag { return }
   if is_touch and @planned != move { plan(move) } else { play(move) }
 }

@@ -90,3 +90,9 @@ test "someone who prefers less motion gets the result at once" {
   wait(600ms)
   expect tab.is_visible("Poppy's turn")
 }
+
+test "a click on a hauler's edge doesn't land on the marker that appears there" {
+  tab = open_page()
+  click(tab, 3.0, 2.6)
+  expect middle_row(tab) == untouched and tab.attribute("Wren", "aria-pressed") == "true"
+}
