@@ -1,5 +1,4 @@
 import icons { Icon }
-import ./setup { Setup }
 import ./board { Board }
 import ./ending { Ending }
 import ./hand
@@ -8,6 +7,8 @@ import ./keys
 import ./panel { Prompt, Story }
 import ./scoreboard { Scoreboard }
 import ./session
+import ./setup { Setup }
+import ./sound
 import ./sums { Sums }
 
 type Overlay = setup | help
@@ -15,7 +16,14 @@ type Overlay = setup | help
 view Page() {
   var overlay: Overlay? = none
 
-  <main class="game light" on.keydown={keys.press(event)}>
+  <main
+    class="game light"
+    on.pointerup={sound.wake()}
+    on.keydown={
+      sound.wake()
+      keys.press(event)
+    }
+  >
     <Masthead on.open={@overlay = value}/>
     <div class="stage">
       <Scoreboard game={session.game}/>
@@ -42,6 +50,9 @@ view Masthead(on.open: Overlay) {
   <header>
     <h1>"The Enormous Crumb"</h1>
     <p class="matchup">"{session.contest.meadow.title}, against {@rival}"</p>
+    <button aria-label="Sound" aria-pressed={sound.is_on} on.click={sound.toggle()}>
+      <Icon name={if sound.is_on { icons.volume_2 } else { icons.volume_x }}/>
+    </button>
     <button aria-label="How to play" on.click={on.open(:help)}>
       <Icon name={icons.book_open}/>
       <span class="wide-only">"How to play"</span>

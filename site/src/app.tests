@@ -37,3 +37,11 @@ test "on a phone, the whole meadow and the Heave button are in view together" {
   heave = tab.bounding_box("Heave!")
   expect heave.y + heave.height <= 844.0 and tab.bounding_box(css("canvas")).width > 340.0
 }
+
+test "the sound stays off once it's turned off" {
+  tab = open_page()
+  expect tab.attribute("Sound", "aria-pressed") == "true"
+  tab.click("Sound")
+  tab.reload()
+  expect tab.attribute("Sound", "aria-pressed") == "false"
+}

@@ -3,11 +3,13 @@ import storage
 import worker
 import ./rules/meadow { Meadow }
 import ./rules/opponent { Level, choose_move }
+import ./picture/playback
 import ./ribbons
 import ./rules/crew { Village }
 import ./rules/contest { Contest }
 import ./rules/game { Game, Move }
 import ./rules/turn { Turn }
+import ./sound
 
 const turn_milliseconds = 1400.0
 
@@ -34,18 +36,31 @@ pub fn prefers_stillness() -> Bool { Window.matches_media("(prefers-reduced-moti
 pub action play(move: Move) {
   skip if running
 
-  @playing = Turn.of(@game, move) else return
+  turn = Turn.of(@game, move) else return
+  @playing = turn
   @progress = 0.0
-  start = await Window.next_frame()
-  while @progress < 1.0 {
-    now = await Window.next_frame()
-    @progress = if prefers_stillness() { 1.0 } else { min((now - start) / turn_milliseconds, 1.0) }
-  }
+  sound.hop()
+  await advance_to(playback.impact)
+  sound.heave(turn.outcome)
+  await advance_to(1.0)
 
   go_to(@contest.with_move(move))
-  if @game.winner() == Village.bluebell and @contest.rival is some(level) {
-    ribbons.award(@contest.meadow, level)
+  if turn.after.winner() is some(winner) { celebrate(winner) }
+}
+
+fn advance_to(end: F64) {
+  if prefers_stillness() { @progress = 1.0 }
+  var last_frame = await Window.next_frame()
+  while @progress < end {
+    now = await Window.next_frame()
+    @progress = min(@progress + (now - last_frame) / turn_milliseconds, 1.0)
+    last_frame = now
   }
+}
+
+fn celebrate(winner: Village) {
+  sound.finish(is_happy: winner == :bluebell or @contest.rival is none)
+  if winner == :bluebell and @contest.rival is some(level) { ribbons.award(@contest.meadow, level) }
 }
 
 pub fn start(meadow: Meadow, rival: Level?) {
