@@ -28,7 +28,8 @@ pub view Help(on.close) {
       </Topic>
       <Topic title="Stones stop it">
         "If only corners hit, and the effort to spare matches their weight, they snap off. A piece "
-        "counts for the side that it lies on. The raisin and the squares beside it never break."
+        "counts for the side that it lies on, even under the crumb, where it shows as a dotted ring. "
+        "The raisin and the squares beside it never break."
       </Topic>
     </div>
     <p class="trick">

@@ -36,9 +36,9 @@ pub view Sums(title: Str, grips: List<Grip>, crumb: Crumb, layout: Layout) {
   live to_turn = twist_to_turn(crumb.weight())
   live shares = Hauler.all.map(hauler => share_of(hauler, grips, crumb, layout))
   live columns = [
-    data_table.column("hauler", "Hauler", sortable: false),
-    data_table.column("pull", "Pull", sortable: false),
-    data_table.column("twist", "Twist", sortable: false),
+    data_table.column("hauler", "Hauler", sortable: false, width: 80),
+    data_table.column("pull", "Pull", sortable: false, width: 80),
+    data_table.column("twist", "Twist", sortable: false, width: 80),
   ]
   live table = data_table.table(@shares, share => share.hauler, @columns, is_paged: false)
 

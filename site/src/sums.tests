@@ -42,3 +42,7 @@ test "a preview shows where the crumb would land" {
   landing = color_of(tab, 7.0, 2.0)
   expect grass.b < 0x80 and (landing.r, landing.g, landing.b) == (0xdc, 0xeb, 0xb4)
 }
+
+test "the table fits its card" {
+  expect not open_page().overflows_horizontally(css(".shares"))
+}

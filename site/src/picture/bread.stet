@@ -119,6 +119,13 @@ pub fn paint_piece(pen: Pen, at: Point, weight: Int, seed: Int) {
   placed(pen, at, () => paint_chips(pen, weight, seed), scale: 0.9)
 }
 
+// A piece still counts while the crumb lies on top of it, so a dotted ring shows that it's there.
+pub fn paint_buried_piece(pen: Pen, at: Point) {
+  for dot in 0..14 {
+    disc(pen, at + Point.polar(F64(dot) * tau / 14.0, 34.0), 2.5, crust)
+  }
+}
+
 pub fn paint_burst(pen: Pen, layout: Layout, burst: Burst) {
   for bit in 0..burst.count {
     flight = Point.polar(scatter(bit, 1) * tau, (40.0 + scatter(bit, 2) * 110.0) * burst.age.sqrt())

@@ -1,6 +1,6 @@
 // Paints everything that moves, from the ground up.
 import browser
-import ./bread { paint_burst, paint_crumb, paint_piece }
+import ./bread { paint_buried_piece, paint_burst, paint_crumb, paint_piece }
 import ./brush { Pen }
 import ./folk { paint_hauler, paint_peg, paint_pull }
 import ./forecast { paint_forecast, paint_landing, paint_turned_pulls }
@@ -28,6 +28,10 @@ pub fn paint_scene(pen: Pen, layout: Layout, scene: Scene, offer: Offer, seconds
   }
 
   paint_crumb(pen, layout, scene.crumb, scene.stance)
+  for piece in scene.pieces.filter(piece => scene.is_under_crumb(piece.cell)) {
+    paint_buried_piece(pen, layout.place_cell(piece.cell))
+  }
+
   for figure in scene.figures.filter(figure => offer.haulers.has(figure.hauler)) {
     paint_ring(pen, layout, figure, offer.chosen == figure.hauler, seconds)
   }

@@ -62,6 +62,10 @@ fn waiting_place(hauler: Hauler) -> Point {
   behind_barnyard(hauler.village, 1.0, [2.0, 6.0, 7.0][Int(hauler) % 3])
 }
 
+pub fn Scene.is_under_crumb(self, cell: Vector) -> Bool {
+  @crumb.morsels.any(it => (@stance.point_of(Point.of(it.offset)) - Point.of(cell)).length() < 0.3)
+}
+
 // Haulers clamber over stones. This is how high that lifts one here, in the units of a leap.
 pub fn Scene.ground_height(self, at: Point) -> F64 {
   nearest = @stones.value.map(stone => (Point.of(stone) - at).length()).min() else 1.0

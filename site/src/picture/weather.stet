@@ -8,10 +8,12 @@ import ./layout { Layout, Point }
 pub fn paint_evening(pen: Pen, layout: Layout, dusk: F64) {
   depth = ((dusk - 0.5) * 2.0).clamp(0.0, 1.0)
   light = pen.create_linear_gradient(0, 0, layout.width, layout.height)
-  light.add_color_stop(0, "rgb(255 140 40 / {depth * 0.34})")
-  light.add_color_stop(1, "rgb(90 30 120 / {depth * 0.34})")
+  light.add_color_stop(0, "rgb(255 196 96 / {depth * 0.8})")
+  light.add_color_stop(1, "rgb(140 150 235 / {depth * 0.7})")
   pen.fill_style = light
+  pen.global_composite_operation = :multiply
   pen.fill_rect(0, 0, layout.width, layout.height)
+  pen.global_composite_operation = :source_over
 }
 
 pub fn paint_confetti(pen: Pen, layout: Layout, winner: Village, seconds: F64) {
