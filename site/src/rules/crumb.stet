@@ -56,9 +56,17 @@ pub fn Crumb.is_bare(self, offset: Vector, side: Direction) -> Bool {
   not @has(offset.plus(side.step))
 }
 
+pub spec fn is_piece_of(piece: Piece, morsel: Morsel, pose: Pose) -> Bool {
+  piece.weight == morsel.weight and piece.cell == pose.cell_of(morsel.offset)
+}
+
 // Breaks off these corners, along with any squares that only they joined to the raisin.
 pub fn Crumb.break_off(edit self, corners: [Morsel]) -> List<Piece> {
   claim @weight() + result.sum(piece => piece.weight) == old @weight()
+  claim every piece in result {
+    any morsel in old @morsels { is_piece_of(piece, morsel, old @pose) }
+  }
+
   claim @pose == old @pose
   claim every morsel in @morsels { (old @morsels).has(morsel) }
 

@@ -12,6 +12,8 @@ pub data Attempt { motion: Motion, spare: Int }
 // One hauler's share. Their twist is their strength times the number of cells by which their line
 // of pull misses the raisin.
 pub fn effort_of(grip: Grip, pose: Pose) -> Effort {
+  claim result.pull == grip.pull.facing(pose.facing).step.times(grip.hauler.strength)
+
   // The same holds for someone who looks down on the meadow, however the crumb has turned.
   claim result.twist == pose.cell_of(grip.handhold.spot()).minus(pose.raisin).cross(result.pull)
 

@@ -128,12 +128,15 @@ pub fn Game.moves(self) -> List<Move> {
 
 // The grips, with this one in place of any that its hauler had.
 pub fn regripped(grips: [Grip], grip: Grip) -> List<Grip> {
+  claim result.has(grip)
+    and every other in grips { other.hauler == grip.hauler or result.has(other) }
   claim if are_apart(grips) and stands_alone(grip, grips) { are_apart(result) }
 
   grips.filter(other => other.hauler != grip.hauler) + [grip]
 }
 
 fn still_holding(grips: [Grip], crumb: Crumb) -> List<Grip> {
+  claim every grip in grips { result.has(grip) == crumb.offers(grip.handhold) }
   claim if are_apart(grips) { are_apart(result) }
 
   grips.filter(grip => crumb.offers(grip.handhold))
@@ -145,6 +148,7 @@ pub fn Game.effort(self) -> Effort { total_effort(@grips, @crumb.pose) }
 pub fn Game.play(edit self, move: Move) -> Outcome {
   spec allowed = old @grip_after(move)
   claim succeeds == (allowed is not none)
+  claim if succeeds { @pieces == old @pieces + result.pieces() }
   claim if fails { identical(self, old self) }
   claim @obstacles == old @obstacles and @full_weight == old @full_weight
   claim if succeeds and allowed is some(grip) {

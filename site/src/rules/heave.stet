@@ -1,5 +1,5 @@
 // What one heave does to the crumb, among obstacles.
-import ./crumb { Crumb, Morsel, Piece, lies_clear }
+import ./crumb { Crumb, Morsel, Piece, is_piece_of, lies_clear }
 import ./effort { Effort }
 import ./grid { Vector }
 import ./motion { Motion }
@@ -53,6 +53,10 @@ pub fn heave(edit crumb: Crumb, effort: Effort, obstacles: [Vector]) -> Outcome 
 
   claim if lies_clear(old crumb, obstacles) { lies_clear(crumb, obstacles) }
   claim crumb.weight() + result.pieces().sum(piece => piece.weight) == old crumb.weight()
+  claim every piece in result.pieces() {
+    any morsel in old crumb.morsels { is_piece_of(piece, morsel, old crumb.pose) }
+  }
+
   claim result is :broke(_, _) or crumb.morsels == old crumb.morsels
 
   attempt = effort.attempt(crumb.weight()) else return :still
