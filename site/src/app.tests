@@ -1,5 +1,6 @@
-import test_tabs { css, open_tab, wait }
-import ./playing { color_of, crumb_map, open_page }
+import test_tabs { becomes_true, css, open_tab, wait }
+import ./playing { aim, color_of, crumb_map, open_page, open_saved }
+import ./rules/contest { Contest }
 
 with test_tabs
 
@@ -44,4 +45,52 @@ test "the sound stays off once it's turned off" {
   tab.click("Sound")
   tab.reload()
   expect tab.attribute("Sound", "aria-pressed") == "false"
+}
+
+test "a broken piece is drawn where it fell, and is gone from the crumb" {
+  moves = [
+    aim(:pip, :north),
+    aim(:marge, :west),
+    aim(:wren, :south),
+    aim(:otto, :west),
+    aim(:pip, :west),
+    aim(:dot, :west),
+  ]
+
+  tab = open_page(Contest { moves: moves[..] })
+  expect crumb_map(tab, 3, 5) == ["###.......", "####......", ".###......"]
+
+  // A piece is a round lump, so grass shows in the corner of its cell.
+  (middle, corner) = (color_of(tab, 3.0, 2.0), color_of(tab, 2.63, 1.61))
+  expect middle.r > 0xe0 and corner.g > corner.r
+  expect tab.has_text(css(".needs"), "At a weight of 21, a twist of 9 turns it.")
+}
+
+test "after a turn, the arrows on the meadow point the new ways" {
+  // Marge was three cells east of the raisin and pulling east, and Bruno two west and pulling
+  // north.
+  tab = open_page(Contest { moves: [aim(:bruno, :north)] })
+  (below_marge, right_of_bruno) = (color_of(tab, 5.0, 7.7), color_of(tab, 5.7, 2.0))
+  expect (below_marge.r, below_marge.g, below_marge.b) == (0xe2, 0x46, 0x2f)
+  expect (right_of_bruno.r, right_of_bruno.g, right_of_bruno.b) == (0x3f, 0x6f, 0xe0)
+}
+
+test "a whole game can be played against the page" {
+  set_time_limit(180s)
+  tab = open_saved(none)
+  tab.set_reduced_motion(true)
+  for _ in 0..15 {
+    if tab.count(css(".ending")) == 1 { break }
+    tab.click("Hint")
+    expect becomes_true(5s, () => tab.is_visible("Heave to confirm"))
+    tab.click("Heave!")
+    expect becomes_true(10s, () => tab.count(css(".ending")) == 1 or tab.is_enabled("Hint"))
+  }
+
+  expect tab.is_visible("You win!")
+}
+
+test "clicking about at random breaks nothing" {
+  set_time_limit(180s)
+  open_saved(none).run_random_steps(60)
 }

@@ -1,14 +1,10 @@
-import test_tabs { BrowserTab, becomes_true, css }
-import ./playing { click, open_page, settle }
+import test_tabs { BrowserTab, becomes_true, css, wait }
+import ./playing { aim, click, open_page, settle }
 import ./rules/contest { Contest }
-import ./rules/crew { Hauler }
 import ./rules/game { Move }
-import ./rules/grid { Direction }
 import ./rules/opponent { choose_move }
 
 with test_tabs
-
-fn aim(hauler: Hauler, direction: Direction) -> Move { Move { hauler, change: :aim(direction) } }
 
 // Poppy has been pulling the wrong way, and one more heave will reach Bluebell's barnyard.
 fn nearly_home(rival: Level?) -> Contest {
@@ -83,4 +79,19 @@ test "at sunset the crumb and its pieces are weighed where they lie" {
   expect tab.texts(css(".ending p"))
     == ["The sun sets, and {winner} has more on its side of the line: {most} to {21 - most}."]
   expect tab.is_visible("Round 15 of 15")
+}
+
+test "two tabs play their own games, and neither loses the other's ribbon" {
+  set_time_limit(120s)
+  first = open_page(nearly_home(:crafty))
+  second = open_page(nearly_home(:dozy))
+  first.click("Wren")
+  second.click("Wren")
+  click(first, -0.6, 3.0)
+  wait(600ms)
+  click(second, -0.6, 3.0)
+  settle()
+  expect first.is_visible("Take on Cunning") and second.is_visible("Take on Hasty")
+  second.click("New game")
+  expect second.texts(css(".ribbon")) == ["Beat Crafty"]
 }

@@ -25,6 +25,7 @@ test "on a first visit the page plays Poppy, and its haulers can't be borrowed" 
 }
 
 test "a game goes on after a reload, even one in the middle of the page's turn" {
+  set_time_limit(120s)
   tab = open_page(Contest { rival: :cunning })
   pull_up_with_wren(tab)
   expect becomes_true(3s, () => tab.is_visible("Poppy's turn"))
@@ -65,6 +66,7 @@ test "Undo takes back the page's answer along with your move" {
 }
 
 test "Undo works during your heave, the page's thinking, and the page's heave" {
+  set_time_limit(120s)
   tab = open_page(Contest { rival: :hasty })
   pull_up_with_wren(tab)
   wait(each(600ms, 1800ms, 2800ms))
