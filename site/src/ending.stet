@@ -1,13 +1,11 @@
 // Who won and why, and what to play next.
 import ./hand
 import ./rules/crew { Village }
-import ./rules/game { Game }
 import ./rules/opponent { Level }
 import ./session
 
-fn verdict(game: Game, winner: Village) -> Text {
-  score = "{game.share_of(winner)} to {game.share_of(winner.rival())}"
-  match game.delivered_to() {
+fn verdict(winner: Village, delivered_to: Village?, score: Str) -> Text {
+  match delivered_to {
     none => "The sun sets, and {winner.title} has more on its side of the line: {score}."
     some(village) if village == winner =>
       "The crumb is in {winner.title}'s barnyard, and the feast is theirs by {score}."
@@ -18,6 +16,7 @@ fn verdict(game: Game, winner: Village) -> Text {
 
 pub view Ending(winner: Village) {
   live contest = session.contest
+  live score = "{session.game.share_of(winner)} to {session.game.share_of(winner.rival())}"
   live is_yours = @contest.rival is not none and winner == :bluebell
   live harder = @contest.rival.map(level => Level.all.get(Int(level) + 1)) else none
 
@@ -31,7 +30,7 @@ pub view Ending(winner: Village) {
       <h2>
         if @is_yours { "You win!" } else { "{winner.title} wins!" }
       </h2>
-      <p>{verdict(session.game, winner)}</p>
+      <p>{verdict(winner, session.game.delivered_to(), @score)}</p>
     </div>
     <div class="row">
       if @is_yours and @harder is some(level) {

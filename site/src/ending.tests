@@ -1,7 +1,7 @@
 import test_tabs { BrowserTab, becomes_true, css, wait }
 import ./playing { aim, click, open_page, settle }
 import ./rules/contest { Contest }
-import ./rules/game { Move }
+import ./rules/game { Game, Move }
 import ./rules/opponent { choose_move }
 
 with test_tabs
@@ -94,4 +94,9 @@ test "two tabs play their own games, and neither loses the other's ribbon" {
   expect first.is_visible("Take on Cunning") and second.is_visible("Take on Hasty")
   second.click("New game")
   expect second.texts(css(".ribbon")) == ["Beat Crafty"]
+}
+
+test "a village that's outweighed by the pieces is told why it lost" {
+  expect verdict(:poppy, :bluebell, "12 to 9")
+    == "Bluebell has the crumb, but Poppy's pieces outweigh it, 12 to 9."
 }

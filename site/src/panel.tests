@@ -17,6 +17,7 @@ test "pointing at a marker says what would happen, and then that's what happens"
   settle()
   expect tab.texts(css(".story li")) == ["Wren pulls up. The crumb slides toward Poppy."]
   expect tab.texts(css(".share")) == ["Bluebell 4", "Poppy 19"]
+  expect tab.attribute(css(".balance div"), "style") == "width: 17%;"
   expect tab.is_visible("Poppy's turn") and tab.is_visible("Round 1 of 15")
 }
 

@@ -46,3 +46,41 @@ test "a preview shows where the crumb would land" {
 test "the table fits its card" {
   expect not open_page().overflows_horizontally(css(".shares"))
 }
+
+test "the sums stay up while the heave that they explain plays out" {
+  tab = open_page()
+  tab.click("Bruno")
+  click(tab, 3.0, 3.4)
+  wait(600ms)
+  expect tab.is_visible("Bruno pulls up. Heave!") and totals(tab) == ["5 right", "5 up", "10 ↻"]
+}
+
+// How far along its track a gauge's needle is. The shaded band runs from 33 to 67.
+fn needle(tab: BrowserTab, gauge: Int) -> F64 {
+  style = tab.attribute(css(".gauge:nth-child({gauge}) i"), "style") else ""
+  style.replace("left:", "").replace("%;", "").trim().to_float() else panic("its style is {style}")
+}
+
+test "a needle leaves the shaded band, on the right side, just when the need is met" {
+  tab = open_page()
+  tab.click("Pip")
+  point(tab, 4.0, 4.4)
+  expect totals(tab) == ["2 right", "2 up", "0"]
+  expect needle(tab, 1) > 67.0 and needle(tab, 2) < 33.0 and needle(tab, 3) == 50.0
+  tab.click("Wren")
+  point(tab, 3.0, 2.4)
+  expect totals(tab)[2] == "9 ↻" and 60.0 < needle(tab, 3) < 67.0
+}
+
+test "the curved arrow round the raisin goes the way of the turn" {
+  tab = open_page()
+  tab.click("Bruno")
+
+  // Only a clockwise arrow has its tail at the lower left.
+  point(tab, 3.0, 3.4)
+  wait(400ms)
+  expect color_of(tab, 4.56, 4.44).r < 0x40 and color_of(tab, 5.44, 4.44).r > 0x40
+  point(tab, 3.0, 4.6)
+  wait(400ms)
+  expect color_of(tab, 4.56, 4.44).r > 0x40 and color_of(tab, 5.44, 4.44).r < 0x40
+}
