@@ -32,7 +32,7 @@ These hold for every game, by claims in site/src/rules. They say nothing of numb
 
 - The totals are the exact whole-number sums of every hauler's pull and twist, however the crumb has turned.
 - The crumb tries a turn or a slide just when those totals are enough, and in the direction that they give. It makes that motion if the way is clear, and otherwise stays where it is. Which way a tie goes is only tested.
-- The crumb never lies on an obstacle, and never moves if one is in a square's path. Which cells a turn's path covers is only tested, against a square that swings a degree at a time.
+- The crumb never lies on an obstacle, and never moves if one is in a square's path. Which cells a turn's path covers is only tested, against a square that swings a degree at a time, and so is reading the pebbles from a map.
 - No weight is lost or made. Each piece has the weight and the place of a square that the crumb had, and the two villages' scores add up to what landed. Which squares break, and when, is only tested.
 - A hauler who has a hold is on a bare side of the crumb. Nobody pulls twice, and no two holders stand on one spot.
 - A move that's refused changes nothing. Whose turn it is and who's resting are only tested.

@@ -157,6 +157,12 @@ pub fn Game.play(edit self, move: Move) -> Outcome {
         .attempt(old @crumb.weight())?.motion
   }
 
+  claim if succeeds
+      and result.motion() is some(motion)
+      and has_room(old @crumb, motion, @obstacles.value) {
+    result is :moved(_)
+  }
+
   claim if succeeds and result is :moved(motion) {
     @crumb.pose == (old @crumb.pose).after(motion)
       and has_room(old @crumb, motion, @obstacles.value)
