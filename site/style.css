@@ -22,8 +22,6 @@ body { background: var(--paper); color: var(--ink) }
 /* The page: a header, and the meadow with a panel beside it. */
 
 .game {
-  background: var(--paper);
-  color: var(--ink);
   display: grid;
   grid-template: auto 1fr / minmax(0, 1fr) 20rem;
   gap: 0.75rem 1.25rem;
@@ -31,6 +29,8 @@ body { background: var(--paper); color: var(--ink) }
   min-height: 100dvh;
   margin: 0 auto;
   padding: 0.75rem 1.25rem 1rem;
+  background: var(--paper);
+  color: var(--ink);
 }
 
 .game > header { grid-column: 1 / -1; display: flex; align-items: center; gap: 0.4rem }
@@ -40,9 +40,19 @@ aside { display: flex; flex-direction: column; gap: 0.7rem }
 h1 { margin: 0 auto 0 0; font-size: clamp(1.15rem, 4.6vw, 1.9rem); white-space: nowrap }
 
 /* The stage is as wide as it can be while all of the meadow is in the window. */
-.stage { position: relative; width: min(100%, max(28rem, (100dvh - 9.5rem) * 1700 / 1120)); margin: 0 auto auto }
-.board { display: block; width: 100%; border-radius: 18px; background: #6a9c48; box-shadow: 0 4px 18px #4a35152e }
-.board { touch-action: manipulation; user-select: none; -webkit-tap-highlight-color: transparent }
+.stage { width: min(100%, max(28rem, (100dvh - 9.5rem) * 1700 / 1120)); margin: 0 auto auto }
+
+.board {
+  display: block;
+  width: 100%;
+  border-radius: 18px;
+  background: #6a9c48;
+  box-shadow: 0 4px 18px #4a35152e;
+  touch-action: manipulation;
+  user-select: none;
+  -webkit-tap-highlight-color: transparent;
+}
+
 .board.pointing { cursor: pointer }
 .board.wide { aspect-ratio: 1700 / 1120 }
 .board.tall { aspect-ratio: 1120 / 1700 }
@@ -61,7 +71,7 @@ h1 { margin: 0 auto 0 0; font-size: clamp(1.15rem, 4.6vw, 1.9rem); white-space: 
 
 .prompt h2 { margin: 0; font-size: 1.2rem; color: var(--village-dark) }
 
-/* The longest preview has room, so the buttons don't jump about under the pointer. */
+/* A long preview has room, so the buttons don't jump about under the pointer. */
 .prompt [role="status"] p { min-height: 4lh; margin: 0.15rem 0 0; line-height: 1.3 }
 
 /* A phone on its side has no height to spare, so the meadow stays in view as the panel scrolls. */

@@ -1,14 +1,14 @@
 // The canvas.
 import browser
+import ./hand
 import ./picture/layout { Layout, Point, cell_size }
 import ./picture/picture { paint_scene }
-import ./picture/scene { Scene, scene_of }
 import ./picture/playback { scene_during }
-import ./hand
-import ./session
-import ./picture/targets { Target, target_at }
+import ./picture/scene { Scene, scene_of }
 import ./picture/scenery { paint_scenery }
+import ./picture/targets { Target, target_at }
 import ./rules/meadow { Meadow }
+import ./session
 
 pub var layout = layout_for_window()
 

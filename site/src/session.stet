@@ -1,13 +1,13 @@
 // The game that's being played.
 import storage
 import worker
-import ./rules/meadow { Meadow }
-import ./rules/opponent { Level, choose_move }
 import ./picture/playback
 import ./ribbons
-import ./rules/crew { Village }
 import ./rules/contest { Contest }
+import ./rules/crew { Village }
 import ./rules/game { Game, Move }
+import ./rules/meadow { Meadow }
+import ./rules/opponent { Level, choose_move }
 import ./rules/turn { Turn }
 import ./sound
 

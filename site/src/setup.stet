@@ -1,8 +1,8 @@
 // The dialog that starts a new game.
 import icons { Icon }
 import widgets/dialog
-import ./ribbons
 import ./hand
+import ./ribbons
 import ./rules/meadow { Meadow }
 import ./rules/opponent { Level }
 import ./session

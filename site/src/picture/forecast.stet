@@ -5,8 +5,8 @@ import ../rules/motion { Motion }
 import ../rules/turn { Turn }
 import ./bread { trace_crumb }
 import ./brush { Pen, cream, disc, fill, ink, line, placed, stroke }
-import ./layout { Layout, Point, angle_of }
 import ./folk { paint_pull }
+import ./layout { Layout, Point, angle_of }
 import ./scene { Stance, scene_of }
 
 const alarm = "#c81e3a"

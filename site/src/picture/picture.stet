@@ -1,5 +1,7 @@
 // Paints everything that moves, from the ground up.
 import browser
+import ../rules/crew { Hauler }
+import ../rules/turn { Turn }
 import ./bread { paint_buried_piece, paint_burst, paint_crumb, paint_piece }
 import ./brush { Pen }
 import ./folk { paint_hauler, paint_peg, paint_pull }
@@ -9,8 +11,6 @@ import ./markers { paint_marker, paint_ring }
 import ./scene { Figure, Scene, figure_of }
 import ./targets { Marker }
 import ./weather { paint_confetti, paint_evening }
-import ../rules/crew { Hauler }
-import ../rules/turn { Turn }
 
 // What the player is being offered, and how far they've got in choosing.
 pub data Offer {

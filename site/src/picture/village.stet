@@ -3,7 +3,6 @@ import browser
 import math { pi }
 import ../rules/crew { Village }
 import ../rules/meadow
-import ./brush
 import ./brush { Colors, Pen, box, cream, disc, fill, ink, line, oval, placed, polygon, stroke }
 import ./layout { Layout, Point }
 

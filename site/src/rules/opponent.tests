@@ -1,5 +1,5 @@
-import ./effort { total_effort }
 import ./crew { Hauler }
+import ./effort { total_effort }
 import ./grid { Direction }
 import ./meadow { Meadow }
 
