@@ -3,8 +3,8 @@ h2 { margin: 0 }
 legend { margin-bottom: 0.4rem; font-weight: 600 }
 
 fieldset { display: grid; gap: 0.5rem; margin: 0; padding: 0; border: 0 }
-.meadows { grid-template-columns: repeat(auto-fit, minmax(8.5rem, 1fr)) }
-.rivals { grid-template-columns: repeat(auto-fit, minmax(7.5rem, 1fr)) }
+.meadows { grid-template-columns: repeat(auto-fit, minmax(7rem, 1fr)) }
+.rivals { grid-template-columns: repeat(auto-fit, minmax(7rem, 1fr)) }
 
 /* A card stands in for its radio button, which covers it unseen. */
 .choice { position: relative; display: flex; flex-direction: column; align-items: stretch; gap: 0.15rem; margin: 0; padding: 0.5rem; border: 2px solid var(--border); border-radius: var(--radius) }
