@@ -44,9 +44,28 @@ pub fn Crumb.handholds(self) -> List<Handhold> {
   found
 }
 
+// The raisin and the four squares beside it, but not those that are diagonal to it.
+pub spec fn is_core(offset: Vector) -> Bool { offset.x.abs() + offset.y.abs() <= 1 }
+
+pub spec fn is_brittle(crumb: Crumb, offset: Vector) -> Bool {
+  (x, y) = (offset.x, offset.y)
+  north = has_square(crumb, x, y - 1)
+  east = has_square(crumb, x + 1, y)
+  south = has_square(crumb, x, y + 1)
+  west = has_square(crumb, x - 1, y)
+  not is_core(offset)
+    and not ((north or east) and (east or south) and (south or west) and (west or north))
+}
+
+pub spec fn has_square(crumb: Crumb, x: Int, y: Int) -> Bool {
+  any morsel in crumb.morsels { morsel.offset.x == x and morsel.offset.y == y }
+}
+
 // A corner has two bare sides that meet. The raisin and the squares beside it don't count, so
 // however much breaks off, there's always something left to haul.
 pub fn Crumb.is_corner(self, offset: Vector) -> Bool {
+  claim result == is_brittle(self, offset)
+
   offset.length_squared() > 1
     and (@is_bare(offset, :east) or @is_bare(offset, :west))
     and (@is_bare(offset, :north) or @is_bare(offset, :south))

@@ -40,3 +40,13 @@ test "a bend takes the rest of its arm with it" {
   expect crumb.break_off([morsel(2, 0, 2)]).map(piece => piece.weight) == [2, 3, 4]
   expect crumb.morsels == [morsel(0, 0, 3), morsel(1, 0, 1)]
 }
+
+test "a square that's diagonal to the raisin can be a corner" {
+  (x, y) = (each(-1, 1), each(-1, 1))
+  block = Crumb {
+    ..hook(),
+    morsels: [morsel(0, 0, 3), morsel(x, 0, 1), morsel(0, y, 1), morsel(x, y, 1)],
+  }
+
+  expect block.morsels.map(it => block.is_corner(it.offset)) == [false, false, false, true]
+}

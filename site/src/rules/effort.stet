@@ -36,8 +36,17 @@ pub fn total_effort(grips: [Grip], pose: Pose) -> Effort {
 }
 
 // Both needs are rounded up. Even a crumb with no weight would need some effort.
-pub fn pull_to_slide(weight: Int) -> Int { max(1, weight.ceil_div(12)) }
-pub fn twist_to_turn(weight: Int) -> Int { max(1, (2 * weight).ceil_div(5)) }
+pub fn pull_to_slide(weight: Int) -> Int {
+  claim if weight > 0 { 12 * (result - 1) < weight <= 12 * result }
+
+  max(1, weight.ceil_div(12))
+}
+
+pub fn twist_to_turn(weight: Int) -> Int {
+  claim if weight > 0 { 5 * (result - 1) < 2 * weight <= 5 * result }
+
+  max(1, (2 * weight).ceil_div(5))
+}
 
 // A turn goes before a slide.
 pub fn Effort.attempt(self, weight: Int) -> Attempt? {
@@ -48,6 +57,17 @@ pub fn Effort.attempt(self, weight: Int) -> Attempt? {
     none => not can_turn and not can_slide
     some(:turn(spin)) => can_turn and (spin == :clockwise) == (@twist > 0)
     some(:slide(way)) => can_slide and not can_turn and @pull_toward(way) == strongest
+  }
+
+  // A tie goes toward a barn.
+  claim if result?.motion is some(:slide(:north | :south)) { @pull.y.abs() > @pull.x.abs() }
+  claim if result is some(attempt) {
+    attempt.spare
+      == if can_turn {
+        @twist.abs() - twist_to_turn(weight)
+      } else {
+        strongest - pull_to_slide(weight)
+      }
   }
 
   spare_twist = @twist.abs() - twist_to_turn(weight)

@@ -1,8 +1,8 @@
 // What one heave does to the crumb, among obstacles.
-import ./crumb { Crumb, Morsel, Piece, is_piece_of, lies_clear }
-import ./effort { Effort }
+import ./crumb { Crumb, Morsel, Piece, is_brittle, is_piece_of, lies_clear }
+import ./effort { Attempt, Effort }
 import ./grid { Vector }
-import ./motion { Motion }
+import ./motion { Motion, Pose }
 
 // A motion that was stopped, and the squares that struck something.
 pub data Snag { motion: Motion, morsels: List<Morsel> }
@@ -40,6 +40,33 @@ pub spec fn has_room(crumb: Crumb, motion: Motion, obstacles: [Vector]) -> Bool 
   }
 }
 
+fn strikes_any(pose: Pose, morsel: Morsel, motion: Motion, obstacles: [Vector]) -> Bool {
+  claim result == any cell in obstacles { pose.path_of(morsel.offset, motion).strikes(cell) }
+
+  path = pose.path_of(morsel.offset, motion)
+  obstacles.any(cell => path.strikes(cell))
+}
+
+// What's to become of an attempt: it's stopped by just the squares that strike something, and they
+// break only if they're all corners, and the effort to spare covers their total weight.
+pub spec fn is_fate_of(
+  outcome: Outcome,
+  attempt: Attempt,
+  crumb: Crumb,
+  obstacles: [Vector],
+) -> Bool {
+  struck =
+    crumb.morsels.filter(morsel => strikes_any(crumb.pose, morsel, attempt.motion, obstacles))
+  only_corners = every morsel in struck { is_brittle(crumb, morsel.offset) }
+  load = struck.sum(morsel => morsel.weight)
+  snag = outcome.snag() else return struck.is_empty()
+  snag.morsels == struck and not struck.is_empty() and match outcome {
+    :snagged(_, shortfall) => only_corners and shortfall == load - attempt.spare and shortfall > 0
+    :broke(_, _) => only_corners and load <= attempt.spare
+    else => not only_corners
+  }
+}
+
 // Moves the crumb if the effort is enough and the way is clear. If only corners are in the way,
 // they break off when the effort to spare is at least their weight, and the crumb stays put.
 pub fn heave(edit crumb: Crumb, effort: Effort, obstacles: [Vector]) -> Outcome {
@@ -49,6 +76,10 @@ pub fn heave(edit crumb: Crumb, effort: Effort, obstacles: [Vector]) -> Outcome 
     result is :moved(_) and crumb.pose == (old crumb.pose).after(motion)
   } else {
     result is not :moved(_) and crumb.pose == old crumb.pose
+  }
+
+  claim if effort.attempt(old crumb.weight()) is some(attempt) {
+    is_fate_of(result, attempt, old crumb, obstacles)
   }
 
   claim if lies_clear(old crumb, obstacles) { lies_clear(crumb, obstacles) }
@@ -61,11 +92,7 @@ pub fn heave(edit crumb: Crumb, effort: Effort, obstacles: [Vector]) -> Outcome 
 
   attempt = effort.attempt(crumb.weight()) else return :still
   motion = attempt.motion
-  struck = crumb.morsels.filter(morsel => {
-    path = crumb.pose.path_of(morsel.offset, motion)
-    obstacles.any(cell => path.strikes(cell))
-  })
-
+  struck = crumb.morsels.filter(morsel => strikes_any(crumb.pose, morsel, motion, obstacles))
   if struck.is_empty() {
     crumb.pose = crumb.pose.after(motion)
     return :moved(motion)

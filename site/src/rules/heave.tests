@@ -62,3 +62,15 @@ test "a hard turn snaps a corner off" {
   expect heave(edit crumb, Effort { twist: 8 }, [at(7, 7)]).pieces().size == 1
   expect crumb.pose == plank().pose
 }
+
+test "two corners that strike at once hold until the effort to spare matches their total weight" {
+  // With this other tip it weighs 19, which still takes a pull of 2.
+  other_tip = Morsel { offset: at(-2, 0), weight: 4 }
+  var crumb = plank()
+  crumb.morsels.push(other_tip)
+  pebbles = [at(3, 6), at(7, 6)]
+  snag = Snag { motion: :slide(:south), morsels: [tip, other_tip] }
+  expect heave(edit crumb, Effort { pull: at(0, 7) }, pebbles) == :snagged(snag, 1)
+  expect heave(edit crumb, Effort { pull: at(0, 8) }, pebbles).pieces()
+    == [Piece { cell: at(7, 5), weight: 2 }, Piece { cell: at(3, 5), weight: 4 }]
+}
