@@ -79,6 +79,44 @@ pub spec fn is_piece_of(piece: Piece, morsel: Morsel, pose: Pose) -> Bool {
   piece.weight == morsel.weight and piece.cell == pose.cell_of(morsel.offset)
 }
 
+pub spec fn are_beside(a: Vector, b: Vector) -> Bool { (a.x - b.x).abs() + (a.y - b.y).abs() == 1 }
+
+// These offsets start at the raisin, and each of the rest is beside an earlier one.
+pub spec fn is_trail(offsets: [Vector]) -> Bool {
+  offsets.first() == Vector {} and every later in 1..offsets.size {
+    any earlier in 0..later { are_beside(offsets[earlier], offsets[later]) }
+  }
+}
+
+pub spec fn is_trail_over(trail: [Vector], morsels: [Morsel]) -> Bool {
+  is_trail(trail)
+    and (every morsel in morsels { trail.has(morsel.offset) })
+    and every offset in trail { is_among(offset, morsels) }
+}
+
+pub spec fn is_among(offset: Vector, morsels: [Morsel]) -> Bool {
+  any morsel in morsels { morsel.offset == offset }
+}
+
+// The raisin is among these squares, and they're all joined to it, side by side.
+pub spec fn is_whole(morsels: [Morsel]) -> Bool {
+  any trail: List<Vector> { is_trail_over(trail, morsels) }
+}
+
+// The corners have gone, and no other square has if it's the raisin or is beside one that's left.
+pub spec fn is_left_after(left: [Morsel], morsels: [Morsel], corners: [Morsel]) -> Bool {
+  every morsel in morsels {
+    if morsel.offset == Vector {} {
+      left.has(morsel)
+    } else if is_among(morsel.offset, corners) {
+      not left.has(morsel)
+    } else if is_core(morsel.offset)
+        or any other in left { are_beside(other.offset, morsel.offset) } {
+      left.has(morsel)
+    }
+  }
+}
+
 // Breaks off these corners, along with any squares that only they joined to the raisin.
 pub fn Crumb.break_off(edit self, corners: [Morsel]) -> List<Piece> {
   claim @weight() + result.sum(piece => piece.weight) == old @weight()
@@ -88,10 +126,18 @@ pub fn Crumb.break_off(edit self, corners: [Morsel]) -> List<Piece> {
 
   claim @pose == old @pose
   claim every morsel in @morsels { (old @morsels).has(morsel) }
+  claim is_left_after(@morsels, old @morsels, corners)
+  claim if is_whole(old @morsels) { is_whole(@morsels) }
 
   joined = @joined_to_raisin(without: corners)
   var kept = List<Morsel>(), pieces = List<Piece>()
-  for morsel in @morsels {
+  for at, morsel in @morsels {
+    invariant every done in @morsels[..at] {
+      if joined.has(done.offset) { kept.has(done) }
+    }
+
+    invariant every one in kept { joined.has(one.offset) }
+
     if joined.has(morsel.offset) {
       kept.push(morsel)
     } else {
@@ -99,12 +145,34 @@ pub fn Crumb.break_off(edit self, corners: [Morsel]) -> List<Piece> {
     }
   }
 
+  prove joined.has(Vector {})
+  prove every morsel in @morsels {
+    if is_core(morsel.offset) and morsel.offset != Vector {} {
+      are_beside(Vector {}, morsel.offset)
+    }
+  }
+
+  prove if is_whole(@morsels) { is_among(Vector {}, @morsels) }
+  prove if is_whole(@morsels) { is_trail_over(joined, kept) }
   @morsels = kept
   pieces
 }
 
 // The offsets of the squares that can be reached from the raisin, side by side.
 pub fn Crumb.joined_to_raisin(self, without: [Morsel] = []) -> List<Vector> {
+  claim is_trail(result)
+  claim every offset in result {
+    offset == Vector {} or (is_among(offset, @morsels) and not is_among(offset, without))
+  }
+
+  claim every offset in result {
+    every morsel in @morsels {
+      if are_beside(offset, morsel.offset) and not is_among(morsel.offset, without) {
+        result.has(morsel.offset)
+      }
+    }
+  }
+
   var joined: List<Vector> = [Vector {}]
   var visited = 0
   while visited < joined.size {
@@ -118,4 +186,13 @@ pub fn Crumb.joined_to_raisin(self, without: [Morsel] = []) -> List<Vector> {
   }
 
   joined
+}
+
+pub fn Crumb.is_in_one_piece(self) -> Bool {
+  claim if result { is_whole(@morsels) }
+
+  joined = @joined_to_raisin()
+  is_joined = @has(Vector {}) and @morsels.all(morsel => joined.has(morsel.offset))
+  prove if is_joined { is_trail_over(joined, @morsels) }
+  is_joined
 }

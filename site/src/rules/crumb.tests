@@ -50,3 +50,15 @@ test "a square that's diagonal to the raisin can be a corner" {
 
   expect block.morsels.map(it => block.is_corner(it.offset)) == [false, false, false, true]
 }
+
+test "a bend takes nothing with it if there's another way round" {
+  var crumb = hook()
+  crumb.morsels.extend([morsel(1, 1, 1)])
+  expect crumb.break_off([morsel(2, 0, 2)]).map(piece => piece.weight) == [2]
+}
+
+test "squares that meet only at a point, or have no raisin, aren't one piece" {
+  expect hook().is_in_one_piece()
+  expect not (Crumb { ..hook(), morsels: [morsel(0, 0, 3), morsel(1, 1, 1)] }).is_in_one_piece()
+  expect not (Crumb { ..hook(), morsels: [morsel(1, 0, 1)] }).is_in_one_piece()
+}

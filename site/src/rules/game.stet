@@ -1,7 +1,7 @@
 // A game: whose turn it is, which moves they have, and who wins.
 import json { Json }
 import ./crew { Grip, Hauler, Village }
-import ./crumb { Crumb, Handhold, Piece, lies_clear }
+import ./crumb { Crumb, Handhold, Piece, is_whole, lies_clear }
 import ./effort { Effort, total_effort }
 import ./grid { Direction, Vector }
 import ./heave { Outcome, has_room, heave }
@@ -30,6 +30,7 @@ pub type Game {
   previous_hauler: Hauler? = none,
 }
   claim lies_clear(@crumb, @obstacles.value)
+  claim is_whole(@crumb.morsels)
   claim @crumb.weight() + @pieces.sum(piece => piece.weight) == @full_weight
   claim every grip in @grips { @crumb.offers(grip.handhold) }
   claim are_apart(@grips)
@@ -53,6 +54,8 @@ pub fn Game.new(meadow: Meadow) -> Game {
   if crumb.morsels.any(morsel => obstacles.value.has(crumb.pose.cell_of(morsel.offset))) {
     panic("the crumb has landed on a pebble")
   }
+
+  if not crumb.is_in_one_piece() { panic("the crumb has landed in pieces") }
 
   var game = Game { obstacles, full_weight: crumb.weight(), crumb }
   for hauler in Hauler.all {

@@ -1,5 +1,7 @@
 // What one heave does to the crumb, among obstacles.
-import ./crumb { Crumb, Morsel, Piece, is_brittle, is_piece_of, lies_clear }
+import ./crumb {
+  Crumb, Morsel, Piece, is_brittle, is_core, is_left_after, is_piece_of, is_whole, lies_clear,
+}
 import ./effort { Attempt, Effort }
 import ./grid { Vector }
 import ./motion { Motion, Pose }
@@ -88,7 +90,18 @@ pub fn heave(edit crumb: Crumb, effort: Effort, obstacles: [Vector]) -> Outcome 
     any morsel in old crumb.morsels { is_piece_of(piece, morsel, old crumb.pose) }
   }
 
-  claim result is :broke(_, _) or crumb.morsels == old crumb.morsels
+  claim match result {
+    :broke(snag, _) => is_left_after(crumb.morsels, old crumb.morsels, snag.morsels)
+    else => crumb.morsels == old crumb.morsels
+  }
+
+  // However hard it's pulled, there's one crumb left, with its raisin and the squares beside that.
+  claim if is_whole(old crumb.morsels) { is_whole(crumb.morsels) }
+  claim every morsel in old crumb.morsels {
+    if is_core(morsel.offset) { crumb.morsels.has(morsel) }
+  }
+
+  claim every morsel in crumb.morsels { (old crumb.morsels).has(morsel) }
 
   attempt = effort.attempt(crumb.weight()) else return :still
   motion = attempt.motion
