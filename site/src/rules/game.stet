@@ -4,7 +4,7 @@ import ./crew { Grip, Hauler, Village }
 import ./crumb { Crumb, Handhold, Piece, is_whole, lies_clear }
 import ./effort { Effort, total_effort }
 import ./grid { Direction, Vector }
-import ./heave { Outcome, has_room, heave }
+import ./heave { Outcome, has_room, heave, passes_every_stone }
 import ./meadow { Meadow, is_barnyard, owner_of }
 
 // The sun sets once each village has had this many turns.
@@ -171,6 +171,11 @@ pub fn Game.play(edit self, move: Move) -> Outcome {
       and has_room(old @crumb, motion, @obstacles.value)
   } else {
     @crumb.pose == old @crumb.pose
+  }
+
+  // The crumb never passes through an obstacle.
+  claim if succeeds and result is :moved(motion) {
+    passes_every_stone(old @crumb, motion, @obstacles.value)
   }
 
   grip = @grip_after(move) else fail IllegalMove {}

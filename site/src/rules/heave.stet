@@ -1,4 +1,5 @@
 // What one heave does to the crumb, among obstacles.
+import ./clearance { no_strike_is_missed, passes_clear }
 import ./crumb {
   Crumb, Morsel, Piece, is_brittle, is_core, is_left_after, is_piece_of, is_whole, lies_clear,
 }
@@ -42,10 +43,31 @@ pub spec fn has_room(crumb: Crumb, motion: Motion, obstacles: [Vector]) -> Bool 
   }
 }
 
+pub spec fn passes_every_stone(crumb: Crumb, motion: Motion, obstacles: [Vector]) -> Bool {
+  every morsel in crumb.morsels {
+    every stone in obstacles {
+      passes_clear(crumb.pose.cell_of(morsel.offset), crumb.pose.raisin, motion, stone)
+    }
+  }
+}
+
 fn strikes_any(pose: Pose, morsel: Morsel, motion: Motion, obstacles: [Vector]) -> Bool {
   claim result == any cell in obstacles { pose.path_of(morsel.offset, motion).strikes(cell) }
+  claim if not result and not obstacles.has(pose.cell_of(morsel.offset)) {
+    every stone in obstacles {
+      passes_clear(pose.cell_of(morsel.offset), pose.raisin, motion, stone)
+    }
+  }
 
   path = pose.path_of(morsel.offset, motion)
+  prove every stone in obstacles {
+    if stone != path.from and path.strikes(stone) returns false {
+      passes_clear(path.from, pose.raisin, motion, stone)
+    }
+  } by {
+    no_strike_is_missed(pose, morsel.offset, motion, stone)
+  }
+
   obstacles.any(cell => path.strikes(cell))
 }
 
@@ -85,6 +107,10 @@ pub fn heave(edit crumb: Crumb, effort: Effort, obstacles: [Vector]) -> Outcome 
   }
 
   claim if lies_clear(old crumb, obstacles) { lies_clear(crumb, obstacles) }
+  claim if lies_clear(old crumb, obstacles) and result is :moved(motion) {
+    passes_every_stone(old crumb, motion, obstacles)
+  }
+
   claim crumb.weight() + result.pieces().sum(piece => piece.weight) == old crumb.weight()
   claim every piece in result.pieces() {
     any morsel in old crumb.morsels { is_piece_of(piece, morsel, old crumb.pose) }

@@ -26,6 +26,7 @@ pub fn Pose.path_of(self, offset: Vector, motion: Motion) -> Path {
 // Whether the square would strike an obstacle in `cell`, at the end of its path or on the way.
 pub fn Path.strikes(self, cell: Vector) -> Bool {
   claim if cell == @to { result }
+  claim if @motion is :slide(_) { result == (cell == @to) }
 
   if cell == @to { return true }
   (from, to, target) = (@from.minus(@pivot), @to.minus(@pivot), cell.minus(@pivot))
