@@ -1,11 +1,11 @@
 // A game: whose turn it is, which moves they have, and who wins.
 import json { Json }
 import ./crew { Grip, Hauler, Village }
-import ./crumb { Crumb, Handhold, Piece, is_whole, lies_clear }
+import ./crumb { Crumb, Handhold, Piece, is_trail_over, is_whole, lies_clear }
 import ./effort { Effort, total_effort }
 import ./grid { Direction, Vector }
 import ./heave { Outcome, has_room, heave, passes_every_stone }
-import ./meadow { Meadow, is_barnyard, owner_of }
+import ./meadow { Meadow, is_barnyard, is_inside, is_walled, owner_of }
 
 // The sun sets once each village has had this many turns.
 pub const rounds = 15
@@ -31,6 +31,7 @@ pub type Game {
 }
   claim lies_clear(@crumb, @obstacles.value)
   claim is_whole(@crumb.morsels)
+  claim is_walled(@obstacles.value) and is_inside(@crumb.pose.raisin)
   claim @crumb.weight() + @pieces.sum(piece => piece.weight) == @full_weight
   claim every grip in @grips { @crumb.offers(grip.handhold) }
   claim are_apart(@grips)
@@ -56,6 +57,7 @@ pub fn Game.new(meadow: Meadow) -> Game {
   }
 
   if not crumb.is_in_one_piece() { panic("the crumb has landed in pieces") }
+  if not is_inside(crumb.pose.raisin) { panic("the crumb has landed outside the wall") }
 
   var game = Game { obstacles, full_weight: crumb.weight(), crumb }
   for hauler in Hauler.all {
@@ -188,6 +190,29 @@ pub fn Game.play(edit self, move: Move) -> Outcome {
   @latest_hauler = move.hauler
   @turns_taken += 1
   outcome
+}
+
+// The raisin is inside the wall, and no square that's joined to it could be beyond without another
+// lying on the wall.
+pub proof fn stays_inside_the_wall(game: Game) {
+  claim every morsel in game.crumb.morsels { is_inside(game.crumb.pose.cell_of(morsel.offset)) }
+
+  (crumb, stones) = (game.crumb, game.obstacles.value)
+  prove every trail: List<Vector> {
+    if is_trail_over(trail, crumb.morsels) {
+      every morsel in crumb.morsels { is_inside(crumb.pose.cell_of(morsel.offset)) }
+    }
+  } by {
+    trail_is_inside(crumb, stones, trail, trail.size)
+  }
+}
+
+proof fn trail_is_inside(crumb: Crumb, stones: [Vector], trail: [Vector], count: Int) {
+  require lies_clear(crumb, stones) and is_walled(stones) and is_inside(crumb.pose.raisin)
+  require is_trail_over(trail, crumb.morsels) and 0 <= count <= trail.size
+  claim every offset in trail[..count] { is_inside(crumb.pose.cell_of(offset)) }
+
+  if count > 0 { trail_is_inside(crumb, stones, trail, count - 1) }
 }
 
 // The village whose barnyard the crumb has reached, if it has reached one.

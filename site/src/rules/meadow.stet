@@ -85,8 +85,22 @@ pub fn Meadow.pebbles(self) -> List<Vector> {
   @cells_marked(mark => mark == 'o').map(((cell, _)) => cell)
 }
 
+pub fn is_inside(cell: Vector) -> Bool { 0 <= cell.x < width and 0 <= cell.y < height }
+
+// Each cell that's one step off the edge of the meadow has a stone in it.
+pub spec fn is_walled(stones: [Vector]) -> Bool {
+  (every x in 0..width {
+    stones.has(Vector { x, y: -1 }) and stones.has(Vector { x, y: height })
+  })
+    and every y in 0..height {
+      stones.has(Vector { x: -1, y }) and stones.has(Vector { x: width, y })
+    }
+}
+
 // The ring of stones just outside every meadow.
 pub fn wall() -> List<Vector> {
+  claim is_walled(result)
+
   var stones = List<Vector>()
   for x in -1..=width {
     stones.extend([Vector { x, y: -1 }, Vector { x, y: height }])
@@ -96,7 +110,11 @@ pub fn wall() -> List<Vector> {
   stones
 }
 
-pub fn Meadow.obstacles(self) -> List<Vector> { @pebbles() + wall() }
+pub fn Meadow.obstacles(self) -> List<Vector> {
+  claim is_walled(result)
+
+  @pebbles() + wall()
+}
 
 // The crumb as it has just landed.
 pub fn Meadow.crumb(self) -> Crumb {
