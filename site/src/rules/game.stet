@@ -1,10 +1,12 @@
 // A game: whose turn it is, which moves they have, and who wins.
 import json { Json }
 import ./crew { Grip, Hauler, Village }
-import ./crumb { Crumb, Handhold, Piece, is_trail_over, is_whole, lies_clear }
+import ./crumb {
+  Crumb, Handhold, Piece, is_core, is_left_after, is_trail_over, is_whole, lies_clear,
+}
 import ./effort { Effort, total_effort }
 import ./grid { Direction, Vector }
-import ./heave { Outcome, has_room, heave, passes_every_stone }
+import ./heave { Outcome, has_room, heave, is_fate_of, passes_every_stone }
 import ./meadow { Meadow, is_barnyard, is_inside, is_walled, owner_of }
 
 // The sun sets once each village has had this many turns.
@@ -96,6 +98,11 @@ pub fn Game.can_use(self, hauler: Hauler) -> Bool {
 }
 
 pub fn Game.grip_of(self, hauler: Hauler) -> Grip? {
+  claim if result is some(grip) { grip.hauler == hauler and @grips.has(grip) }
+  claim every grip in @grips {
+    if grip.hauler == hauler { result == grip }
+  }
+
   @grips.first_where(grip => grip.hauler == hauler)
 }
 
@@ -106,6 +113,13 @@ pub fn Game.is_free(self, handhold: Handhold) -> Bool {
 // The grip that the hauler would have after this move, or none if the move isn't allowed.
 pub fn Game.grip_after(self, move: Move) -> Grip? {
   claim if result is some(grip) { grip.hauler == move.hauler and stands_alone(grip, @grips) }
+  claim if result is some(grip) {
+    match move.change {
+      :grab(handhold) => grip.handhold == handhold and grip.pull == handhold.side
+      :aim(direction) => grip.handhold == @grip_of(move.hauler)?.handhold
+        and grip.pull.facing(@crumb.pose.facing) == direction
+    }
+  }
 
   if not @can_use(move.hauler) { return none }
   match move.change {
@@ -135,6 +149,10 @@ pub fn Game.moves(self) -> List<Move> {
 pub fn regripped(grips: [Grip], grip: Grip) -> List<Grip> {
   claim result.has(grip)
     and every other in grips { other.hauler == grip.hauler or result.has(other) }
+  claim every other in result {
+    other == grip or (other.hauler != grip.hauler and grips.has(other))
+  }
+
   claim if are_apart(grips) and stands_alone(grip, grips) { are_apart(result) }
 
   grips.filter(other => other.hauler != grip.hauler) + [grip]
@@ -142,6 +160,7 @@ pub fn regripped(grips: [Grip], grip: Grip) -> List<Grip> {
 
 fn still_holding(grips: [Grip], crumb: Crumb) -> List<Grip> {
   claim every grip in grips { result.has(grip) == crumb.offers(grip.handhold) }
+  claim every grip in result { grips.has(grip) }
   claim if are_apart(grips) { are_apart(result) }
 
   grips.filter(grip => crumb.offers(grip.handhold))
@@ -157,9 +176,20 @@ pub fn Game.play(edit self, move: Move) -> Outcome {
   claim if fails { identical(self, old self) }
   claim @obstacles == old @obstacles and @full_weight == old @full_weight
   claim if succeeds and allowed is some(grip) {
-    result.motion()
-      == total_effort(regripped(old @grips, grip), old @crumb.pose)
-        .attempt(old @crumb.weight())?.motion
+    tried = total_effort(regripped(old @grips, grip), old @crumb.pose).attempt(old @crumb.weight())
+    result.motion() == tried?.motion
+      and if tried is some(attempt) { is_fate_of(result, attempt, old @crumb, @obstacles.value) }
+  }
+
+  claim if succeeds and result is :broke(snag, _) {
+    is_left_after(@crumb.morsels, old @crumb.morsels, snag.morsels)
+  } else {
+    @crumb.morsels == old @crumb.morsels
+  }
+
+  claim every morsel in @crumb.morsels { (old @crumb.morsels).has(morsel) }
+  claim every morsel in old @crumb.morsels {
+    if is_core(morsel.offset) { @crumb.morsels.has(morsel) }
   }
 
   claim if succeeds
@@ -175,6 +205,18 @@ pub fn Game.play(edit self, move: Move) -> Outcome {
     @crumb.pose == old @crumb.pose
   }
 
+  // The mover has the grip that was asked for, and the others keep theirs. Just those let go whose
+  // square has broken off.
+  claim if succeeds and allowed is some(grip) {
+    (every held in @grips {
+      held == grip or (held.hauler != move.hauler and (old @grips).has(held))
+    })
+      and @grips.has(grip) == @crumb.has(grip.handhold.offset)
+      and every held in old @grips {
+        held.hauler == move.hauler or @grips.has(held) == @crumb.has(held.handhold.offset)
+      }
+  }
+
   // The crumb never passes through an obstacle.
   claim if succeeds and result is :moved(motion) {
     passes_every_stone(old @crumb, motion, @obstacles.value)
@@ -183,7 +225,12 @@ pub fn Game.play(edit self, move: Move) -> Outcome {
   grip = @grip_after(move) else fail IllegalMove {}
   grips = regripped(@grips, grip)
   effort = total_effort(grips, @crumb.pose)
+  prove every held in grips { @crumb.offers(held.handhold) }
   outcome = heave(edit @crumb, effort, @obstacles.value)
+  prove every held in grips {
+    @crumb.offers(held.handhold) == @crumb.has(held.handhold.offset)
+  }
+
   @pieces.append(outcome.pieces())
   @grips = still_holding(grips, @crumb)
   @previous_hauler = @latest_hauler

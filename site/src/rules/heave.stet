@@ -94,12 +94,15 @@ pub spec fn is_fate_of(
 // Moves the crumb if the effort is enough and the way is clear. If only corners are in the way,
 // they break off when the effort to spare is at least their weight, and the crumb stays put.
 pub fn heave(edit crumb: Crumb, effort: Effort, obstacles: [Vector]) -> Outcome {
-  spec tried = effort.attempt(old crumb.weight())?.motion
-  claim result.motion() == tried
-  claim if tried is some(motion) and has_room(old crumb, motion, obstacles) {
-    result is :moved(_) and crumb.pose == (old crumb.pose).after(motion)
+  claim result.motion() == effort.attempt(old crumb.weight())?.motion
+  claim if result.motion() is some(motion) and has_room(old crumb, motion, obstacles) {
+    result is :moved(_)
+  }
+
+  claim if result is :moved(motion) {
+    crumb.pose == (old crumb.pose).after(motion) and has_room(old crumb, motion, obstacles)
   } else {
-    result is not :moved(_) and crumb.pose == old crumb.pose
+    crumb.pose == old crumb.pose
   }
 
   claim if effort.attempt(old crumb.weight()) is some(attempt) {
