@@ -29,13 +29,34 @@ pub spec fn lies_clear(crumb: Crumb, obstacles: [Vector]) -> Bool {
 }
 
 pub fn Crumb.offers(self, handhold: Handhold) -> Bool {
+  spec square = handhold.offset
+  spec step = handhold.side.step
+  claim result
+    == (has_square(self, square.x, square.y)
+      and not has_square(self, square.x + step.x, square.y + step.y))
+
   @has(handhold.offset) and not @has(handhold.spot())
 }
 
 pub fn Crumb.handholds(self) -> List<Handhold> {
+  claim every handhold: Handhold { result.has(handhold) == @offers(handhold) }
+
   var found = List<Handhold>()
-  for morsel in @morsels {
-    for side in Direction.all {
+  for at, morsel in @morsels {
+    invariant every handhold: Handhold {
+      found.has(handhold) == (@offers(handhold) and is_among(handhold.offset, @morsels[..at]))
+    }
+
+    spec earlier = found
+    for place, side in Direction.all {
+      invariant every handhold: Handhold {
+        found.has(handhold)
+          == (earlier.has(handhold)
+            or (@offers(handhold)
+              and handhold.offset == morsel.offset
+              and Direction.all[..place].has(handhold.side)))
+      }
+
       handhold = Handhold { offset: morsel.offset, side }
       if not @has(handhold.spot()) { found.push(handhold) }
     }

@@ -37,6 +37,13 @@ pub type Game {
   claim @crumb.weight() + @pieces.sum(piece => piece.weight) == @full_weight
   claim every grip in @grips { @crumb.offers(grip.handhold) }
   claim are_apart(@grips)
+  claim 0 <= @turns_taken <= 2 * rounds
+  claim @latest_hauler?.village != village_on_turn(@turns_taken)
+  claim @previous_hauler?.village != village_on_turn(@turns_taken + 1)
+
+spec fn village_on_turn(turn: Int) -> Village {
+  if turn % 2 == 0 { :bluebell } else { :poppy }
+}
 
 // Nobody pulls twice, and no two haulers stand on one spot.
 spec fn are_apart(grips: [Grip]) -> Bool {
@@ -52,6 +59,9 @@ spec fn stands_alone(grip: Grip, grips: [Grip]) -> Bool {
 
 // The haulers begin in pairs on three rows, each pulling for home, so that everything cancels.
 pub fn Game.new(meadow: Meadow) -> Game {
+  claim result.turns_taken == 0 and result.to_move() == :bluebell and result.pieces.is_empty()
+  claim every hauler: Hauler { not result.is_resting(hauler) }
+
   crumb = meadow.crumb()
   obstacles = Frozen.of(meadow.obstacles())
   if crumb.morsels.any(morsel => obstacles.value.has(crumb.pose.cell_of(morsel.offset))) {
@@ -110,8 +120,23 @@ pub fn Game.is_free(self, handhold: Handhold) -> Bool {
   @crumb.offers(handhold) and @grips.all(grip => grip.handhold.spot() != handhold.spot())
 }
 
+// A hauler whose turn it is may take any bare side where nobody stands, or pull a new way.
+pub spec fn is_allowed(game: Game, move: Move) -> Bool {
+  move.hauler.village == game.to_move()
+    and not game.is_resting(move.hauler)
+    and not game.is_over()
+    and match move.change {
+      :grab(handhold) => game.crumb.offers(handhold)
+        and every grip in game.grips { grip.handhold.spot() != handhold.spot() }
+      :aim(direction) => any grip in game.grips {
+        grip.hauler == move.hauler and grip.pull.facing(game.crumb.pose.facing) != direction
+      }
+    }
+}
+
 // The grip that the hauler would have after this move, or none if the move isn't allowed.
 pub fn Game.grip_after(self, move: Move) -> Grip? {
+  claim (result is not none) == is_allowed(self, move)
   claim if result is some(grip) { grip.hauler == move.hauler and stands_alone(grip, @grips) }
   claim if result is some(grip) {
     match move.change {
@@ -136,12 +161,22 @@ pub fn Game.grip_after(self, move: Move) -> Grip? {
 }
 
 pub fn Game.moves_of(self, hauler: Hauler) -> List<Move> {
+  claim every move in result { move.hauler == hauler and is_allowed(self, move) }
+  claim every move: Move {
+    if move.hauler == hauler and is_allowed(self, move) { result.has(move) }
+  }
+
   aims = Direction.all.map(direction => Move { hauler, change: :aim(direction) })
   grabs = @crumb.handholds().map(handhold => Move { hauler, change: :grab(handhold) })
   (aims + grabs).filter(move => @grip_after(move) is not none)
 }
 
 pub fn Game.moves(self) -> List<Move> {
+  claim every move in result { is_allowed(self, move) }
+  claim every move: Move {
+    if is_allowed(self, move) { result.has(move) }
+  }
+
   Hauler.all.filter(hauler => @can_use(hauler)).flat_map(hauler => @moves_of(hauler))
 }
 
@@ -215,6 +250,23 @@ pub fn Game.play(edit self, move: Move) -> Outcome {
       and every held in old @grips {
         held.hauler == move.hauler or @grips.has(held) == @crumb.has(held.handhold.offset)
       }
+  }
+
+  // The villages take turns. The mover rests, and so does the rival who moved last, and nobody
+  // else.
+  claim if succeeds {
+    @turns_taken == old @turns_taken + 1 and @to_move() != old @to_move()
+  }
+
+  claim if succeeds {
+    every hauler: Hauler {
+      @is_resting(hauler)
+        == if hauler.village == move.hauler.village {
+          hauler == move.hauler
+        } else {
+          (old self).is_resting(hauler)
+        }
+    }
   }
 
   // The crumb never passes through an obstacle.
