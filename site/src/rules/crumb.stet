@@ -96,8 +96,20 @@ pub fn Crumb.is_bare(self, offset: Vector, side: Direction) -> Bool {
   not @has(offset.plus(side.step))
 }
 
-pub spec fn is_piece_of(piece: Piece, morsel: Morsel, pose: Pose) -> Bool {
+spec fn is_piece_of(piece: Piece, morsel: Morsel, pose: Pose) -> Bool {
   piece.weight == morsel.weight and piece.cell == pose.cell_of(morsel.offset)
+}
+
+// The pieces are just the squares that have gone, with their weights and in their places.
+pub spec fn are_pieces_of(pieces: [Piece], before: Crumb, left: [Morsel]) -> Bool {
+  (every piece in pieces {
+    any morsel in before.morsels {
+      not left.has(morsel) and is_piece_of(piece, morsel, before.pose)
+    }
+  })
+    and every morsel in before.morsels {
+      left.has(morsel) or any piece in pieces { is_piece_of(piece, morsel, before.pose) }
+    }
 }
 
 pub spec fn are_beside(a: Vector, b: Vector) -> Bool { (a.x - b.x).abs() + (a.y - b.y).abs() == 1 }
@@ -141,10 +153,7 @@ pub spec fn is_left_after(left: [Morsel], morsels: [Morsel], corners: [Morsel]) 
 // Breaks off these corners, along with any squares that only they joined to the raisin.
 pub fn Crumb.break_off(edit self, corners: [Morsel]) -> List<Piece> {
   claim @weight() + result.sum(piece => piece.weight) == old @weight()
-  claim every piece in result {
-    any morsel in old @morsels { is_piece_of(piece, morsel, old @pose) }
-  }
-
+  claim are_pieces_of(result, old self, @morsels)
   claim @pose == old @pose
   claim every morsel in @morsels { (old @morsels).has(morsel) }
   claim is_left_after(@morsels, old @morsels, corners)
@@ -158,6 +167,15 @@ pub fn Crumb.break_off(edit self, corners: [Morsel]) -> List<Piece> {
     }
 
     invariant every one in kept { joined.has(one.offset) }
+    invariant every piece in pieces {
+      any done in @morsels[..at] {
+        not joined.has(done.offset) and is_piece_of(piece, done, @pose)
+      }
+    }
+
+    invariant every done in @morsels[..at] {
+      joined.has(done.offset) or any piece in pieces { is_piece_of(piece, done, @pose) }
+    }
 
     if joined.has(morsel.offset) {
       kept.push(morsel)

@@ -2,7 +2,8 @@
 import json { Json }
 import ./crew { Grip, Hauler, Village }
 import ./crumb {
-  Crumb, Handhold, Piece, is_core, is_left_after, is_trail_over, is_whole, lies_clear,
+  Crumb, Handhold, Piece, are_pieces_of, is_core, is_left_after, is_trail_over, is_whole,
+  lies_clear,
 }
 import ./effort { Effort, total_effort }
 import ./grid { Direction, Vector }
@@ -35,6 +36,7 @@ pub type Game {
   claim is_whole(@crumb.morsels)
   claim is_walled(@obstacles.value) and is_inside(@crumb.pose.raisin)
   claim @crumb.weight() + @pieces.sum(piece => piece.weight) == @full_weight
+  claim @full_weight % 2 == 1
   claim every grip in @grips { @crumb.offers(grip.handhold) }
   claim are_apart(@grips)
   claim 0 <= @turns_taken <= 2 * rounds
@@ -70,6 +72,7 @@ pub fn Game.new(meadow: Meadow) -> Game {
 
   if not crumb.is_in_one_piece() { panic("the crumb has landed in pieces") }
   if not is_inside(crumb.pose.raisin) { panic("the crumb has landed outside the wall") }
+  if crumb.weight() % 2 != 1 { panic("the crumb could be shared out evenly") }
 
   var game = Game { obstacles, full_weight: crumb.weight(), crumb }
   for hauler in Hauler.all {
@@ -208,6 +211,7 @@ pub fn Game.play(edit self, move: Move) -> Outcome {
   spec allowed = old @grip_after(move)
   claim succeeds == (allowed is not none)
   claim if succeeds { @pieces == old @pieces + result.pieces() }
+  claim if succeeds { are_pieces_of(result.pieces(), old @crumb, @crumb.morsels) }
   claim if fails { identical(self, old self) }
   claim @obstacles == old @obstacles and @full_weight == old @full_weight
   claim if succeeds and allowed is some(grip) {
@@ -314,17 +318,49 @@ proof fn trail_is_inside(crumb: Crumb, stones: [Vector], trail: [Vector], count:
   if count > 0 { trail_is_inside(crumb, stones, trail, count - 1) }
 }
 
+// How many columns lie between this cell and the village's barnyard.
+spec fn distance_to_barn(cell: Vector, village: Village) -> Int {
+  if village == :bluebell { cell.x } else { meadow.width - 1 - cell.x }
+}
+
+spec fn has_reached(crumb: Crumb, village: Village) -> Bool {
+  any morsel in crumb.morsels {
+    distance_to_barn(crumb.pose.cell_of(morsel.offset), village) == 0
+  }
+}
+
 // The village whose barnyard the crumb has reached, if it has reached one.
 pub fn Game.delivered_to(self) -> Village? {
+  claim match result {
+    some(village) => has_reached(@crumb, village)
+    none => not has_reached(@crumb, :bluebell) and not has_reached(@crumb, :poppy)
+  }
+
   pose = @crumb.pose
   morsel = try @crumb.morsels.first_where(morsel => is_barnyard(pose.cell_of(morsel.offset)))
   owner_of(pose.cell_of(morsel.offset))
 }
 
-pub fn Game.is_over(self) -> Bool { @turns_taken >= 2 * rounds or @delivered_to() is not none }
+pub fn Game.is_over(self) -> Bool {
+  claim result
+    == (@turns_taken == 30 or has_reached(@crumb, :bluebell) or has_reached(@crumb, :poppy))
+
+  @turns_taken >= 2 * rounds or @delivered_to() is not none
+}
+
+// What a weight in this cell is worth to a village: all of it, if theirs is the nearer barn.
+spec fn worth_to(village: Village, cell: Vector, weight: Int) -> Int {
+  other = if village == :bluebell { Village.poppy } else { Village.bluebell }
+  if distance_to_barn(cell, village) < distance_to_barn(cell, other) { weight } else { 0 }
+}
 
 // The weight on a village's side of the line, whether it's in the crumb or has broken off.
 pub fn Game.share_of(self, village: Village) -> Int {
+  claim result
+    == @crumb.morsels.sum(it => worth_to(village, @crumb.pose.cell_of(it.offset), it.weight))
+      + @pieces.sum(piece => worth_to(village, piece.cell, piece.weight))
+  claim 0 <= result <= @full_weight
+
   pose = @crumb.pose
   @crumb.morsels.sum(it => if owner_of(pose.cell_of(it.offset)) == village { it.weight } else { 0 })
     + @pieces.sum(piece => if owner_of(piece.cell) == village { piece.weight } else { 0 })
@@ -335,6 +371,12 @@ pub proof fn shares_add_up(game: Game) {
 }
 
 pub fn Game.winner(self) -> Village? {
+  claim (result is not none) == @is_over()
+
+  // The winner has more than half of what landed, so there's never a draw to settle.
+  claim if result is some(village) { 2 * @share_of(village) > @full_weight }
+
+  proof shares_add_up(self)
   if not @is_over() { return none }
   if @share_of(:bluebell) > @share_of(:poppy) { :bluebell } else { :poppy }
 }

@@ -1,3 +1,5 @@
+import ./motion { Pose }
+
 fn aim(hauler: Hauler, direction: Direction) -> Move { Move { hauler, change: :aim(direction) } }
 
 fn grab(hauler: Hauler, x: Int, y: Int, side: Direction) -> Move {
@@ -79,6 +81,20 @@ test "a broken piece counts for the side that it lies on" {
   game = after_a_break()
   expect game.pieces == [Piece { cell: Vector { x: 3, y: 2 }, weight: 2 }]
   expect game.crumb.weight() == 21 and game.share_of(:bluebell) == 23
+}
+
+test "pieces on either side of the line can outweigh the crumb" {
+  // All that's left is the raisin, which weighs 3, and it has reached Bluebell's barnyard.
+  start = Game(:picnic)
+  crumb = Crumb { pose: Pose { raisin: Vector { y: 4 } }, morsels: start.crumb.morsels[..1] }
+  pieces: List<Piece> = [
+    Piece { cell: Vector { x: 5 }, weight: 2 },
+    Piece { cell: Vector { x: 6 }, weight: 6 },
+  ]
+
+  game = Game { obstacles: start.obstacles, crumb, pieces, full_weight: 11 }
+  expect (game.share_of(:bluebell), game.share_of(:poppy)) == (5, 6)
+  expect game.delivered_to() == Village.bluebell and game.winner() == Village.poppy
 }
 
 test "a hauler whose corner breaks off lets go, and can only grab again" {

@@ -1,7 +1,7 @@
 // What one heave does to the crumb, among obstacles.
 import ./clearance { no_strike_is_missed, passes_clear }
 import ./crumb {
-  Crumb, Morsel, Piece, is_brittle, is_core, is_left_after, is_piece_of, is_whole, lies_clear,
+  Crumb, Morsel, Piece, is_brittle, is_core, is_left_after, are_pieces_of, is_whole, lies_clear,
 }
 import ./effort { Attempt, Effort }
 import ./grid { Vector }
@@ -115,10 +115,7 @@ pub fn heave(edit crumb: Crumb, effort: Effort, obstacles: [Vector]) -> Outcome 
   }
 
   claim crumb.weight() + result.pieces().sum(piece => piece.weight) == old crumb.weight()
-  claim every piece in result.pieces() {
-    any morsel in old crumb.morsels { is_piece_of(piece, morsel, old crumb.pose) }
-  }
-
+  claim are_pieces_of(result.pieces(), old crumb, crumb.morsels)
   claim match result {
     :broke(snag, _) => is_left_after(crumb.morsels, old crumb.morsels, snag.morsels)
     else => crumb.morsels == old crumb.morsels
