@@ -25,6 +25,7 @@ pub fn total_effort(grips: [Grip], pose: Pose) -> Effort {
   claim result.pull.x == grips.sum(grip => effort_of(grip, pose).pull.x)
   claim result.pull.y == grips.sum(grip => effort_of(grip, pose).pull.y)
   claim result.twist == grips.sum(grip => effort_of(grip, pose).twist)
+  claim result.pull.x.abs() <= 5 * grips.size
 
   var total = Effort {}
   for grip in grips {

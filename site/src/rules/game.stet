@@ -13,6 +13,9 @@ import ./meadow { Meadow, is_barnyard, is_inside, is_walled, owner_of }
 // The sun sets once each village has had this many turns.
 pub const rounds = 15
 
+// No meadow's crumb may weigh more, since the opponent's scale of values is built round this.
+pub const greatest_weight = 99
+
 // A hauler who grabs a handhold pulls straight out from it. An aim is by the meadow's compass.
 pub type Change = grab(Handhold) | aim(Direction)
 pub data Move { hauler: Hauler, change: Change }
@@ -36,7 +39,7 @@ pub type Game {
   claim is_whole(@crumb.morsels)
   claim is_walled(@obstacles.value) and is_inside(@crumb.pose.raisin)
   claim @crumb.weight() + @pieces.sum(piece => piece.weight) == @full_weight
-  claim @full_weight % 2 == 1
+  claim @full_weight % 2 == 1 and @full_weight <= greatest_weight
   claim every grip in @grips { @crumb.offers(grip.handhold) }
   claim are_apart(@grips)
   claim 0 <= @turns_taken <= 2 * rounds
@@ -73,6 +76,7 @@ pub fn Game.new(meadow: Meadow) -> Game {
   if not crumb.is_in_one_piece() { panic("the crumb has landed in pieces") }
   if not is_inside(crumb.pose.raisin) { panic("the crumb has landed outside the wall") }
   if crumb.weight() % 2 != 1 { panic("the crumb could be shared out evenly") }
+  if crumb.weight() > greatest_weight { panic("the crumb is too heavy") }
 
   var game = Game { obstacles, full_weight: crumb.weight(), crumb }
   for hauler in Hauler.all {
@@ -204,7 +208,17 @@ fn still_holding(grips: [Grip], crumb: Crumb) -> List<Grip> {
   grips.filter(grip => crumb.offers(grip.handhold))
 }
 
-pub fn Game.effort(self) -> Effort { total_effort(@grips, @crumb.pose) }
+proof fn six_at_most(grips: [Grip]) {
+  claim grips.size == Hauler.all.sum(hauler => grips.count(grip => grip.hauler == hauler))
+}
+
+pub fn Game.effort(self) -> Effort {
+  claim result == total_effort(@grips, @crumb.pose)
+  claim result.pull.x.abs() <= 30
+
+  proof six_at_most(@grips)
+  total_effort(@grips, @crumb.pose)
+}
 
 // Makes the move, and then everyone heaves. Whoever was holding a piece that breaks off lets go.
 pub fn Game.play(edit self, move: Move) -> Outcome {

@@ -3,7 +3,7 @@
 import json { Json }
 import random
 import ./crew { Village }
-import ./game { Game, Move }
+import ./game { Game, Move, greatest_weight, shares_add_up }
 import ./meadow
 
 // `depth` is how many turns ahead it looks, and `attention` is how many of its moves it considers.
@@ -77,12 +77,42 @@ fn value_of(game: Game, depth: Int, floor: Int, ceiling: Int) -> Int {
 fn appraise(game: Game, village: Village) -> Int {
   lead = 2 * game.share_of(village) - game.full_weight
   if game.winner() is some(winner) {
-    // A win is better for coming sooner, and a loss for coming later.
-    prize = victory - 10 * game.turns_taken
+    // A win is better for coming sooner, and a loss for coming later. One turn outweighs any lead.
+    prize = victory - greatest_weight * game.turns_taken
     return lead + (if winner == village { prize } else { -prize })
   }
 
   half_cells_from_line = 2 * game.crumb.pose.raisin.x - (meadow.width - 1)
   progress = half_cells_from_line * village.home.step.x
   4 * lead + 15 * progress + 8 * game.effort().pull_toward(village.home)
+}
+
+pub proof fn one_gains_what_the_other_loses(game: Game) {
+  claim appraise(game, :bluebell) == -appraise(game, :poppy)
+
+  shares_add_up(game)
+}
+
+// Any win is better than any unfinished game, and that's better than any loss.
+pub proof fn winning_comes_first(ended: Game, unfinished: Game, village: Village) {
+  require ended.is_over() and not unfinished.is_over()
+  claim if ended.winner() == village {
+    appraise(ended, village) > appraise(unfinished, village)
+  } else {
+    appraise(ended, village) < appraise(unfinished, village)
+  }
+}
+
+// It never puts off a win or hastens a loss, whatever the scores would be.
+pub proof fn a_win_is_best_soon_and_a_loss_late(sooner: Game, later: Game, village: Village) {
+  require sooner.is_over() and later.winner() == sooner.winner()
+  require sooner.turns_taken < later.turns_taken
+  claim if sooner.winner() == village {
+    appraise(sooner, village) > appraise(later, village)
+  } else {
+    appraise(sooner, village) < appraise(later, village)
+  }
+
+  shares_add_up(sooner)
+  shares_add_up(later)
 }

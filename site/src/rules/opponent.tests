@@ -93,3 +93,17 @@ test "it picks a handhold for its twist, to turn Bluebell's strength toward its 
       and not turns_the_crumb(game, other)
   })
 }
+
+fn random_game(meadow: Meadow, seed: Int) -> Game {
+  var rng = random.new(seed)
+  after_choices(meadow, rng.bytes(30))
+}
+
+test "a narrow win is better than a wide one that comes a turn later" {
+  (sooner, later) = (random_game(:picnic, 44), random_game(:picnic, 159))
+  winner = sooner.winner() else panic("the game outlasted the sun")
+  expect (sooner.turns_taken, sooner.share_of(winner)) == (22, 18)
+  expect (later.turns_taken, later.share_of(winner)) == (23, 23)
+  expect appraise(sooner, winner) > appraise(later, winner)
+  expect appraise(sooner, winner.rival()) < appraise(later, winner.rival())
+}
