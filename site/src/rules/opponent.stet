@@ -3,8 +3,10 @@
 import json { Json }
 import random
 import ./crew { Village }
-import ./game { Game, Move, greatest_weight, shares_add_up }
+import ./game { Game, Move, greatest_weight, is_allowed, shares_add_up }
 import ./meadow
+
+part proofs/search
 
 // `depth` is how many turns ahead it looks, and `attention` is how many of its moves it considers.
 pub table Level | title: Str | depth: Int | attention: Int | blurb: Str {
@@ -22,20 +24,94 @@ const unbounded = 1_000_000
 // A move, the game that it leads to, and how good that looks for the mover at a glance.
 data Branch { move: Move, game: Game, glance: Int }
 
+// Whether a village can make sure of a game that it appraises at `value` or more, `depth` turns
+// from now or at the end, whatever its rival does. This tries every move and skips nothing.
+spec fn can_force(game: Game, village: Village, depth: Int, value: Int) -> Bool {
+  opaque
+  if depth <= 0 or game.is_over() {
+    if appraise(game, village) returns worth { worth >= value }
+  } else if game.to_move() == village {
+    any move: Move {
+      is_allowed(game, move)
+        and if after(game, move) returns next { can_force(next, village, depth - 1, value) }
+    }
+  } else {
+    every move: Move {
+      not is_allowed(game, move)
+        or if after(game, move) returns next { can_force(next, village, depth - 1, value) }
+    }
+  }
+}
+
+// The same once this move has been made, which counts as the first of the turns.
+spec fn can_force_after(game: Game, move: Move, village: Village, depth: Int, value: Int) -> Bool {
+  if after(game, move) returns next { can_force(next, village, depth - 1, value) }
+}
+
+// This move makes sure of some value, and the rival could hold any other move to no more. A value
+// that's off the scale would mean that the rival had no move at all.
+spec fn is_best_at(game: Game, move: Move, depth: Int, value: Int) -> Bool {
+  can_force_after(game, move, game.to_move(), depth, value)
+    and (value >= unbounded or can_force(game, game.to_move().rival(), depth, -value))
+}
+
 // The seed chooses among moves that are equally good. There's no move once the game is over.
 pub fn choose_move(game: Game, level: Level, seed: Int) -> Move? {
-  var rng = random.new(seed)
+  claim if result is some(move) { is_allowed(game, move) }
+  claim if result is some(move) and game.moves().size <= level.attention {
+    any value: Int { is_best_at(game, move, level.depth, value) }
+  }
+
+  var rng = random.new(seed), moves = game.moves()
+  rng.shuffle(edit moves)
+  moves.truncate(level.attention)
   var best: Move? = none, best_value = -unbounded
-  for branch in branches(game, rng.sample(game.moves(), level.attention)) {
+  spec var tried = List<Move>()
+  found = branches(game, moves)
+  for at, branch in found {
+    invariant if best is some(move) {
+      is_allowed(game, move)
+        and can_force_after(game, move, game.to_move(), level.depth, best_value)
+    }
+
+    invariant best_value >= unbounded or are_held_to(game, tried, level.depth, best_value)
+    invariant every done in found[..at] { tried.has(done.move) }
+
     value = -value_of(branch.game, level.depth - 1, -unbounded, -best_value)
+    if best_value < unbounded {
+      proof one_more_is_held(game, tried, branch.move, level.depth, best_value, value)
+    }
+
+    spec tried = tried + [branch.move]
     if value > best_value { (best, best_value) = (branch.move, value) }
+  }
+
+  proof all_are_held(game, tried, level.depth, best_value)
+  prove if game.moves().size <= level.attention {
+    every move: Move { not is_allowed(game, move) or tried.has(move) }
+  }
+
+  prove if best is some(move) and game.moves().size <= level.attention {
+    is_best_at(game, move, level.depth, best_value)
   }
 
   best
 }
 
+spec fn leads_to(game: Game, move: Move, end: Game) -> Bool {
+  after(game, move) returns _ and if after(game, move) returns next { identical(next, end) }
+}
+
 // The most promising come first, which lets the search skip most of the rest.
 fn branches(game: Game, moves: [Move]) -> List<Branch> {
+  claim every branch in result {
+    moves.has(branch.move) and leads_to(game, branch.move, branch.game)
+  }
+
+  claim every move in moves {
+    any branch in result { branch.move == move }
+  }
+
   var found = moves.map(move => {
     next = after(game, move)
     Branch { move, game: next, glance: appraise(next, game.to_move()) }
@@ -46,6 +122,8 @@ fn branches(game: Game, moves: [Move]) -> List<Branch> {
 }
 
 fn after(game: Game, move: Move) -> Game {
+  claim result.to_move() == game.to_move().rival()
+
   var next = copy game
   _ = next.play(move) catch _ { panic("the game refused a move that it had listed") }
   next
@@ -54,20 +132,53 @@ fn after(game: Game, move: Move) -> Game {
 // What the game is worth to the village that's to move, by alpha-beta search. A value outside
 // `floor` and `ceiling` can't change what's chosen, so it's only given as one of those.
 fn value_of(game: Game, depth: Int, floor: Int, ceiling: Int) -> Int {
-  if depth == 0 or game.is_over() { return appraise(game, game.to_move()) }
+  proved require depth >= 0
+  spec mover = game.to_move()
+  claim if result > floor { can_force(game, mover, depth, result) }
+  claim if result < ceiling { can_force(game, mover.rival(), depth, -result) }
+
+  if depth == 0 or game.is_over() {
+    value = appraise(game, game.to_move())
+    proof ends_at(game, mover, depth, value)
+    return value
+  }
 
   var best = floor
   if depth == 1 {
     // Sorting the last moves would mean trying them all, which is the work that it's meant to save.
-    for move in game.moves() {
-      best = max(best, appraise(after(game, move), game.to_move()))
+    moves = game.moves()
+    for at, move in moves {
+      invariant if best > floor { can_force(game, mover, depth, best) }
+      invariant are_held_to(game, moves[..at], depth, best)
+
+      next = after(game, move)
+      value = appraise(next, game.to_move())
+      proof ends_at(next, mover, 0, value)
+      proof one_move_is_enough(game, move, depth, value)
+      proof one_more_is_held(game, moves[..at], move, depth, best, value)
+      prove moves[..at + 1] == moves[..at] + [move]
+      best = max(best, value)
       if best >= ceiling { break }
     }
+
+    proof all_are_held(game, moves, depth, best)
   } else {
-    for branch in branches(game, game.moves()) {
-      best = max(best, -value_of(branch.game, depth - 1, -ceiling, -best))
+    spec var tried = List<Move>()
+    found = branches(game, game.moves())
+    for at, branch in found {
+      invariant if best > floor { can_force(game, mover, depth, best) }
+      invariant are_held_to(game, tried, depth, best)
+      invariant every done in found[..at] { tried.has(done.move) }
+
+      value = -value_of(branch.game, depth - 1, -ceiling, -best)
+      proof one_move_is_enough(game, branch.move, depth, value)
+      proof one_more_is_held(game, tried, branch.move, depth, best, value)
+      spec tried = tried + [branch.move]
+      best = max(best, value)
       if best >= ceiling { break }
     }
+
+    proof all_are_held(game, tried, depth, best)
   }
 
   best
