@@ -1,5 +1,6 @@
+import json
 import test_tabs { BrowserTab, becomes_true, css, wait }
-import ./playing { click, crumb_map, open_page, open_saved, settle }
+import ./playing { aim, click, crumb_map, grab, open_page, open_saved, settle }
 
 with test_tabs
 
@@ -22,6 +23,49 @@ test "on a first visit the page plays Poppy, and its haulers can't be borrowed" 
   expect becomes_true(3s, () => tab.is_visible("Poppy's turn"))
   expect tab.is_disabled("Marge") and tab.is_disabled("Otto") and tab.is_disabled("Dot")
   expect gets_your_turn_in(tab, 2) and tab.count(css(".story li")) == 2
+}
+
+// After these moves, each depth of search has a different best answer.
+const crossroads: List<Move> = [aim(:wren, :south), aim(:marge, :west), aim(:bruno, :north)]
+
+fn answer_at_crossroads(tab: BrowserTab) -> Move {
+  expect gets_your_turn_in(tab, 3)
+  text = tab.stored(:local, "contest") else panic("nothing was saved")
+  json.decode<Contest>(text).moves[3]
+}
+
+test "the page plays as the rival that was chosen" {
+  set_time_limit(120s)
+  (level, answer) = each(
+    (Level.hasty, grab(:dot, -1, -1, :north)),
+    (Level.crafty, aim(:dot, :west)),
+    (Level.cunning, grab(:otto, 2, 1, :south)),
+  )
+
+  expect answer_at_crossroads(open_page(Contest { rival: level, moves: crossroads })) == answer
+}
+
+test "Dozy's answer varies, where every other rival has just one" {
+  set_time_limit(120s)
+  unanswered = Contest { rival: :dozy, moves: crossroads }
+  tab = open_page(unanswered)
+  var answers = Set<Move>()
+  for _ in 0..4 {
+    answers.add(answer_at_crossroads(tab))
+    tab.store(:local, "contest", json.encode(unanswered))
+    tab.reload()
+  }
+
+  expect answers.size > 1
+}
+
+test "a hint is Cunning's move, whoever the rival is" {
+  // Only a search of four turns has Bruno keep his handhold here.
+  moves: List<Move> = [aim(:pip, :south), aim(:otto, :north), aim(:wren, :west), aim(:marge, :west)]
+  tab = open_page(Contest { rival: each<Level?>(none, :dozy), moves })
+  tab.click("Hint")
+  expect becomes_true(5s, () => tab.is_visible("Heave to confirm"))
+  expect tab.has_text(css(".prompt [role=status] p"), "Bruno pulls down.")
 }
 
 test "a game goes on after a reload, even one in the middle of the page's turn" {

@@ -55,12 +55,16 @@ spec fn is_best_at(game: Game, move: Move, depth: Int, value: Int) -> Bool {
     and (value >= unbounded or can_force(game, game.to_move().rival(), depth, -value))
 }
 
+spec fn is_best_for(game: Game, choice: Move?, depth: Int) -> Bool {
+  if choice is some(move) {
+    any value: Int { is_best_at(game, move, depth, value) }
+  }
+}
+
 // The seed chooses among moves that are equally good. There's no move once the game is over.
 pub fn choose_move(game: Game, level: Level, seed: Int) -> Move? {
   claim if result is some(move) { is_allowed(game, move) }
-  claim if result is some(move) and game.moves().size <= level.attention {
-    any value: Int { is_best_at(game, move, level.depth, value) }
-  }
+  claim if game.moves().size <= level.attention { is_best_for(game, result, level.depth) }
 
   var rng = random.new(seed), moves = game.moves()
   rng.shuffle(edit moves)
@@ -96,6 +100,14 @@ pub fn choose_move(game: Game, level: Level, seed: Int) -> Move? {
   }
 
   best
+}
+
+// Each level looks as far ahead as its blurb tells the player.
+pub proof fn levels_keep_their_word(game: Game, seed: Int) {
+  require game.moves().size <= 999
+  claim is_best_for(game, choose_move(game, :hasty, seed), 1)
+  claim is_best_for(game, choose_move(game, :crafty, seed), 2)
+  claim is_best_for(game, choose_move(game, :cunning, seed), 4)
 }
 
 spec fn leads_to(game: Game, move: Move, end: Game) -> Bool {

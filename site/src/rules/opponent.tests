@@ -1,6 +1,7 @@
 import ./crew { Hauler }
+import ./crumb { Handhold }
 import ./effort { total_effort }
-import ./grid { Direction }
+import ./grid { Direction, Vector }
 import ./meadow { Meadow }
 
 fn after_choices(meadow: Meadow, choices: [u8]) -> Game {
@@ -106,4 +107,47 @@ test "a narrow win is better than a wide one that comes a turn later" {
   expect (later.turns_taken, later.share_of(winner)) == (23, 23)
   expect appraise(sooner, winner) > appraise(later, winner)
   expect appraise(sooner, winner.rival()) < appraise(later, winner.rival())
+}
+
+fn grab(hauler: Hauler, x: Int, y: Int, side: Direction) -> Move {
+  Move { hauler, change: :grab(Handhold { offset: Vector { x, y }, side }) }
+}
+
+// Poppy has just one best move here for each depth from 1 to 4, and they all differ. Looking five
+// turns ahead brings back the second.
+fn crossroads() -> Game {
+  var game = Game(:picnic)
+  for move in [aim(:wren, :south), aim(:marge, :west), aim(:bruno, :north)] { _ = game.play(move) }
+  game
+}
+
+test "Hasty looks one turn ahead, Crafty two and Cunning four" {
+  seed = each(1, 2)
+  expect choose_move(crossroads(), :hasty, seed) == grab(:dot, -1, -1, :north)
+  expect choose_move(crossroads(), :crafty, seed) == aim(:dot, :west)
+  expect choose_move(crossroads(), :cunning, seed) == grab(:otto, 2, 1, :south)
+}
+
+test "Dozy takes the best of five moves, so it often misses the best of all" {
+  game = crossroads()
+  values = game.moves().map(move => appraise(after(game, move), :poppy)).sorted()
+  chosen = List.filled_by(200, seed => {
+    move = choose_move(game, :dozy, seed) else panic("no move")
+    appraise(after(game, move), :poppy)
+  })
+
+  expect chosen.all(value => value >= values[4])
+  expect 20 < chosen.count(value => value == values.last()) < 70
+}
+
+test "no crumb has so many handholds that a level above Dozy would overlook a move" {
+  most_moves = 3 * (4 + 4 * each(Meadow.all).crumb().morsels.size)
+  expect Level.all.all(level => level == :dozy or level.attention >= most_moves)
+}
+
+test "the seed chooses among moves that are equally good" {
+  game = after(Game(:picnic), aim(:bruno, :east))
+  values = game.moves().map(move => appraise(after(game, move), :poppy))
+  expect values.count(value => value == values.max()) == 2
+  expect Set.of(List.filled_by(20, seed => choose_move(game, :hasty, seed))).size == 2
 }
