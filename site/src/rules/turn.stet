@@ -1,6 +1,6 @@
 // One turn from start to finish, which the page can show before it's taken, as it plays, or after.
 import ./crew { Grip, Hauler }
-import ./game { Game, Move, regripped }
+import ./game { Game, Move, is_allowed, regripped }
 import ./grid { Vector }
 import ./heave { Outcome }
 
@@ -14,11 +14,27 @@ pub data Turn {
   after: Game,
 }
 
+// The game after this move, and what the heave did.
+fn played(game: Game, move: Move) -> (Game, Outcome) {
+  var after = copy game
+  outcome = after.play(move)
+  (after, outcome)
+}
+
 // This is none if the move isn't allowed.
 pub fn Turn.of(before: Game, move: Move) -> Turn? {
+  claim (result is not none) == is_allowed(before, move)
+  claim if result is some(turn) {
+    identical(turn.before, before)
+      and turn.move == move
+      and turn.grip == before.grip_after(move)
+      and turn.grips == regripped(before.grips, turn.grip)
+      and identical((turn.after, turn.outcome), played(before, move))
+      and turn.after.turns_taken == before.turns_taken + 1
+  }
+
   grip = try before.grip_after(move)
-  var after = copy before
-  outcome = after.play(move) catch _ { return none }
+  (after, outcome) = played(before, move) catch _ { return none }
   Turn { before, move, grip, grips: regripped(before.grips, grip), outcome, after }
 }
 
