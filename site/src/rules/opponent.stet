@@ -239,3 +239,13 @@ pub proof fn a_win_is_best_soon_and_a_loss_late(sooner: Game, later: Game, villa
   shares_add_up(sooner)
   shares_add_up(later)
 }
+
+// Between games that end on the same turn, it goes for the greater weight.
+pub proof fn more_weight_is_better(more: Game, less: Game, village: Village) {
+  require more.is_over() and less.is_over() and more.turns_taken == less.turns_taken
+  require more.full_weight == less.full_weight and more.share_of(village) > less.share_of(village)
+  claim appraise(more, village) > appraise(less, village)
+
+  shares_add_up(more)
+  shares_add_up(less)
+}
