@@ -41,6 +41,33 @@ test "a win earns a ribbon that lasts, and the offer of a harder rival" {
   expect tab.count(css(".choice:has(.ribbon)"), showing: "Picnic Lawn") == 1
 }
 
+// A game on the Garden Path against Dozy, in which Bluebell's next move can win.
+fn nearly_up_the_path() -> Contest {
+  var contest = Contest { meadow: :path, rival: :dozy }, game = Game(:path)
+  loop {
+    level: Level = if game.to_move() == :bluebell { :crafty } else { :dozy }
+    move = choose_move(game, level, 1) else panic("the game ended on Poppy's turn")
+    _ = game.play(move)
+    if game.winner() == Village.bluebell and level == :crafty { return contest }
+    contest.moves.push(move)
+  }
+}
+
+test "the ribbon and the next game are for the meadow that was played" {
+  set_time_limit(120s)
+  (button, rival) = each(("Play again", "Dozy"), ("Take on Hasty", "Hasty"))
+  tab = open_page(nearly_up_the_path())
+  tab.click("Hint")
+  expect becomes_true(5s, () => tab.is_visible("Heave to confirm"))
+  tab.click("Heave!")
+  settle()
+  tab.click(button)
+  expect tab.texts(css(".matchup")) == ["Garden Path, against {rival}"]
+  tab.click("New game")
+  expect tab.texts(css(".ribbon")) == ["Beat Dozy"]
+  expect tab.count(css(".choice:has(.ribbon)"), showing: "Garden Path") == 1
+}
+
 test "beating a friend earns no ribbon" {
   tab = open_page(nearly_home(none))
   haul_it_home(tab)

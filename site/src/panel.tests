@@ -1,5 +1,6 @@
 import test_tabs { BrowserTab, css }
-import ./playing { click, open_page, point, settle }
+import ./playing { aim, click, open_page, point, settle }
+import ./rules/contest { Contest }
 
 with test_tabs
 
@@ -43,6 +44,15 @@ test "a hint is only shown, until Heave makes the very move that it describes" {
   tab.click("Heave!")
   settle()
   expect tab.texts(css(".story li")) == [hinted]
+}
+
+test "a hint that's still being sought doesn't outlive the position that it was for" {
+  tab = open_page(Contest { moves: [aim(:wren, :north)] })
+  tab.click("Hint")
+  expect tab.attribute("Hint", "aria-busy") == "true"
+  tab.click("Undo")
+  settle()
+  expect advice(tab).starts_with("Pick a hauler.") and not tab.is_visible("Heave to confirm")
 }
 
 test "Heave does nothing until a move is shown" {

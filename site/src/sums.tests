@@ -67,9 +67,11 @@ test "a needle leaves the shaded band, on the right side, just when the need is 
   point(tab, 4.0, 4.4)
   expect totals(tab) == ["2 right", "2 up", "0"]
   expect needle(tab, 1) > 67.0 and needle(tab, 2) < 33.0 and needle(tab, 3) == 50.0
+  expect tab.texts(css(".enough dt")) == ["Across", "Up, down"]
   tab.click("Wren")
   point(tab, 3.0, 2.4)
   expect totals(tab)[2] == "9 ↻" and 60.0 < needle(tab, 3) < 67.0
+  expect not tab.texts(css(".enough dt")).has("Twist")
 }
 
 test "the curved arrow round the raisin goes the way of the turn" {
