@@ -28,3 +28,13 @@ test "only the moves that would turn the crumb are marked so" {
   expect aims.map(marker => (marker.move.change, marker.turns_crumb))
     == [(:aim(:north), true), (:aim(:east), false), (:aim(:south), true)]
 }
+
+test "a turn that a pebble would stop isn't marked as one" {
+  var game = Game(:rockery)
+  _ = game.play(Move { hauler: :wren, change: :aim(:east) })
+  markers = markers_of(game, :marge)
+  turns = markers.map(marker => Turn.of(game, marker.move) else panic("the move isn't allowed"))
+  expect turns.any(turn => turn.outcome.snag()?.motion is some(:turn(_)))
+  expect markers.map(marker => marker.turns_crumb)
+    == turns.map(turn => turn.after.crumb.pose.facing != game.crumb.pose.facing)
+}

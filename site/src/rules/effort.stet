@@ -83,6 +83,13 @@ pub fn Effort.attempt(self, weight: Int) -> Attempt? {
 }
 
 pub fn Effort.pull_toward(self, direction: Direction) -> Int {
+  claim result == match direction {
+    :east => @pull.x
+    :south => @pull.y
+    :west => -@pull.x
+    :north => -@pull.y
+  }
+
   @pull.x * direction.step.x + @pull.y * direction.step.y
 }
 

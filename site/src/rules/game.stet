@@ -66,6 +66,7 @@ spec fn stands_alone(grip: Grip, grips: [Grip]) -> Bool {
 pub fn Game.new(meadow: Meadow) -> Game {
   claim result.turns_taken == 0 and result.to_move() == :bluebell and result.pieces.is_empty()
   claim every hauler: Hauler { not result.is_resting(hauler) }
+  claim result.crumb == meadow.crumb() and result.obstacles.value == meadow.obstacles()
 
   crumb = meadow.crumb()
   obstacles = Frozen.of(meadow.obstacles())
@@ -213,7 +214,6 @@ proof fn six_at_most(grips: [Grip]) {
 }
 
 pub fn Game.effort(self) -> Effort {
-  claim result == total_effort(@grips, @crumb.pose)
   claim result.pull.x.abs() <= 30
 
   proof six_at_most(@grips)

@@ -17,6 +17,14 @@ test "the picnic's map is read as it's drawn" {
   expect crumb.morsels.has(Morsel { offset: Vector { x: 2, y: 1 }, weight: 1 })
 }
 
+test "a meadow's obstacles inside the wall are just the pebbles on its map" {
+  meadow = each(Meadow.all)
+  obstacles = meadow.obstacles()
+  for y, row in meadow.map().lines() {
+    for x, mark in row.bytes { expect obstacles.has(Vector { x, y }) == (mark == 'o') }
+  }
+}
+
 test "the wall has no gaps" {
   for y in -1..=height {
     for x in -1..=width {
