@@ -3,6 +3,8 @@
 import ./grid { Spin, Vector }
 import ./motion { Motion, Path, Pose }
 
+part proofs/sweep
+
 // A slide that has gone `done / whole` of the way.
 pub spec data Fraction { done: Int, whole: Int }
 
@@ -77,7 +79,6 @@ pub proof fn no_strike_is_missed(pose: Pose, offset: Vector, motion: Motion, sto
   claim passes_clear(pose.cell_of(offset), pose.raisin, motion, stone)
 
   from = pose.cell_of(offset)
-  a_motion_is_rigid(pose, offset, motion)
   (x, y) = (from.x - pose.raisin.x, from.y - pose.raisin.y)
   (stone_x, stone_y) = (stone.x - pose.raisin.x, stone.y - pose.raisin.y)
   match motion {
@@ -95,13 +96,6 @@ pub proof fn no_strike_is_missed(pose: Pose, offset: Vector, motion: Motion, sto
       }
     }
     :turn(spin) => {
-      prove x != stone_x or y != stone_y
-      prove if spin == :clockwise {
-        -y != stone_x or x != stone_y
-      } else {
-        y != stone_x or -x != stone_y
-      }
-
       a_miss_is_off_the_arc(pose.path_of(offset, motion), spin, stone, x, y, stone_x, stone_y)
       prove every angle: Angle {
         if is_within_a_quarter(angle) { is_clear_at(angle, spin, x, y, stone_x, stone_y) }
@@ -110,124 +104,4 @@ pub proof fn no_strike_is_missed(pose: Pose, offset: Vector, motion: Motion, sto
       }
     }
   }
-}
-
-proof fn slide_is_clear(x: Int, y: Int, step_x: Int, step_y: Int, part: Fraction) {
-  require 0 <= part.done <= part.whole and step_x.abs() + step_y.abs() == 1
-  require (x != 0 or y != 0) and (x + step_x != 0 or y + step_y != 0)
-  claim is_a_cell_or_more(
-    x * part.whole + step_x * part.done,
-    y * part.whole + step_y * part.done,
-    part.whole,
-  )
-
-  (across, down) = (x * part.whole + step_x * part.done, y * part.whole + step_y * part.done)
-  prove across.abs() >= part.whole or down.abs() >= part.whole
-  product_grows(part.whole, part.whole, across.abs(), across.abs())
-  product_grows(part.whole, part.whole, down.abs(), down.abs())
-}
-
-spec fn is_off_arc(spin: Spin, x: Int, y: Int, stone_x: Int, stone_y: Int) -> Bool {
-  (a, b) = (x * x + y * y, stone_x * stone_x + stone_y * stone_y)
-  along = x * stone_x + y * stone_y
-  ahead = if spin == :clockwise { x * stone_y - y * stone_x } else { y * stone_x - x * stone_y }
-  along < 0 or ahead < 0 or (a + b - 1) * (a + b - 1) >= 4 * a * b
-}
-
-proof fn a_miss_is_off_the_arc(
-  path: Path,
-  spin: Spin,
-  stone: Vector,
-  x: Int,
-  y: Int,
-  stone_x: Int,
-  stone_y: Int,
-) {
-  require path.motion == :turn(spin) and not path.strikes(stone)
-  require path.from.x - path.pivot.x == x and path.from.y - path.pivot.y == y
-  require stone.x - path.pivot.x == stone_x and stone.y - path.pivot.y == stone_y
-  require path.to.x - path.pivot.x == if spin == :clockwise { -y } else { y }
-  require path.to.y - path.pivot.y == if spin == :clockwise { x } else { -x }
-  claim is_off_arc(spin, x, y, stone_x, stone_y)
-
-  (from, to, target) =
-    (path.from.minus(path.pivot), path.to.minus(path.pivot), stone.minus(path.pivot))
-  prove from.x == x and from.y == y and target.x == stone_x and target.y == stone_y
-  if spin == :clockwise {
-    prove to.x == -y and to.y == x
-    prove from.cross(target) == x * stone_y - y * stone_x
-    prove target.cross(to) == x * stone_x + y * stone_y
-    prove is_off_arc(:clockwise, x, y, stone_x, stone_y)
-  } else {
-    prove to.x == y and to.y == -x
-    prove to.cross(target) == x * stone_x + y * stone_y
-    prove target.cross(from) == y * stone_x - x * stone_y
-    prove to.length_squared() == x * x + y * y
-    prove is_off_arc(:counterclockwise, x, y, stone_x, stone_y)
-  }
-}
-
-// `along` and `ahead` are the stone's dot products with where the square starts and where it ends.
-proof fn swing_is_clear(angle: Angle, spin: Spin, x: Int, y: Int, stone_x: Int, stone_y: Int) {
-  spec (a, b) = (x * x + y * y, stone_x * stone_x + stone_y * stone_y)
-  spec along = x * stone_x + y * stone_y
-  spec ahead = if spin == :clockwise {
-    x * stone_y - y * stone_x
-  } else {
-    y * stone_x - x * stone_y
-  }
-
-  require is_within_a_quarter(angle)
-  require x != stone_x or y != stone_y
-  require if spin == :clockwise {
-    -y != stone_x or x != stone_y
-  } else {
-    y != stone_x or -x != stone_y
-  }
-
-  require is_off_arc(spin, x, y, stone_x, stone_y)
-
-  claim is_clear_at(angle, spin, x, y, stone_x, stone_y)
-
-  (cos, sin, unit) = (angle.cos, angle.sin, angle.unit)
-  reach = cos * along + sin * ahead
-  prove a + b >= 1
-  prove a + b - 2 * along >= 1
-  prove a + b - 2 * ahead >= 1
-  prove along * along + ahead * ahead == a * b
-  reach_is_bounded(angle, along, ahead, a + b - 1)
-  prove 2 * unit * reach <= unit * unit * (a + b - 1)
-  prove (cos * cos + sin * sin) * a == unit * unit * a
-}
-
-proof fn reach_is_bounded(angle: Angle, along: Int, ahead: Int, limit: Int) {
-  require is_within_a_quarter(angle)
-  require 0 <= limit and 2 * along <= limit and 2 * ahead <= limit
-  require along < 0 or ahead < 0 or 4 * (along * along + ahead * ahead) <= limit * limit
-  claim 2 * (angle.cos * along + angle.sin * ahead) <= angle.unit * limit
-
-  (cos, sin, unit) = (angle.cos, angle.sin, angle.unit)
-  reach = cos * along + sin * ahead
-  if along < 0 or ahead < 0 {
-    prove cos <= unit and sin <= unit
-    mul_monotonic(2 * along, if along < 0 { 0 } else { limit }, cos)
-    mul_monotonic(2 * ahead, if ahead < 0 { 0 } else { limit }, sin)
-    mul_monotonic(cos, unit, limit)
-    mul_monotonic(sin, unit, limit)
-  } else {
-    // This is the Cauchy-Schwarz inequality.
-    aside = cos * ahead - sin * along
-    prove reach * reach + aside * aside == unit * unit * (along * along + ahead * ahead)
-    mul_monotonic(4 * (along * along + ahead * ahead), limit * limit, unit * unit)
-    prove (2 * reach) * (2 * reach) <= (unit * limit) * (unit * limit)
-    mul_nonnegative(unit, limit)
-    roots_keep_order(2 * reach, unit * limit)
-  }
-}
-
-proof fn roots_keep_order(low: Int, high: Int) {
-  require 0 <= high and low * low <= high * high
-  claim low <= high
-
-  product_grows(high + 1, high + 1, low, low)
 }

@@ -231,7 +231,5 @@ pub fn Crumb.is_in_one_piece(self) -> Bool {
   claim if result { is_whole(@morsels) }
 
   joined = @joined_to_raisin()
-  is_joined = @has(Vector {}) and @morsels.all(morsel => joined.has(morsel.offset))
-  prove if is_joined { is_trail_over(joined, @morsels) }
-  is_joined
+  @has(Vector {}) and @morsels.all(morsel => joined.has(morsel.offset))
 }

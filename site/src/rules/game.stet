@@ -176,6 +176,13 @@ pub fn Game.moves_of(self, hauler: Hauler) -> List<Move> {
 
   aims = Direction.all.map(direction => Move { hauler, change: :aim(direction) })
   grabs = @crumb.handholds().map(handhold => Move { hauler, change: :grab(handhold) })
+
+  // Every move that might be allowed is among them.
+  prove every way: Direction { aims.has(Move { hauler, change: :aim(way) }) }
+  prove every handhold: Handhold {
+    if @crumb.offers(handhold) { grabs.has(Move { hauler, change: :grab(handhold) }) }
+  }
+
   (aims + grabs).filter(move => @grip_after(move) is not none)
 }
 

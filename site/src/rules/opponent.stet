@@ -160,6 +160,7 @@ fn value_of(game: Game, depth: Int, floor: Int, ceiling: Int) -> Int {
     // Sorting the last moves would mean trying them all, which is the work that it's meant to save.
     moves = game.moves()
     for at, move in moves {
+      // One of the moves so far gets `best`, and none gets more.
       invariant if best > floor { can_force(game, mover, depth, best) }
       invariant are_held_to(game, moves[..at], depth, best)
 
@@ -168,7 +169,6 @@ fn value_of(game: Game, depth: Int, floor: Int, ceiling: Int) -> Int {
       proof ends_at(next, mover, 0, value)
       proof one_move_is_enough(game, move, depth, value)
       proof one_more_is_held(game, moves[..at], move, depth, best, value)
-      prove moves[..at + 1] == moves[..at] + [move]
       best = max(best, value)
       if best >= ceiling { break }
     }
@@ -179,6 +179,8 @@ fn value_of(game: Game, depth: Int, floor: Int, ceiling: Int) -> Int {
     found = branches(game, game.moves())
     for at, branch in found {
       invariant if best > floor { can_force(game, mover, depth, best) }
+
+      // A move that was cut short still can't beat `best`.
       invariant are_held_to(game, tried, depth, best)
       invariant every done in found[..at] { tried.has(done.move) }
 
@@ -237,7 +239,6 @@ pub proof fn a_win_is_best_soon_and_a_loss_late(sooner: Game, later: Game, villa
   }
 
   shares_add_up(sooner)
-  shares_add_up(later)
 }
 
 // Between games that end on the same turn, it goes for the greater weight.
@@ -247,5 +248,4 @@ pub proof fn more_weight_is_better(more: Game, less: Game, village: Village) {
   claim appraise(more, village) > appraise(less, village)
 
   shares_add_up(more)
-  shares_add_up(less)
 }
