@@ -5,6 +5,7 @@ import random
 import ./crew { Village }
 import ./game { Game, Move, greatest_weight, is_allowed, shares_add_up }
 import ./meadow
+import ./turn { Turn }
 
 part proofs/search
 
@@ -135,6 +136,9 @@ fn branches(game: Game, moves: [Move]) -> List<Branch> {
 
 fn after(game: Game, move: Move) -> Game {
   claim result.to_move() == game.to_move().rival()
+
+  // What it foresees is what the page would play.
+  claim Turn.of(game, move) is some(turn) and identical(result, turn.after)
 
   var next = copy game
   _ = next.play(move) catch _ { panic("the game refused a move that it had listed") }
