@@ -28,30 +28,54 @@ The brief leaves the numbers, the ending and the resting to the builder. Resting
 
 ## What's proved
 
-These hold for every game, by claims in site/src/rules. They say nothing of numbers too large for an Int, which a meadow of 12 by 9 doesn't reach.
+These hold for every game, by claims in site/src/rules. They say nothing of numbers too large for an Int, which a meadow of 12 by 9 doesn't reach, or of what the page draws.
 
+**The heave**
 - The totals are the exact whole-number sums of every hauler's pull and twist, however the crumb has turned.
-- The crumb tries a turn or a slide just when those totals are enough, and in the direction that they give. It makes that motion if the way is clear, and otherwise stays where it is. Which way a tie goes is only tested.
-- The crumb never lies on an obstacle, and never moves if one is in a square's path. Which cells a turn's path covers is only tested, against a square that swings a degree at a time, and so is reading the pebbles from a map.
-- No weight is lost or made. Each piece has the weight and the place of a square that the crumb had, and the two villages' scores add up to what landed. Which squares break, and when, is only tested.
-- A hauler who has a hold is on a bare side of the crumb. Nobody pulls twice, and no two holders stand on one spot.
-- A move that's refused changes nothing. Whose turn it is and who's resting are only tested.
+- The crumb tries a turn or a slide just when those totals are enough, and in the direction that they give. A tie goes toward a barn.
+- It never passes through an obstacle. Throughout a slide or a turn, the middle of each square stays a cell or more from the middle of each stone, so no part of the crumb comes within 0.29 of a cell of that. For a turn, this is proved at each angle whose sine and cosine are fractions, and those come as close as you like to any other.
+- It makes the motion if no square strikes a stone, and otherwise stays where it is. A slide strikes only a stone that it would land on. That a turn strikes only stones near its path is only tested, against a square that swings a degree at a time.
+- It's always in one piece, and inside the wall.
 
-That the crumb starts clear of the pebbles, with its haulers apart, is checked as each game begins.
+**Breaking**
+- Squares break just when all that strike are corners, and the effort to spare covers their total weight. Those corners go, with whatever they alone held on, and nothing else does. The raisin and the four squares beside it never break.
+- No weight is lost or made. The pieces have the weights and places of the squares that went, and stay there.
+
+**Moves**
+- Bluebell starts, the villages take turns, and a hauler rests for just their village's next turn.
+- A move is allowed, and is in the list of moves, just when the rules above say so. One that's refused changes nothing.
+- After a move, the mover has the grip that was asked for and the others keep theirs, except that whoever's square broke off lets go.
+- A hauler who has a hold is on a bare side of the crumb. Nobody pulls twice, and no two holders stand on one spot.
+- A saved game's moves are replayed in order. Undo drops a person's latest move and the page's answer to it, and never leaves the page to move.
+
+**The end**
+- A game ends just when the crumb touches a barnyard or 15 rounds are up.
+- Each square and each piece counts for the side that it lies on. The two scores add up to what landed, and the winner has more than half.
+
+**The opponent**
+- Any move that it chooses is allowed. That it always finds one is only tested.
+- Hasty, Crafty and Cunning choose as well as a search that skips nothing would, looking one, two and four turns ahead. That search plays by the rules above, twist included. The proof supposes that there are at most 999 moves to choose from and that the other side isn't left without one, and both are only tested.
+- It ranks any win above an unfinished game, and that above any loss. It prefers a sooner win and a later loss whatever the scores, and after that the greater weight. How it ranks unfinished games among themselves is a matter of judgment, and is only tested.
+
+## What's checked as each game begins
+
+The proofs rely on how the crumb lands: clear of the stones, in one piece, inside the wall, with an odd weight of at most 99, and with its haulers apart. A game that didn't would panic, and a test starts one on every meadow.
 
 ## What's only tested
 
-- **The opponent.** It searches by the game's own rules, so it sees a handhold's twist as well as its pull. Tests compare it with a search that skips nothing, and have it pick a handhold whose twist turns your strength toward its barn.
-- **Whole games.** Random ones always have a move, keep the crumb in one piece and inside the wall, and end with the right winner.
-- **The page.** Tests play it by mouse, finger and keyboard, and read back the score, the sums, the sentences and the canvas's pixels. They also interrupt it with Undo, a new game, a reload, a second tab and a damaged save.
+- **The start.** Reading the pebbles and the crumb from a map, the haulers' strengths, and where they first stand.
+- **Whole games.** Random ones always have a move until they end.
+- **The opponent's play.** Dozy takes the best of five moves, and Crafty beats Dozy on every meadow. Crafty picks a handhold whose twist turns your strength toward its barn.
+- **The page.** Tests play it by mouse, finger and keyboard, and read back the score, the sums, the sentences and the canvas's pixels. They check that it plays as the rival that was chosen, and gives Cunning's move as a hint. They also interrupt it with Undo, a new game, a reload, a second tab and a damaged save.
 
-Nothing tests how it sounds.
+Nothing tests how it sounds, or the search that the page falls back on if its worker can't be loaded.
 
 ## The code
 
 | In site/src | |
 |-|-|
 | rules/ | The game and the opponent, as plain functions on whole numbers |
+| rules/clearance.stet, rules/proofs/ | What it means to pass clear of a stone, and the lemmas for that and for the search |
 | picture/ | What to draw at each moment, and the painting of it |
 | session.stet, hand.stet | The game that's being played, and the move that's being chosen |
 | The rest | The views, the keys, the sentences and the sounds |
