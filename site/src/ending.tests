@@ -41,6 +41,17 @@ test "a win earns a ribbon that lasts, and the offer of a harder rival" {
   expect tab.count(css(".choice:has(.ribbon)"), showing: "Picnic Lawn") == 1
 }
 
+test "a win earns its ribbon even if the page is reloaded during the last heave" {
+  tab = open_page(nearly_home(:hasty))
+  tab.click("Wren")
+  click(tab, -0.6, 3.0)
+  wait(600ms)
+  tab.reload()
+  expect tab.is_visible("You win!")
+  tab.click("New game")
+  expect tab.texts(css(".ribbon")) == ["Beat Hasty"]
+}
+
 // A game on the Garden Path against Dozy, in which Bluebell's next move can win.
 fn nearly_up_the_path() -> Contest {
   var contest = Contest { meadow: :path, rival: :dozy }, game = Game(:path)

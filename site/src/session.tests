@@ -1,5 +1,5 @@
 import json
-import test_tabs { BrowserTab, becomes_true, css, wait }
+import test_tabs { BrowserTab, becomes_true, css, open_tab, wait }
 import ./playing { aim, click, crumb_map, grab, open_page, open_saved, settle }
 
 with test_tabs
@@ -76,6 +76,29 @@ test "a game goes on after a reload, even one in the middle of the page's turn" 
   tab.reload()
   expect gets_your_turn_in(tab, 2)
   expect tab.texts(css(".story li"))[1] == "Wren pulls up. The crumb slides toward Poppy."
+}
+
+test "a move is kept if the page is left while its heave plays out" {
+  tab = open_page()
+  pull_up_with_wren(tab)
+  wait(600ms)
+
+  // A hidden tab has no frames, so its heave never ends.
+  tab.hide()
+  wait(1m)
+  tab.close()
+  later = open_tab("/")
+  expect later.texts(css(".story li")) == ["Wren pulls up. The crumb slides toward Poppy."]
+}
+
+test "the Undo key, in a tab with nothing to undo, leaves another tab's game saved" {
+  idle = open_page()
+  busy = open_page()
+  pull_up_with_wren(busy)
+  settle()
+  idle.press("u")
+  busy.reload()
+  expect busy.texts(css(".story li")) == ["Wren pulls up. The crumb slides toward Poppy."]
 }
 
 test "a saved game is kept up to its first impossible move" {
