@@ -1,4 +1,5 @@
 import json
+import random
 import test_tabs { BrowserTab, becomes_true, css, open_tab, wait }
 import ./playing { aim, click, crumb_map, grab, open_page, open_saved, settle }
 
@@ -152,4 +153,49 @@ test "between friends, Undo takes back one move" {
   settle()
   tab.click("Undo")
   expect tab.is_visible("Poppy's turn") and tab.count(css(".story li")) == 1
+}
+
+type Deed = move | undo | reload | change_tabs | pause
+
+// Makes some move by the keyboard, once the tab is ready for one.
+fn make_a_move(tab: BrowserTab, edit model: Contest) {
+  position = model.turns().last()?.after else Game(model.meadow)
+  move = position.moves().last_where(it => it.change is :aim(:north | :south)) else return
+  settle()
+  tab.press("{Int(move.hauler) % 3 + 1}")
+  tab.press(if move.change is :aim(:north) { "up" } else { "down" })
+  tab.press("enter")
+  model.moves.push(move)
+}
+
+test "whatever is done in two tabs, and whenever, the game last changed is the one that's kept" {
+  set_time_limit(120s)
+  var rng = random.new(each(0..6))
+  tabs = [open_page(), open_page()]
+  var games = [Contest {}, Contest {}], kept = Contest {}, front = 0
+  tabs[1].hide()
+  for _ in 0..20 {
+    before = copy games[front]
+    deed = Deed.all[rng.below(Deed.all.size)]
+    match deed {
+      :move => make_a_move(tabs[front], edit games[front])
+      :undo => {
+        tabs[front].press("u")
+        _ = games[front].moves.pop()
+      }
+      :reload => {
+        tabs[front].reload()
+        games[front] = kept
+      }
+      :change_tabs => {
+        tabs[front].hide()
+        front = 1 - front
+        tabs[front].show()
+      }
+      :pause => wait(Duration.from_ms(rng.below(2000)))
+    }
+
+    if games[front] != before and deed is :move | :undo { kept = games[front] }
+    expect tabs[front].stored(:local, "contest") == json.encode(kept)
+  }
 }
