@@ -1,4 +1,4 @@
-import test_tabs { BrowserTab, css }
+import test_tabs { BrowserTab, css, wait }
 import ./playing { aim, click, open_page, point, settle }
 import ./rules/contest { Contest }
 
@@ -15,6 +15,9 @@ test "pointing at a marker says what would happen, and then that's what happens"
   expect tab.texts(css(".share")) == ["Bluebell 12", "Poppy 11"]
 
   click(tab, 3.0, 2.4)
+  wait(600ms)
+  expect tab.texts(css(".share")) == ["Bluebell 12", "Poppy 11"]
+    and tab.count(css(".story li")) == 0
   settle()
   expect tab.texts(css(".story li")) == ["Wren pulls up. The crumb slides toward Poppy."]
   expect tab.texts(css(".share")) == ["Bluebell 4", "Poppy 19"]

@@ -17,19 +17,20 @@ const turn_milliseconds = 1400.0
 live saved = storage.slot("contest", Contest { rival: :dozy })
 pub var contest = @saved.value.mended()
 
-// The turn that's playing out on the meadow, and how far it has got, from 0 to 1.
+// The contest's latest turn while it plays out on the meadow, and how far it has got, from 0 to 1.
 pub var playing: Turn? = none
 pub var progress = 0.0
 
-// A turn counts once it has played out, so that the score never gives away how it ends.
-pub live turns = @contest.turns()
+// A turn is shown as made once it has played out, so that the score never gives away how it ends.
+live played_out = @contest.moves.size - if @playing is none { 0 } else { 1 }
+pub live turns = (Contest { ..@contest, moves: @contest.moves[..@played_out] }).turns()
 pub live game = @turns.last()?.after else Game(@contest.meadow)
 
 // Whether a person can make a move now.
 pub live is_waiting = @playing is none and not @game.is_over() and not @contest.is_rivals_turn()
 pub live is_thinking = @playing is none and not @game.is_over() and @contest.is_rivals_turn()
 
-pub live can_undo = @playing is not none or not @contest.moves.is_empty()
+pub live can_undo = not @contest.moves.is_empty()
 
 pub fn prefers_stillness() -> Bool { Window.matches_media("(prefers-reduced-motion: reduce)") }
 
@@ -37,6 +38,14 @@ pub action play(move: Move) {
   skip if running
 
   turn = Turn.of(@game, move) else return
+  winner = turn.after.winner()
+
+  // Everything is saved first, since the page may be left before the turn has played out.
+  go_to(@contest.with_move(move))
+  if winner == Village.bluebell and @contest.rival is some(level) {
+    ribbons.award(@contest.meadow, level)
+  }
+
   @playing = turn
   @progress = 0.0
   sound.hop()
@@ -44,8 +53,10 @@ pub action play(move: Move) {
   sound.heave(turn.outcome)
   await advance_to(1.0)
 
-  go_to(@contest.with_move(move))
-  if turn.after.winner() is some(winner) { celebrate(winner) }
+  @playing = none
+  if winner is some(village) {
+    sound.finish(is_happy: village == :bluebell or @contest.rival is none)
+  }
 }
 
 fn advance_to(end: F64) {
@@ -58,20 +69,15 @@ fn advance_to(end: F64) {
   }
 }
 
-fn celebrate(winner: Village) {
-  sound.finish(is_happy: winner == :bluebell or @contest.rival is none)
-  if winner == :bluebell and @contest.rival is some(level) { ribbons.award(@contest.meadow, level) }
-}
-
 pub fn start(meadow: Meadow, rival: Level?) {
   play.stop()
   go_to(Contest { meadow, rival })
 }
 
-// A turn that's still playing out counts as made, so that it's the one that's taken back.
 pub fn undo() {
+  if not @can_undo { return }
   play.stop()
-  go_to((if @playing is some(turn) { @contest.with_move(turn.move) } else { @contest }).undone())
+  go_to(@contest.undone())
 }
 
 fn go_to(contest: Contest) {

@@ -173,6 +173,9 @@ test "whatever is done in two tabs, and whenever, the game last changed is the o
   var rng = random.new(each(0..6))
   tabs = [open_page(), open_page()]
   var games = [Contest {}, Contest {}], kept = Contest {}, front = 0
+
+  // A small window is quicker to paint.
+  for tab in tabs { tab.resize(667, 375) }
   tabs[1].hide()
   for _ in 0..20 {
     before = copy games[front]
