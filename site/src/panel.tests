@@ -58,6 +58,17 @@ test "a hint that's still being sought doesn't outlive the position that it was 
   expect advice(tab).starts_with("Pick a hauler.") and not tab.is_visible("Heave to confirm")
 }
 
+test "a hint that comes late doesn't replace the move that was chosen meanwhile" {
+  tab = open_page()
+  for key in ["h", "2", "right"] { tab.press(key) }
+  chosen = advice(tab)
+  expect chosen.starts_with("Wren pulls right.")
+  settle()
+  tab.press("enter")
+  settle()
+  expect tab.texts(css(".story li")) == [chosen]
+}
+
 test "Heave does nothing until a move is shown" {
   tab = open_page()
   tab.click("Wren")
