@@ -1,5 +1,5 @@
 import test_tabs { BrowserTab, css, wait }
-import ./playing { aim, click, open_page, point, settle }
+import ./playing { aim, click, open_page, point, settle, tap }
 import ./rules/contest { Contest }
 
 with test_tabs
@@ -67,6 +67,40 @@ test "a hint that comes late doesn't replace the move that was chosen meanwhile"
   tab.press("enter")
   settle()
   expect tab.texts(css(".story li")) == [chosen]
+}
+
+type Choice = key(Text) | button(Text) | click_at(F64, F64) | tap_at(F64, F64)
+
+test "whatever is chosen after asking for a hint stays chosen" {
+  set_time_limit(120s)
+  choice = each<Choice>(
+    :key("2"),
+    :key("3"),
+    :key("down"),
+    :key("n"),
+    :key("p"),
+    :key("escape"),
+    :button("Wren"),
+    :button("Next move"),
+    :click_at(3.0, 3.0),
+    :tap_at(3.0, 3.0),
+    :tap_at(4.0, 5.6),
+  )
+
+  tab = open_page()
+  tab.click("Pip")
+  tab.click("Hint")
+  expect tab.attribute("Hint", "aria-busy") == "true"
+  match choice {
+    :key(name) => tab.press(name)
+    :button(label) => tab.click(label)
+    :click_at(x, y) => click(tab, x, y)
+    :tap_at(x, y) => tap(tab, x, y)
+  }
+
+  chosen = advice(tab)
+  settle()
+  expect advice(tab) == chosen
 }
 
 test "Heave does nothing until a move is shown" {
