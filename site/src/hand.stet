@@ -24,7 +24,9 @@ pub live preview = if @considered is some(move) { Turn.of(session.game, move) } 
 pub live offer = Offer { haulers: @usable, chosen: @chosen, markers: @markers, preview: @preview }
 
 pub fn choose(hauler: Hauler) {
-  if not @usable.has(hauler) or @chosen == hauler { return }
+  if not @usable.has(hauler) { return }
+  hint.stop()
+  if @chosen == hauler { return }
   @chosen = hauler
   @planned = none
   if @pointed is some(:move(_)) { @pointed = none }
@@ -43,8 +45,13 @@ fn play(move: Move) {
   session.play(move)
 }
 
-// What's planned takes the place of whatever the pointer happens to be resting on.
 fn plan(move: Move) {
+  hint.stop()
+  show(move)
+}
+
+// What's planned takes the place of whatever the pointer happens to be resting on.
+fn show(move: Move) {
   @chosen = move.hauler
   @planned = move
   @pointed = none
@@ -76,12 +83,13 @@ pub fn undo() {
   session.undo()
 }
 
+// Any choice that the person makes meanwhile stops this, so that it can't overrule them.
 pub action hint() {
   skip if running
 
   if not session.is_waiting { return }
   move = await session.search(session.game, :cunning)
-  plan(move else return)
+  show(move else return)
 }
 
 pub fn point_at(target: Target?) {
@@ -91,7 +99,7 @@ pub fn point_at(target: Target?) {
 pub fn press(target: Target?) {
   match target {
     some(:hauler(hauler)) => choose(hauler)
-    some(:move(_)) => {}
+    some(:move(_)) => hint.stop()
     none => clear()
   }
 
