@@ -1,6 +1,7 @@
-import test_tabs { becomes_true, css, open_tab, wait }
-import ./playing { aim, color_of, crumb_map, open_page, open_saved }
+import test_tabs { BrowserTab, becomes_true, css, open_tab, wait }
+import ./playing { aim, color_of, crumb_map, grab, open_page, open_saved, pixel_of }
 import ./rules/contest { Contest }
+import ./rules/game { Move }
 
 with test_tabs
 
@@ -64,6 +65,44 @@ test "a broken piece is drawn where it fell, and is gone from the crumb" {
   (middle, corner) = (color_of(tab, 3.0, 2.0), color_of(tab, 2.63, 1.61))
   expect middle.r > 0xe0 and corner.g > corner.r
   expect tab.has_text(css(".needs"), "At a weight of 21, a twist of 9 turns it.")
+}
+
+// Counts the separate patches of chocolate in a cell, looking at points a 25th of a cell apart.
+fn chips_in(tab: BrowserTab, x: F64, y: F64) -> Int {
+  (left, top) = pixel_of(tab, x - 0.5, y - 0.5)
+  step = (pixel_of(tab, x + 0.5, y).0 - left) / 25.0
+  var patches = List<List<(Int, Int)>>()
+  for row in 0..25 {
+    for column in 0..25 {
+      color = tab.color_at(css("canvas"), left + F64(column) * step, top + F64(row) * step)
+      if color.r >= 0x70 or color.g >= 0x50 { continue }
+      var joined: List<(Int, Int)> = [(row, column)], others = List<List<(Int, Int)>>()
+      for patch in patches {
+        touches = patch.any(((r, c)) => (r - row).abs() <= 1 and (c - column).abs() <= 1)
+        if touches { joined.extend(patch) } else { others.push(patch) }
+      }
+
+      patches = others + [joined]
+    }
+  }
+
+  patches.size
+}
+
+test "pieces that broke off in the same cell all show their chips" {
+  set_time_limit(120s)
+
+  // Two corners break off, and then two more in the very same cells. Each weighs 1.
+  moves: List<Move> = [
+    grab(:wren, 1, -2, :east),
+    grab(:dot, 1, -2, :south),
+    aim(:bruno, :east),
+    grab(:marge, 1, 1, :west),
+  ]
+
+  tab = open_page(Contest { meadow: :rockery, moves })
+  expect tab.has_text(css(".needs"), "At a weight of 17,")
+  expect (chips_in(tab, 3.0, 5.0), chips_in(tab, 4.0, 6.0)) == (2, 2)
 }
 
 test "after a turn, the arrows on the meadow point the new ways" {
