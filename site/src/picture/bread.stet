@@ -5,7 +5,7 @@ import ../rules/crumb { Crumb, Morsel }
 import ../rules/grid { Direction, Vector }
 import ./brush { Pen, disc, fill, lump, oval, placed, scatter, stroke }
 import ./layout { Layout, Point, angle_of, cell_size }
-import ./scene { Burst, Stance }
+import ./scene { Burst, Lump, Stance, lump_radius }
 
 const crust = "#a8621f"
 const dough = "#f6d58d"
@@ -108,22 +108,25 @@ fn paint_raisin(pen: Pen) {
   }
 }
 
-pub fn paint_piece(pen: Pen, at: Point, weight: Int, seed: Int) {
-  for bit in 0..6 {
-    lump(pen, at + Point.polar(scatter(seed, bit) * tau, 42.0), 5.0, seed + bit, "#e9bd68")
-  }
+pub fn paint_piece(pen: Pen, layout: Layout, shown: Lump, seed: Int) {
+  placed(pen, layout.place(shown.at), scale: shown.radius / lump_radius, paint: () => {
+    for bit in 0..6 {
+      lump(pen, Point.polar(scatter(seed, bit) * tau, 42.0), 5.0, seed + bit, "#e9bd68")
+    }
 
-  lump(pen, at.shifted(2.0, 8.0), 34.0, seed, brush.shadow)
-  lump(pen, at, 32.0, seed, dough)
-  stroke(pen, crust, 5.0)
-  placed(pen, at, () => paint_chips(pen, weight, seed), scale: 0.9)
+    lump(pen, Point { x: 2.0, y: 8.0 }, 34.0, seed, brush.shadow)
+    lump(pen, Point {}, 32.0, seed, dough)
+    stroke(pen, crust, 5.0)
+    pen.scale(0.9, 0.9)
+    paint_chips(pen, shown.piece.weight, seed)
+  })
 }
 
 // A piece still counts while the crumb lies on top of it, so a dotted ring shows that it's there.
-pub fn paint_buried_piece(pen: Pen, at: Point) {
-  for dot in 0..14 {
-    disc(pen, at + Point.polar(F64(dot) * tau / 14.0, 34.0), 2.5, crust)
-  }
+pub fn paint_buried_piece(pen: Pen, layout: Layout, shown: Lump) {
+  placed(pen, layout.place(shown.at), scale: shown.radius / lump_radius, paint: () => {
+    for dot in 0..14 { disc(pen, Point.polar(F64(dot) * tau / 14.0, 34.0), 2.5, crust) }
+  })
 }
 
 pub fn paint_burst(pen: Pen, layout: Layout, burst: Burst) {

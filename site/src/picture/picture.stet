@@ -23,13 +23,11 @@ pub data Offer {
 pub fn paint_scene(pen: Pen, layout: Layout, scene: Scene, offer: Offer, seconds: F64) {
   paint_evening(pen, layout, scene.dusk)
   if offer.preview is some(turn) { paint_landing(pen, layout, turn) }
-  for i, piece in scene.pieces {
-    paint_piece(pen, layout.place_cell(piece.cell), piece.weight, i)
-  }
+  for i, lump in scene.lumps { paint_piece(pen, layout, lump, i) }
 
   paint_crumb(pen, layout, scene.crumb, scene.stance)
-  for piece in scene.pieces.filter(piece => scene.is_under_crumb(piece.cell)) {
-    paint_buried_piece(pen, layout.place_cell(piece.cell))
+  for lump in scene.lumps.filter(lump => scene.is_under_crumb(lump.piece.cell)) {
+    paint_buried_piece(pen, layout, lump)
   }
 
   for figure in scene.figures.filter(figure => offer.haulers.has(figure.hauler)) {

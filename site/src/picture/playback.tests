@@ -22,7 +22,7 @@ fn squares_of(scene: Scene) -> List<Point> {
 fn look_alike(one: Scene, other: Scene) -> Bool {
   places = squares_of(one) + one.figures.map(figure => figure.at)
   others = squares_of(other) + other.figures.map(figure => figure.at)
-  one.pieces == other.pieces
+  one.lumps == other.lumps
     and places.size == others.size
     and every i in 0..places.size { (places[i] - others[i]).length() < 0.001 }
 }

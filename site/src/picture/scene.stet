@@ -22,13 +22,19 @@ pub data Figure {
   is_resting: Bool = false,
 }
 
+// A broken piece, and the circle that it's drawn in.
+pub data Lump { piece: Piece, at: Point, radius: F64 }
+
+// The radius of a piece that has a cell to itself.
+pub const lump_radius = 0.36
+
 // A shower of bits, whose age runs from 0 to 1.
 pub data Burst { at: Point, age: F64, count: Int }
 
 pub data Scene {
   crumb: Crumb,
   stance: Stance,
-  pieces: List<Piece>,
+  lumps: List<Lump>,
   stones: Frozen<List<Vector>>,
   figures: List<Figure>,
   bursts: List<Burst> = [],
@@ -62,6 +68,10 @@ fn waiting_place(hauler: Hauler) -> Point {
   behind_barnyard(hauler.village, 1.0, [2.0, 6.0, 7.0][Int(hauler) % 3])
 }
 
+fn lumps_of(pieces: [Piece]) -> List<Lump> {
+  pieces.map(piece => Lump { piece, at: Point.of(piece.cell), radius: lump_radius })
+}
+
 pub fn Scene.is_under_crumb(self, cell: Vector) -> Bool {
   @crumb.morsels.any(it => (@stance.point_of(Point.of(it.offset)) - Point.of(cell)).length() < 0.3)
 }
@@ -83,7 +93,7 @@ pub fn scene_of(game: Game) -> Scene {
   Scene {
     crumb: game.crumb,
     stance,
-    pieces: game.pieces,
+    lumps: lumps_of(game.pieces),
     stones: game.obstacles,
     figures,
     dusk,
