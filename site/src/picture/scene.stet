@@ -1,4 +1,5 @@
 // What there is to see at one moment, in the meadow's cells. Nothing here touches the canvas.
+import math { tau }
 import ../rules/crew { Grip, Hauler, Village }
 import ../rules/crumb { Crumb, Handhold, Piece }
 import ../rules/game { Game, rounds }
@@ -68,8 +69,19 @@ fn waiting_place(hauler: Hauler) -> Point {
   behind_barnyard(hauler.village, 1.0, [2.0, 6.0, 7.0][Int(hauler) % 3])
 }
 
+// Pieces that share a cell are drawn smaller, in a ring that just fills it.
 fn lumps_of(pieces: [Piece]) -> List<Lump> {
-  pieces.map(piece => Lump { piece, at: Point.of(piece.cell), radius: lump_radius })
+  List.filled_by(pieces.size, i => {
+    piece = pieces[i]
+    middle = Point.of(piece.cell)
+    sharing = pieces.count(other => other.cell == piece.cell)
+    if sharing == 1 { return Lump { piece, at: middle, radius: lump_radius } }
+
+    slice = tau / F64(sharing)
+    place = pieces[..i].count(other => other.cell == piece.cell)
+    ring = 0.5 / (1.0 + (slice / 2.0).sin())
+    Lump { piece, at: middle + Point.polar(F64(place) * slice, ring), radius: 0.5 - ring }
+  })
 }
 
 pub fn Scene.is_under_crumb(self, cell: Vector) -> Bool {
