@@ -114,6 +114,17 @@ test "after a turn, the arrows on the meadow point the new ways" {
   expect (right_of_bruno.r, right_of_bruno.g, right_of_bruno.b) == (0x3f, 0x6f, 0xe0)
 }
 
+test "a hauler who stands on the wall and pulls outward has an arrow that can be seen" {
+  // The flake has slid up to the wall, where Marge now stands.
+  moves: List<Move> = [
+    grab(:bruno, 1, 2, :east), grab(:dot, 1, -2, :south), grab(:wren, 1, 2, :south),
+  ]
+  tab = open_page(Contest { meadow: :rockery, moves })
+  expect pixel_of(tab, 5.0, -2.1).1 > 0.0
+  head = color_of(tab, 5.0, -2.1)
+  expect (head.r, head.g, head.b) == (0xe2, 0x46, 0x2f)
+}
+
 test "a whole game can be played against the page" {
   set_time_limit(180s)
   tab = open_saved(none)

@@ -22,8 +22,9 @@ pub fn open_saved(text: Str?) -> BrowserTab {
 
 // Where a point in the meadow's cells is on a wide canvas, in pixels.
 pub fn pixel_of(tab: BrowserTab, x: F64, y: F64) -> (F64, F64) {
-  cell = tab.bounding_box(css("canvas")).width / 17.0
-  ((x + 3.0) * cell, (y + 1.6) * cell)
+  canvas = tab.bounding_box(css("canvas"))
+  cell = canvas.width / 17.0
+  ((x + 3.0) * cell, canvas.height / 2.0 + (y - 4.0) * cell)
 }
 
 pub fn color_of(tab: BrowserTab, x: F64, y: F64) -> TestColor {
