@@ -13,16 +13,19 @@ pub fn paint_peg(pen: Pen, layout: Layout, figure: Figure) {
   disc(pen, peg, 9.0, "#5b3418")
 }
 
-// An arrow's size goes by the hauler's strength.
+// An arrow's size goes by the hauler's strength. One that points up the screen has to clear their
+// hat.
+fn arrow_length(hauler: Hauler, angle: F64) -> F64 {
+  62.0 + 8.0 * F64(hauler.strength) + 22.0 * max(0.0, -angle.sin())
+}
+
 pub fn paint_pull(pen: Pen, layout: Layout, figure: Figure) {
   hold = figure.hold else return
   colors = brush.colors_of(figure.hauler.village)
   at = layout.place(figure.at)
   strength = F64(figure.hauler.strength)
   angle = layout.angle() + hold.angle
-
-  // An arrow that points up the screen has to clear the hauler's hat.
-  length = 62.0 + 8.0 * strength + 22.0 * max(0.0, -angle.sin())
+  length = arrow_length(figure.hauler, angle)
   placed(pen, at, angle: angle, paint: () => {
     brush.arrow(pen, 0.0, length, 3.5 + 1.5 * strength, 10.0, colors.main)
     stroke(pen, cream, 3.5)
