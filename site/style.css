@@ -40,7 +40,7 @@ aside { display: flex; flex-direction: column; gap: 0.7rem }
 h1 { margin: 0 auto 0 0; font-size: clamp(1.15rem, 4.6vw, 1.9rem); white-space: nowrap }
 
 /* The stage is as wide as it can be while all of the meadow is in the window. */
-.stage { width: min(100%, max(28rem, (100dvh - 9.5rem) * 1700 / 1120)); margin: 0 auto auto }
+.stage { width: min(100%, max(28rem, (100dvh - 9.5rem) * 1700 / 1250)); margin: 0 auto auto }
 
 .board {
   display: block;
@@ -54,8 +54,8 @@ h1 { margin: 0 auto 0 0; font-size: clamp(1.15rem, 4.6vw, 1.9rem); white-space: 
 }
 
 .board.pointing { cursor: pointer }
-.board.wide { aspect-ratio: 1700 / 1120 }
-.board.tall { aspect-ratio: 1120 / 1700 }
+.board.wide { aspect-ratio: 1700 / 1250 }
+.board.tall { aspect-ratio: 1250 / 1700 }
 
 /* The card at the top of the panel, in the color of whoever is to move or has won. */
 
@@ -77,7 +77,7 @@ h1 { margin: 0 auto 0 0; font-size: clamp(1.15rem, 4.6vw, 1.9rem); white-space: 
 /* A phone on its side has no height to spare, so the meadow stays in view as the panel scrolls. */
 @media (orientation: landscape) and (max-height: 32rem) {
   .game { grid-template-columns: minmax(0, 1fr) 18.5rem; gap: 0.4rem 0.75rem; padding: 0.4rem 0.75rem }
-  .stage { position: sticky; top: 0.25rem; width: min(100%, (100dvh - 6rem) * 1700 / 1120) }
+  .stage { position: sticky; top: 0.25rem; width: min(100%, (100dvh - 6rem) * 1700 / 1250) }
   h1 { font-size: 1.15rem }
 }
 
@@ -87,5 +87,5 @@ h1 { margin: 0 auto 0 0; font-size: clamp(1.15rem, 4.6vw, 1.9rem); white-space: 
   .prompt { gap: 0.35rem; padding: 0.35rem 0.7rem 0.6rem }
   .prompt h2 { font-size: 1.05rem }
   .prompt [role="status"] p { min-height: 3lh; font-size: 0.85rem }
-  .stage { width: min(100%, max(20rem, (100dvh - 18rem) * 1120 / 1700)) }
+  .stage { width: min(100%, max(20rem, (100dvh - 18rem) * 1250 / 1700)) }
 }

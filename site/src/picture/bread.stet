@@ -125,7 +125,9 @@ pub fn paint_piece(pen: Pen, layout: Layout, shown: Lump, seed: Int) {
 // A piece still counts while the crumb lies on top of it, so a dotted ring shows that it's there.
 pub fn paint_buried_piece(pen: Pen, layout: Layout, shown: Lump) {
   placed(pen, layout.place(shown.at), scale: shown.radius / lump_radius, paint: () => {
-    for dot in 0..14 { disc(pen, Point.polar(F64(dot) * tau / 14.0, 34.0), 2.5, crust) }
+    for dot in 0..14 {
+      disc(pen, Point.polar(F64(dot) * tau / 14.0, 34.0), 2.5, crust)
+    }
   })
 }
 

@@ -5,9 +5,10 @@ import ../rules/meadow
 
 pub const cell_size = 100.0
 
-// There's room for a village at each end, and for the wall along each side.
+// There's room for a village at each end, and along each side for the wall and the arrow of a
+// hauler who stands on it.
 const long_side = F64(meadow.width + 5) * cell_size
-const short_side = (F64(meadow.height) + 2.2) * cell_size
+const short_side = (F64(meadow.height) + 3.5) * cell_size
 
 const meadow_middle = Point { x: F64(meadow.width - 1) / 2.0, y: F64(meadow.height - 1) / 2.0 }
 
