@@ -98,6 +98,12 @@ test "losing to the page earns no ribbon" {
   expect tab.count(css(".ribbon")) == 0
 }
 
+test "a game that Poppy's move ends stays in the round that it ended in" {
+  moves: List<Move> = [aim(:pip, :east), aim(:dot, :north), aim(:wren, :east), aim(:otto, :south)]
+  tab = open_page(Contest { moves })
+  expect tab.is_visible("Poppy wins!") and tab.texts(css(".round")) == ["Round 2 of 15"]
+}
+
 test "at sunset the crumb and its pieces are weighed where they lie" {
   var contest = Contest { meadow: :rockery }, game = Game(:rockery)
   while choose_move(game, :hasty, contest.moves.size) is some(move) {
