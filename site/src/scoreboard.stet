@@ -4,7 +4,7 @@ import ./rules/crew { Village }
 import ./rules/game { Game, rounds }
 
 pub view Scoreboard(game: Game) {
-  live round = min(game.turns_taken / 2 + 1, rounds)
+  live round = game.round()
 
   <section class="scoreboard" aria-label="Weight on each side">
     for village in Village.all {

@@ -369,6 +369,16 @@ pub fn Game.is_over(self) -> Bool {
   @turns_taken >= 2 * rounds or @delivered_to() is not none
 }
 
+// The round that's being played, or the one that the game ended in.
+pub fn Game.round(self) -> Int {
+  // Round 1 has turns 1 and 2, and so on.
+  spec turn = if @is_over() and @turns_taken > 0 { @turns_taken } else { @turns_taken + 1 }
+  claim turn == 2 * result - 1 or turn == 2 * result
+  claim 1 <= result <= rounds
+
+  min(@turns_taken / 2 + 1, rounds)
+}
+
 // What a weight in this cell is worth to a village: all of it, if theirs is the nearer barn.
 spec fn worth_to(village: Village, cell: Vector, weight: Int) -> Int {
   other = if village == :bluebell { Village.poppy } else { Village.bluebell }
