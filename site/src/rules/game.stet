@@ -376,7 +376,7 @@ pub fn Game.round(self) -> Int {
   claim turn == 2 * result - 1 or turn == 2 * result
   claim 1 <= result <= rounds
 
-  min(@turns_taken / 2 + 1, rounds)
+  if @is_over() { max(1, @turns_taken.ceil_div(2)) } else { @turns_taken / 2 + 1 }
 }
 
 // What a weight in this cell is worth to a village: all of it, if theirs is the nearer barn.
