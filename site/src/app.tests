@@ -40,6 +40,13 @@ test "on a phone, the whole meadow and the Heave button are in view together" {
   expect heave.y + heave.height <= 844.0 and tab.bounding_box(css("canvas")).width > 340.0
 }
 
+test "on a small phone on its side, the score keeps clear of the panel" {
+  tab = open_page()
+  tab.resize(568, 320)
+  wait(400ms)
+  expect not tab.bounding_box(css(".share.poppy")).overlaps(tab.bounding_box(css(".prompt")))
+}
+
 test "the sound stays off once it's turned off" {
   tab = open_page()
   expect tab.attribute("Sound", "aria-pressed") == "true"
