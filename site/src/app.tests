@@ -47,6 +47,21 @@ test "on a small phone on its side, the score keeps clear of the panel" {
   expect not tab.bounding_box(css(".share.poppy")).overlaps(tab.bounding_box(css(".prompt")))
 }
 
+test "in a window of any shape, nothing spills out of its place and the meadow has room" {
+  set_time_limit(120s)
+  tab = open_page(Contest { meadow: :rockery, rival: :cunning })
+  for width in [280, 320, 420, 500, 540, 568, 640, 720, 1024] {
+    for height in [280, 400, 530, 800] {
+      tab.resize(width, height)
+      wait(200ms)
+      parts = ["html", ".game > header", ".stage", "aside", ".prompt"]
+      spilling = parts.filter(part => tab.overflows_horizontally(css(part)))
+      is_cramped = tab.bounding_box(css("canvas")).width < 200.0
+      expect (width, height, spilling, is_cramped) == (width, height, [], false)
+    }
+  }
+}
+
 test "the sound stays off once it's turned off" {
   tab = open_page()
   expect tab.attribute("Sound", "aria-pressed") == "true"
