@@ -23,7 +23,7 @@ body { background: var(--paper); color: var(--ink) }
 
 .game {
   display: grid;
-  grid-template: auto 1fr / minmax(0, 1fr) 20rem;
+  grid-template: auto 1fr / minmax(0, 1fr) min(20rem, 50vw);
   gap: 0.75rem 1.25rem;
   max-width: 110rem;
   min-height: 100dvh;
@@ -37,7 +37,7 @@ body { background: var(--paper); color: var(--ink) }
 .matchup { margin: 0 0.5rem; color: var(--faded-ink) }
 .game > header button { background: var(--cream); box-shadow: var(--lift) }
 aside { display: flex; flex-direction: column; gap: 0.7rem }
-h1 { margin: 0 auto 0 0; font-size: clamp(1.15rem, 4.6vw, 1.9rem); white-space: nowrap }
+h1 { margin: 0 auto 0 0; font-size: clamp(1.15rem, 4.6vw, 1.9rem) }
 
 /* The stage is as wide as it can be while all of the meadow is in the window. */
 .stage { width: min(100%, max(28rem, (100dvh - 9.5rem) * 1700 / 1250)); margin: 0 auto auto }
@@ -75,13 +75,14 @@ h1 { margin: 0 auto 0 0; font-size: clamp(1.15rem, 4.6vw, 1.9rem); white-space: 
 .prompt [role="status"] p { min-height: 4lh; margin: 0.15rem 0 0; line-height: 1.3 }
 
 /* A phone on its side has no height to spare, so the meadow stays in view as the panel scrolls. */
-@media (orientation: landscape) and (max-height: 32rem) {
+@media (orientation: landscape) and (min-width: 35rem) and (max-height: 32rem) {
   .game { grid-template-columns: minmax(0, 1fr) 18.5rem; gap: 0.4rem 0.75rem; padding: 0.4rem 0.75rem }
   .stage { position: sticky; top: 0.25rem; width: min(100%, (100dvh - 6rem) * 1700 / 1250) }
   h1 { font-size: 1.15rem }
 }
 
-@media (orientation: portrait) {
+/* With no room beside the meadow, the panel goes below it. */
+@media (orientation: portrait), (width < 35rem) {
   .game { grid-template: none / minmax(0, 1fr); align-content: start; gap: 0.5rem; padding: 0.5rem }
   .matchup { display: none }
   .prompt { gap: 0.35rem; padding: 0.35rem 0.7rem 0.6rem }

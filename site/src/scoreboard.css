@@ -1,5 +1,5 @@
 .scoreboard { display: grid; grid-template-columns: 1fr auto 1fr; align-items: center; gap: 0.2rem 0.5rem; margin-bottom: 0.5rem }
-p { margin: 0; white-space: nowrap }
+p { margin: 0 }
 
 .share { grid-row: 1; color: var(--village-dark); font-weight: 600 }
 .share b { font-size: 1.45rem; line-height: 1; font-variant-numeric: tabular-nums }
