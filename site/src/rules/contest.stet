@@ -9,29 +9,37 @@ import ./turn { Turn }
 pub data Contest { meadow: Meadow = :picnic, rival: Level? = none, moves: List<Move> = [] }
 pub Contest is Json
 
-// These turns make the first of these moves in order, each in the game that the one before left.
-spec fn follow_on(turns: [Turn], moves: [Move]) -> Bool {
+// These turns make the first of these moves in order. The first is made in `start`, and each of
+// the rest in the game that the one before left.
+spec fn follow_on(turns: [Turn], moves: [Move], start: Game) -> Bool {
   every at, turn in turns {
     moves.get(at) == turn.move
       and is_allowed(turn.before, turn.move)
+      and is_played(turn)
       and turn.after.turns_taken == at + 1
-      and (at == 0 or identical(turn.before, turns[at - 1].after))
+      and identical(turn.before, if at == 0 { start } else { turns[at - 1].after })
   }
+}
+
+spec fn is_played(turn: Turn) -> Bool {
+  Turn.of(turn.before, turn.move) is some(made) and identical(made, turn)
 }
 
 // The turns so far, up to the first move that isn't allowed.
 pub fn Contest.turns(self) -> List<Turn> {
   claim result.size <= @moves.size
-  claim follow_on(result, @moves)
-  claim if result.size < @moves.size and result.last() is some(last) {
-    not is_allowed(last.after, @moves[result.size])
+  claim follow_on(result, @moves, Game(@meadow))
+  claim if result.size < @moves.size {
+    not is_allowed(result.last()?.after else Game(@meadow), @moves[result.size])
   }
 
   var turns = List<Turn>()
   var game = Game(@meadow)
   for at, move in @moves {
-    invariant turns.size == at and game.turns_taken == at and follow_on(turns, @moves)
-    invariant if turns.last() is some(last) { identical(last.after, game) }
+    invariant turns.size == at
+      and game.turns_taken == at
+      and follow_on(turns, @moves, Game(@meadow))
+    invariant identical(game, turns.last()?.after else Game(@meadow))
 
     turn = Turn.of(game, move) else break
     game = turn.after
