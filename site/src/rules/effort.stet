@@ -12,10 +12,14 @@ pub data Attempt { motion: Motion, spare: Int }
 // One hauler's share. Their twist is their strength times the number of cells by which their line
 // of pull misses the raisin.
 pub fn effort_of(grip: Grip, pose: Pose) -> Effort {
-  claim result.pull == grip.pull.facing(pose.facing).step.times(grip.hauler.strength)
+  spec way = grip.pull.facing(pose.facing).step
+  spec strength = grip.hauler.strength
+  claim result.pull.x == way.x * strength and result.pull.y == way.y * strength
 
   // The same holds for someone who looks down on the meadow, however the crumb has turned.
-  claim result.twist == pose.cell_of(grip.handhold.spot()).minus(pose.raisin).cross(result.pull)
+  spec spot = pose.cell_of(grip.handhold.spot())
+  claim result.twist
+    == (spot.x - pose.raisin.x) * result.pull.y - (spot.y - pose.raisin.y) * result.pull.x
 
   force = grip.pull.step.times(grip.hauler.strength)
   Effort { pull: force.facing(pose.facing), twist: grip.handhold.spot().cross(force) }
