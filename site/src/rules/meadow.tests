@@ -25,6 +25,21 @@ test "a meadow's obstacles inside the wall are just the pebbles on its map" {
   }
 }
 
+test "the pebbles lie alike for both villages, so that half a turn brings each onto another" {
+  pebbles = each(Meadow.all).pebbles()
+  expect not pebbles.is_empty()
+  for pebble in pebbles {
+    expect pebbles.has(Vector { x: 11 - pebble.x, y: 8 - pebble.y })
+  }
+}
+
+// A crumb gets no smaller than this, so even a hauler who has let go has a move.
+test "a crumb that has lost every corner still has more places to stand than there are haulers" {
+  var crumb = each(Meadow.all).crumb()
+  crumb.morsels.retain(morsel => morsel.offset.length_squared() <= 1)
+  expect Set.of(crumb.handholds().map(handhold => handhold.spot())).size > 6
+}
+
 test "the wall has no gaps" {
   for y in -1..=height {
     for x in -1..=width {
