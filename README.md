@@ -9,19 +9,24 @@ It's a web page, written in Stet and drawn on a canvas. Stet's pages are experim
     stet prove
     stet release        # writes the site to site/dist
 
+## Questions for the owner
+
+- **Is one saved game enough?** Each tab plays its own, but only the latest is kept, so reloading an older tab replaces its game. Starting a new game doesn't ask first, and Undo has no Redo. The alternative is a saved game for each tab.
+- **Should both handholds in a notch count as taken when one is?** They do, since their holders would stand on one spot, and even the hauler who's there can't change to the other. The alternative is to let that hauler change, say to get off a corner that's about to break.
+
 ## Playing
 
 Click a hauler, and then an arrow beside them or a handhold on the crumb. Pointing at one first shows just what it would do, and the gold ones turn the crumb. On a touch screen, tap once to look and again to heave. With a keyboard, 1, 2 and 3 pick a hauler, the arrows, N and P try moves, and Enter heaves.
 
-**New game** has four meadows, four rivals, and a game for two people at one screen. There's **Undo** and a **Hint**. The browser keeps the game that you last moved in, and a ribbon for each rival that you've beaten on each meadow, with hints or without.
+**New game** has four meadows, four rivals, and a game for two people at one screen. There's **Undo**, and a **Hint**, which is dropped if you choose for yourself before it comes. The browser keeps the game that you last moved in, from the moment that you move. Each meadow shows a ribbon for the hardest rival that you've beaten there, with hints and Undo or without.
 
 ## The rules
 
-- **A move** gives one hauler a new direction, or a free handhold, from which they pull straight out. That hauler goes on pulling, but can't be picked on their village's next turn.
+- **A move** gives one hauler a new direction, or a free handhold, from which they pull straight out. A handhold is free if nobody stands in the cell beside it. That hauler goes on pulling, but can't be picked on their village's next turn.
 - **The sums.** The haulers' strengths are 5, 3 and 2. A hauler's twist is their strength times the cells by which their line of pull misses the raisin.
 - **The heave.** A total twist of two fifths of the crumb's weight turns it a quarter round the raisin. Failing that, a total pull of a twelfth of its weight slides it one cell, along the stronger axis. A tie goes toward a barn.
 - **Stones.** Pebbles and the wall stop the crumb, at the end of a motion or anywhere along a turn. Haulers climb over them.
-- **Corners.** If only corners strike, and the effort to spare is at least their weight, they break off, with anything that they alone held on. That takes the turn, and whoever held them lets go. The raisin and the squares beside it never break. Pieces stay where they broke, and aren't obstacles.
+- **Corners.** If only corners strike, and the effort to spare is at least their weight, they break off, with anything that they alone held on. That takes the turn, and whoever held them lets go. The raisin and the squares beside it never break. Pieces stay where they broke, even in a cell that already has one, and aren't obstacles.
 - **The end** comes when the crumb touches a barnyard, or at sunset after 15 rounds. The village with more weight on its side of the line wins, counting the pieces. Every crumb's weight is odd, so there are no draws.
 
 The brief leaves the numbers, the ending and the resting to the builder. Resting is there because in trial games without it, nearly every move was simply cancelled by the next.
@@ -46,10 +51,11 @@ These hold for every game, by claims in site/src/rules. They say nothing of numb
 - A move is allowed, and is in the list of moves, just when the rules above say so. One that's refused changes nothing.
 - After a move, the mover has the grip that was asked for and the others keep theirs, except that whoever's square broke off lets go.
 - A hauler who has a hold is on a bare side of the crumb. Nobody pulls twice, and no two holders stand on one spot.
-- A saved game's moves are replayed in order. Undo drops a person's latest move and the page's answer to it, and never leaves the page to move.
+- A saved game is replayed in order from the start of its own meadow, and stops short only at a move that isn't allowed. Undo drops a person's latest move and the page's answer to it, and never leaves the page to move.
 
 **The end**
 - A game ends just when the crumb touches a barnyard or 15 rounds are up.
+- The round is that of the next turn, or of the last one once the game is over.
 - Each square and each piece counts for the side that it lies on. The two scores add up to what landed, and the winner has more than half.
 
 **The opponent**
@@ -63,10 +69,12 @@ The proofs rely on how the crumb lands: clear of the stones, in one piece, insid
 
 ## What's only tested
 
-- **The start.** Reading the pebbles and the crumb from a map, the haulers' strengths, and where they first stand.
+- **The start.** Reading the pebbles and the crumb from a map, the haulers' strengths, and where they first stand. The pebbles lie alike for both villages.
 - **Whole games.** Random ones always have a move until they end.
 - **The opponent's play.** Dozy takes the best of five moves, and Crafty beats Dozy on every meadow. Crafty picks a handhold whose twist turns your strength toward its barn.
 - **The page.** Tests play it by mouse, finger and keyboard, and read back the score, the sums, the sentences and the canvas's pixels. They check that it plays as the rival that was chosen, and gives Cunning's move as a hint. They also interrupt it with Undo, a new game, a reload, a second tab and a damaged save.
+- **Saving.** Whatever is done in two tabs, and whenever, the game that was last changed is the one that's kept.
+- **The picture.** No piece hides another, every hauler's arrow ends on the canvas, and the page fits windows from 280 pixels across.
 
 Nothing tests how it sounds, or the search that the page falls back on if its worker can't be loaded.
 
