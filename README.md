@@ -9,20 +9,17 @@ It's a web page, written in Stet and drawn on a canvas. Stet's pages are experim
     stet prove
     stet release        # writes the site to site/dist
 
-## Questions for the owner
-
-- **Is one saved game enough?** Each tab plays its own, but only the latest is kept, so reloading an older tab replaces its game. Starting a new game doesn't ask first, and Undo has no Redo. The alternative is a saved game for each tab.
-- **Should both handholds in a notch count as taken when one is?** They do, since their holders would stand on one spot, and even the hauler who's there can't change to the other. The alternative is to let that hauler change, say to get off a corner that's about to break.
-
 ## Playing
 
 Click a hauler, and then an arrow beside them or a handhold on the crumb. Pointing at one first shows just what it would do, and the gold ones turn the crumb. On a touch screen, tap once to look and again to heave. With a keyboard, 1, 2 and 3 pick a hauler, the arrows, N and P try moves, and Enter heaves.
 
-**New game** has four meadows, four rivals, and a game for two people at one screen. There's **Undo**, and a **Hint**, which is dropped if you choose for yourself before it comes. The browser keeps the game that you last moved in, from the moment that you move. Each meadow shows a ribbon for the hardest rival that you've beaten there, with hints and Undo or without.
+The preview gives the score that the move would leave, with Bluebell's first. It outlines where the crumb would land, and for a turn it shows each hauler's new pull as a pale arrow with their color and number. Nothing covers a hauler's number.
+
+**New game** has four meadows, four rivals, and a game for two people at one screen. There's **Undo**, and a **Hint**, which is dropped if you choose for yourself before it comes. The browser keeps one game, the one that you last moved in, from the moment that you move. Each meadow shows a ribbon for the hardest rival that you've beaten there, with hints and Undo or without.
 
 ## The rules
 
-- **A move** gives one hauler a new direction, or a free handhold, from which they pull straight out. A handhold is free if nobody stands in the cell beside it. That hauler goes on pulling, but can't be picked on their village's next turn.
+- **A move** gives one hauler a new direction, or a free handhold, from which they pull straight out. A handhold is free if nobody stands in the cell beside it, so a hauler in a notch takes up both of its handholds. That hauler goes on pulling, but can't be picked on their village's next turn.
 - **The sums.** The haulers' strengths are 5, 3 and 2. A hauler's twist is their strength times the cells by which their line of pull misses the raisin.
 - **The heave.** A total twist of two fifths of the crumb's weight turns it a quarter round the raisin. Failing that, a total pull of a twelfth of its weight slides it one cell, along the stronger axis. A tie goes toward a barn.
 - **Stones.** Pebbles and the wall stop the crumb, at the end of a motion or anywhere along a turn. Haulers climb over them.
@@ -30,6 +27,16 @@ Click a hauler, and then an arrow beside them or a handhold on the crumb. Pointi
 - **The end** comes when the crumb touches a barnyard, or at sunset after 15 rounds. The village with more weight on its side of the line wins, counting the pieces. Every crumb's weight is odd, so there are no draws.
 
 The brief leaves the numbers, the ending and the resting to the builder. Resting is there because in trial games without it, nearly every move was simply cancelled by the next.
+
+## Puzzles
+
+**Puzzles** lists twelve positions from real games, in which you bring the crumb home for Bluebell in one, two or three moves. None can be forced in fewer, and at most two first moves solve each.
+
+- **The end.** The usual rules apply, apart from sunset. It's solved when Bluebell wins with the crumb touching its barnyard, by either village's heave. It's failed when your last move doesn't do that, and Poppy doesn't answer that move. It's also failed if the game ends any other way.
+- **Poppy** plays an answer that stops you if there is one, and otherwise one that holds out longest. In the same position it always plays the same one.
+- **Hint** shows a move that solves it in the fewest moves, or says that none can. **Undo** stops at the puzzle's start.
+- **Marks.** Solving a puzzle earns a tick, or a star if that try used neither Hint nor Undo. Asking for a hint counts, even if you choose before it comes. Try again, or picking from the list, begins a fresh try. A mark is saved as the solving move is made, and is never lost or lowered. Puzzles earn no ribbons.
+- **Your game waits,** and nothing in a puzzle changes it. Back to game returns to it, and so does a reload, since a try isn't saved. Starting a new game leaves the puzzle, and cancelling that dialog doesn't.
 
 ## What's proved
 
