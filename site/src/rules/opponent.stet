@@ -134,7 +134,7 @@ fn branches(game: Game, moves: [Move]) -> List<Branch> {
   found
 }
 
-fn after(game: Game, move: Move) -> Game {
+pub fn after(game: Game, move: Move) -> Game {
   claim result.to_move() == game.to_move().rival()
 
   // What it foresees is what the page would play.
