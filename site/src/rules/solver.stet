@@ -9,7 +9,7 @@ pub fn is_home(game: Game) -> Bool {
 }
 
 // Whether Bluebell can get the crumb home within this many turns, whatever Poppy does.
-fn solves_within(game: Game, turns: Int) -> Bool {
+pub fn solves_within(game: Game, turns: Int) -> Bool {
   if turns <= 0 or game.is_over() { return is_home(game) }
 
   // One move that suits the mover settles it.
