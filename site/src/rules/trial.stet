@@ -1,0 +1,55 @@
+// One try at a puzzle: the moves so far, how it ends, and the mark that it earns.
+import ./contest { Contest }
+import ./game { Game, Move }
+import ./puzzle { Puzzle }
+import ./solver { is_home, quickest_move, toughest_answer }
+import ./turn { Turn }
+
+// `moves` are both villages', since the puzzle's start. It's helped once Hint or Undo is used.
+pub data Trial { puzzle: Puzzle, moves: List<Move> = [], is_helped: Bool = false }
+
+pub type Verdict = solved | failed
+pub type Mark = tick | star
+
+pub fn Trial.turns(self) -> List<Turn> {
+  opening = @puzzle.opening()
+  (Contest { meadow: @puzzle.meadow, moves: opening + @moves }).turns()[opening.size..]
+}
+
+pub fn Trial.game(self) -> Game { @turns().last()?.after else @puzzle.start() }
+
+fn Trial.turns_left(self) -> Int { @puzzle.turns() - @moves.size }
+
+// This is none while the try goes on.
+fn verdict_on(game: Game, turns_left: Int) -> Verdict? {
+  if is_home(game) { return :solved }
+  if game.is_over() or turns_left <= 0 { :failed } else { none }
+}
+
+pub fn Trial.verdict(self) -> Verdict? { verdict_on(@game(), @turns_left()) }
+
+pub fn Trial.mark(self) -> Mark? {
+  if @verdict() != Verdict.solved { return none }
+  if @is_helped { :tick } else { :star }
+}
+
+// Which of Bluebell's moves is being made or answered, or which one the try ended on.
+pub fn Trial.move_number(self) -> Int {
+  if @verdict() is none { @moves.size / 2 + 1 } else { @moves.size.ceil_div(2) }
+}
+
+pub fn Trial.is_rivals_turn(self) -> Bool { @moves.size % 2 == 1 }
+
+pub fn Trial.with_move(self, move: Move) -> Trial { Trial { ..self, moves: @moves + [move] } }
+
+// Takes back Bluebell's latest move, and any answer to it.
+pub fn Trial.undone(self) -> Trial {
+  if @moves.is_empty() { return self }
+  kept = @moves.size - if @is_rivals_turn() { 1 } else { 2 }
+  Trial { ..self, moves: @moves[..kept], is_helped: true }
+}
+
+// This is none if Poppy can stop every move.
+pub fn Trial.hint(self) -> Move? { quickest_move(@game(), @turns_left()) }
+
+pub fn Trial.answer(self) -> Move? { toughest_answer(@game(), @turns_left()) }
