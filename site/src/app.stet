@@ -1,17 +1,18 @@
 import icons { Icon }
 import ./board { Board }
-import ./ending { Ending }
+import ./ending { Ending, PuzzleEnding }
 import ./hand
 import ./help { Help }
 import ./keys
 import ./panel { Prompt, Story }
+import ./puzzles { Goal, Puzzles }
 import ./scoreboard { Scoreboard }
 import ./session
 import ./setup { Setup }
 import ./sound
 import ./sums { Sums }
 
-type Overlay = setup | help
+type Overlay = setup | help | puzzles
 
 view Page() {
   var overlay: Overlay? = none
@@ -26,11 +27,18 @@ view Page() {
   >
     <Masthead on.open={@overlay = value}/>
     <div class="stage">
-      <Scoreboard game={session.game}/>
+      <Scoreboard game={session.game} trial={session.shown_trial}/>
       <Board/>
     </div>
     <aside>
-      if session.game.winner() is some(winner) { <Ending winner={winner}/> } else { <Prompt/> }
+      if session.shown_trial is some(trial) {
+        if session.is_over { <PuzzleEnding trial={trial}/> } else { <Prompt/> }
+        <Goal puzzle={trial.puzzle}/>
+      } else if session.game.winner() is some(winner) {
+        <Ending winner={winner}/>
+      } else {
+        <Prompt/>
+      }
       <Sums
         title={if hand.preview is none { "All the pulls, added up" } else { "If you do that" }}
         grips={hand.preview?.grips else session.playing?.grips else session.game.grips}
@@ -41,6 +49,7 @@ view Page() {
     </aside>
     if @overlay == Overlay.setup { <Setup on.close={@overlay = none}/> }
     if @overlay == Overlay.help { <Help on.close={@overlay = none}/> }
+    if @overlay == Overlay.puzzles { <Puzzles on.close={@overlay = none}/> }
   </main>
 }
 
@@ -49,13 +58,20 @@ view Masthead(on.open: Overlay) {
 
   <header>
     <h1>"The Enormous Crumb"</h1>
-    <p class="matchup">"{session.contest.meadow.title}, against {@rival}"</p>
+    <p class="matchup">
+      "{session.meadow.title}, "
+      if session.trial is some(trial) { "puzzle “{trial.puzzle.title}”" } else { "against {@rival}" }
+    </p>
     <button aria-label="Sound" aria-pressed={sound.is_on} on.click={sound.toggle()}>
       <Icon name={if sound.is_on { icons.volume_2 } else { icons.volume_x }}/>
     </button>
     <button aria-label="How to play" on.click={on.open(:help)}>
       <Icon name={icons.book_open}/>
       <span class="wide-only">"How to play"</span>
+    </button>
+    <button aria-label="Puzzles" on.click={on.open(:puzzles)}>
+      <Icon name={icons.puzzle}/>
+      <span class="wide-only">"Puzzles"</span>
     </button>
     <button aria-label="New game" on.click={on.open(:setup)}>
       <Icon name={icons.plus}/>

@@ -34,14 +34,14 @@ fn paint_frames(canvas: HTMLCanvasElement) {
     now = await Window.next_frame()
     width = (F64(canvas.client_width) * window.device_pixel_ratio).to_int_clamped(1, 4096)
     scale = F64(width) / @layout.width
-    if painted != (width, @layout, session.contest.meadow) {
-      painted = (width, @layout, session.contest.meadow)
+    if painted != (width, @layout, session.meadow) {
+      painted = (width, @layout, session.meadow)
       canvas.width = width
       canvas.height = (@layout.height * scale).to_int_clamped(1, 8192)
       backdrop.width = canvas.width
       backdrop.height = canvas.height
       backdrop_pen.scale(scale, scale)
-      paint_scenery(backdrop_pen, @layout, session.contest.meadow)
+      paint_scenery(backdrop_pen, @layout, session.meadow)
     }
 
     pen.reset_transform()

@@ -2,6 +2,7 @@
 import ./hand
 import ./rules/crew { Village }
 import ./rules/opponent { Level }
+import ./rules/trial { Trial, Verdict }
 import ./session
 
 fn verdict(winner: Village, delivered_to: Village?, score: Str) -> Text {
@@ -38,6 +39,30 @@ pub view Ending(winner: Village) {
       }
       <button on.click={start(@contest.rival)}>"Play again"</button>
       if not @is_yours { <button on.click={hand.undo()}>"Undo"</button> }
+    </div>
+  </section>
+}
+
+fn puzzle_verdict(trial: Trial) -> Text {
+  game = trial.game()
+  winner = game.winner() else return "That was your last move, and the crumb isn't home."
+  verdict(winner, game.delivered_to(), "{game.share_of(winner)} to {game.share_of(winner.rival())}")
+}
+
+pub view PuzzleEnding(trial: Trial) {
+  live is_solved = trial.verdict() == Verdict.solved
+
+  <section class="prompt ending {if @is_solved { "bluebell" } else { "poppy" }}">
+    <div role="status">
+      <h2>if @is_solved { "Puzzle solved!" } else { "Puzzle failed" }</h2>
+      <p>{puzzle_verdict(trial)}</p>
+    </div>
+    <div class="row">
+      if @is_solved and trial.puzzle.next() is some(next) {
+        <button class="primary" on.click={hand.open_puzzle(next)}>"Next puzzle"</button>
+      }
+      <button on.click={hand.open_puzzle(trial.puzzle)}>"Try again"</button>
+      if not @is_solved { <button on.click={hand.undo()}>"Undo"</button> }
     </div>
   </section>
 }

@@ -4,6 +4,7 @@ import ./picture/targets { Marker, Target, markers_of }
 import ./rules/crew { Hauler }
 import ./rules/game { Move }
 import ./rules/grid { Direction }
+import ./rules/puzzle { Puzzle }
 import ./rules/turn { Turn }
 import ./session
 
@@ -15,6 +16,9 @@ pub var planned: Move? = none
 // What the pointer is over, and what it was over when it was pressed.
 pub var pointed: Target? = none
 var pressed: Target? = none
+
+// Whether a hint has found that the puzzle can't be solved from here.
+pub var is_hopeless = false
 
 pub live usable = Hauler.all.filter(hauler => session.is_waiting and session.game.can_use(hauler))
 pub live markers = @chosen.map(hauler => markers_of(session.game, hauler)) else List<Marker>()
@@ -38,6 +42,7 @@ pub fn clear() {
   @planned = none
   @pointed = none
   @pressed = none
+  @is_hopeless = false
 }
 
 fn play(move: Move) {
@@ -83,13 +88,30 @@ pub fn undo() {
   session.undo()
 }
 
+pub fn open_puzzle(puzzle: Puzzle) {
+  clear()
+  session.open_puzzle(puzzle)
+}
+
+pub fn leave_puzzle() {
+  clear()
+  session.leave_puzzle()
+}
+
 // Any choice that the person makes meanwhile stops this, so that it can't overrule them.
 pub action hint() {
   skip if running
 
   if not session.is_waiting { return }
-  move = await session.search(session.game, :cunning)
-  show(move else return)
+  match await session.find_hint() {
+    some(move) => show(move)
+    none => {
+      @chosen = none
+      @planned = none
+      @pointed = none
+      @is_hopeless = true
+    }
+  }
 }
 
 pub fn point_at(target: Target?) {

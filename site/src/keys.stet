@@ -39,5 +39,5 @@ pub fn press(event: KeyEvent) {
   }
 
   // Enter then makes the move that's shown.
-  if not session.game.is_over() { Window.focus("heave") }
+  if not session.is_over { Window.focus("heave") }
 }

@@ -4,6 +4,8 @@
 .crew b { display: grid; place-items: center; width: 1.6rem; height: 1.6rem; border-radius: 50%; background: var(--village-dark); color: white }
 .crew span { display: grid; line-height: 1.05; text-align: left }
 
+.puzzle-name { display: block }
+
 .story { display: grid; gap: 0.4rem; margin: 0; padding: 0; list-style: none; font-size: 0.85rem; line-height: 1.3 }
 .story li { margin: 0; padding-left: 0.6rem; border-left: 4px solid var(--village) }
 .story li + li { color: var(--faded-ink) }

@@ -9,7 +9,7 @@ import ./words { describe_move, describe_outcome }
 
 pub view Prompt() {
   live village = session.game.to_move()
-  live is_yours = session.contest.rival is not none and @village == :bluebell
+  live is_yours = session.has_rival and @village == :bluebell
   live heading = if @is_yours { "Your turn, Bluebell" } else { "{@village.title}'s turn" }
 
   <section class="prompt {@village.name}">
@@ -68,6 +68,10 @@ view Advice() {
       "Pick a new way for {hauler.title} to pull, or a new handhold."
     }
     if hand.markers.any(marker => marker.turns_crumb) { " The gold ones turn the crumb." }
+  } else if hand.is_hopeless {
+    "It can't be solved from here in the moves that are left. Try Undo."
+  } else if session.trial?.puzzle is some(puzzle) {
+    <strong class="puzzle-name">{puzzle.title}</strong> " {puzzle.clue}"
   } else {
     "Pick a hauler. Get the crumb to your barn, or have more of it on your side at sunset."
   }

@@ -78,5 +78,15 @@ pub fn grab(hauler: Hauler, x: Int, y: Int, side: Direction) -> Move {
   Move { hauler, change: :grab(Handhold { offset: Vector { x, y }, side }) }
 }
 
+pub fn open_puzzle(tab: BrowserTab, title: Str) {
+  tab.click("Puzzles")
+  tab.click(css(".puzzles button", showing: title))
+}
+
+// Picks a hauler and a way to pull by their keys, and heaves.
+pub fn pull(tab: BrowserTab, hauler: Str, way: Str) {
+  for key in [hauler, way, "enter"] { tab.press(key) }
+}
+
 // Long enough for one heave to play out.
 pub fn settle() { wait(2s) }

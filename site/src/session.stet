@@ -1,4 +1,4 @@
-// The game that's being played.
+// The game that's being played, and any puzzle that it's waiting for.
 import storage
 import worker
 import ./picture/playback
@@ -8,6 +8,8 @@ import ./rules/crew { Village }
 import ./rules/game { Game, Move }
 import ./rules/meadow { Meadow }
 import ./rules/opponent { Level, choose_move }
+import ./rules/puzzle { Puzzle }
+import ./rules/trial { Trial, Verdict }
 import ./rules/turn { Turn }
 import ./sound
 
@@ -17,20 +19,33 @@ const turn_milliseconds = 1400.0
 live saved = storage.slot("contest", Contest { rival: :dozy })
 pub var contest = @saved.value.mended()
 
-// The contest's latest turn while it plays out on the meadow, and how far it has got, from 0 to 1.
+// While there's a try at a puzzle, it's played in place of the contest. It's never saved.
+pub var trial: Trial? = none
+
+// The latest turn while it plays out on the meadow, and how far it has got, from 0 to 1.
 pub var playing: Turn? = none
 pub var progress = 0.0
 
 // A turn is shown as made once it has played out, so that the score never gives away how it ends.
-live played_out = @contest.moves.size - if @playing is none { 0 } else { 1 }
-pub live turns = (Contest { ..@contest, moves: @contest.moves[..@played_out] }).turns()
-pub live game = @turns.last()?.after else Game(@contest.meadow)
+live moves_made = @trial?.moves else @contest.moves
+live played_out = @moves_made[..@moves_made.size - if @playing is none { 0 } else { 1 }]
+pub live shown_trial = if @trial is some(trial) { Trial { ..trial, moves: @played_out } } else { none }
+pub live turns = @shown_trial?.turns() else (Contest { ..@contest, moves: @played_out }).turns()
+pub live game = @turns.last()?.after else @trial?.puzzle.start() else Game(@contest.meadow)
+pub live meadow = @trial?.puzzle.meadow else @contest.meadow
+
+pub live verdict = if @shown_trial is some(trial) { trial.verdict() } else { none }
+pub live is_over = @game.is_over() or @verdict is not none
+
+// Whether the page plays Poppy.
+pub live has_rival = @trial is not none or @contest.rival is not none
+live is_rivals_turn = @trial?.is_rivals_turn() else @contest.is_rivals_turn()
 
 // Whether a person can make a move now.
-pub live is_waiting = @playing is none and not @game.is_over() and not @contest.is_rivals_turn()
-pub live is_thinking = @playing is none and not @game.is_over() and @contest.is_rivals_turn()
+pub live is_waiting = @playing is none and not @is_over and not @is_rivals_turn
+pub live is_thinking = @playing is none and not @is_over and @is_rivals_turn
 
-pub live can_undo = not @contest.moves.is_empty()
+pub live can_undo = not @moves_made.is_empty()
 
 pub fn prefers_stillness() -> Bool { Window.matches_media("(prefers-reduced-motion: reduce)") }
 
@@ -38,12 +53,15 @@ pub action play(move: Move) {
   skip if running
 
   turn = Turn.of(@game, move) else return
-  winner = turn.after.winner()
 
   // Everything is saved first, since the page may be left before the turn has played out.
-  go_to(@contest.with_move(move))
-  if winner == Village.bluebell and @contest.rival is some(level) {
-    ribbons.award(@contest.meadow, level)
+  if @trial is some(trial) {
+    show_trial(trial.with_move(move))
+  } else {
+    go_to(@contest.with_move(move))
+    if turn.after.winner() == Village.bluebell and @contest.rival is some(level) {
+      ribbons.award(@contest.meadow, level)
+    }
   }
 
   @playing = turn
@@ -54,7 +72,9 @@ pub action play(move: Move) {
   await advance_to(1.0)
 
   @playing = none
-  if winner is some(village) {
+  if @verdict is some(verdict) {
+    sound.finish(is_happy: verdict == :solved)
+  } else if @game.winner() is some(village) {
     sound.finish(is_happy: village == :bluebell or @contest.rival is none)
   }
 }
@@ -70,14 +90,29 @@ fn advance_to(end: F64) {
 }
 
 pub fn start(meadow: Meadow, rival: Level?) {
-  play.stop()
+  leave_puzzle()
   go_to(Contest { meadow, rival })
+}
+
+pub fn open_puzzle(puzzle: Puzzle) {
+  play.stop()
+  show_trial(Trial { puzzle })
+}
+
+pub fn leave_puzzle() {
+  play.stop()
+  show_trial(none)
 }
 
 pub fn undo() {
   if not @can_undo { return }
   play.stop()
-  go_to(@contest.undone())
+  if @trial is some(trial) { show_trial(trial.undone()) } else { go_to(@contest.undone()) }
+}
+
+fn show_trial(trial: Trial?) {
+  @playing = none
+  @trial = trial
 }
 
 fn go_to(contest: Contest) {
@@ -86,20 +121,35 @@ fn go_to(contest: Contest) {
   @saved.set(contest)
 }
 
-// The search runs on another core, so that the meadow keeps moving. If the worker's script can't
+// A search runs on another core, so that the meadow keeps moving. If the worker's script can't
 // be loaded, it runs here instead.
-pub fn search(game: Game, level: Level) -> Move? {
+fn search(game: Game, level: Level) -> Move? {
   seed = Random.below(1_000_000)
   answer = await worker.run(() => choose_move(game, level, seed))
   answer else choose_move(game, level, seed)
 }
 
+fn search_puzzle(trial: Trial) -> Move? {
+  answer = await worker.run(() => trial.best_move())
+  answer else trial.best_move()
+}
+
+pub fn find_hint() -> Move? {
+  current = @trial else return await search(@game, :cunning)
+  @trial = Trial { ..current, is_helped: true }
+  await search_puzzle(current)
+}
+
 task take_rivals_turn {
   run while @is_thinking
-  restart on @contest
+  restart on @contest, @trial
 
   // A pause lets the person take in their own move first.
   await sleep(450ms)
-  move = await search(@game, @contest.rival else return)
+  move = match @trial {
+    some(trial) => await search_puzzle(trial)
+    none => await search(@game, @contest.rival else return)
+  }
+
   play(move else panic("the game isn't over, but there's no move"))
 }

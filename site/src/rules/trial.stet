@@ -49,7 +49,8 @@ pub fn Trial.undone(self) -> Trial {
   Trial { ..self, moves: @moves[..kept], is_helped: true }
 }
 
-// This is none if Poppy can stop every move.
-pub fn Trial.hint(self) -> Move? { quickest_move(@game(), @turns_left()) }
-
-pub fn Trial.answer(self) -> Move? { toughest_answer(@game(), @turns_left()) }
+// Poppy's answer, or the hint for Bluebell, who has none if Poppy can stop every move.
+pub fn Trial.best_move(self) -> Move? {
+  (game, turns) = (@game(), @turns_left())
+  if game.to_move() == :poppy { toughest_answer(game, turns) } else { quickest_move(game, turns) }
+}

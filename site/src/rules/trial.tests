@@ -11,9 +11,9 @@ test "hints and answers take each puzzle through all of its moves to the barn" {
   var trial = Trial { puzzle: each(Puzzle.all) }
   for number in 1..=trial.puzzle.length {
     expect trial.verdict() is none and trial.mark() is none and trial.move_number() == number
-    trial = trial.with_move(found(trial.hint()))
+    trial = trial.with_move(found(trial.best_move()))
     expect trial.move_number() == number
-    if number < trial.puzzle.length { trial = trial.with_move(found(trial.answer())) }
+    if number < trial.puzzle.length { trial = trial.with_move(found(trial.best_move())) }
   }
 
   expect trial.verdict() == Verdict.solved and trial.mark() == Mark.star
@@ -38,8 +38,8 @@ test "Poppy's heave solves it too, on the move that it answers" {
 
 test "there's no hint once Poppy has stopped you" {
   trial = Trial { puzzle: :snap, moves: [aim(:bruno, :north)] }
-  answered = trial.with_move(found(trial.answer()))
-  expect answered.verdict() is none and answered.hint() is none
+  answered = trial.with_move(found(trial.best_move()))
+  expect answered.verdict() is none and answered.best_move() is none
 }
 
 test "Undo takes back a move and its answer, and does nothing at the start" {

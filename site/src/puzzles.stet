@@ -1,0 +1,35 @@
+// The list of puzzles, and the way back from one.
+import widgets/dialog
+import ./hand
+import ./rules/puzzle { Puzzle }
+
+pub view Puzzles(on.close) {
+  fn open(puzzle: Puzzle) {
+    hand.open_puzzle(puzzle)
+    on.close()
+  }
+
+  <dialog.Dialog aria-label="Puzzles" class="puzzles" on.close={on.close()}>
+    <h2 tabindex="-1" autofocus>"Puzzles"</h2>
+    <p>"Bring the crumb home against Poppy's best defense. Your game will wait."</p>
+    <ol>
+      for puzzle in Puzzle.all {
+        <li>
+          <button class="plain" on.click={open(puzzle)}>
+            <b>{puzzle.title}</b>
+            <small>"{puzzle.length.with_noun("move", "moves")}, {puzzle.meadow.title}"</small>
+            <span class="clue">{puzzle.clue}</span>
+          </button>
+        </li>
+      }
+    </ol>
+    <footer><button on.click={on.close()}>"Close"</button></footer>
+  </dialog.Dialog>
+}
+
+pub view Goal(puzzle: Puzzle) {
+  <section class="goal">
+    <p>"Bring the crumb to your barnyard in {puzzle.length.with_noun("move", "moves")}."</p>
+    <button on.click={hand.leave_puzzle()}>"Back to game"</button>
+  </section>
+}
