@@ -78,7 +78,7 @@ pub fn grab(hauler: Hauler, x: Int, y: Int, side: Direction) -> Move {
   Move { hauler, change: :grab(Handhold { offset: Vector { x, y }, side }) }
 }
 
-pub fn open_puzzle(tab: BrowserTab, title: Str) {
+pub fn pick_puzzle(tab: BrowserTab, title: Str) {
   tab.click("Puzzles")
   tab.click(css(".puzzles button", showing: title))
 }

@@ -1,5 +1,5 @@
 import test_tabs { BrowserTab, becomes_true, css, wait }
-import ./playing { click, crumb_map, open_page, open_puzzle, pull, settle, tap }
+import ./playing { click, crumb_map, open_page, pick_puzzle, pull, settle, tap }
 
 with test_tabs
 
@@ -9,7 +9,7 @@ fn comes_to(tab: BrowserTab, text: Str) -> Bool { becomes_true(10s, () => tab.is
 
 fn page_at(title: Str) -> BrowserTab {
   tab = open_page()
-  open_puzzle(tab, title)
+  pick_puzzle(tab, title)
   tab
 }
 

@@ -29,7 +29,13 @@ pub var progress = 0.0
 // A turn is shown as made once it has played out, so that the score never gives away how it ends.
 live moves_made = @trial?.moves else @contest.moves
 live played_out = @moves_made[..@moves_made.size - if @playing is none { 0 } else { 1 }]
-pub live shown_trial = if @trial is some(trial) { Trial { ..trial, moves: @played_out } } else { none }
+
+pub live shown_trial = if @trial is some(trial) {
+  Trial { ..trial, moves: @played_out }
+} else {
+  none
+}
+
 pub live turns = @shown_trial?.turns() else (Contest { ..@contest, moves: @played_out }).turns()
 pub live game = @turns.last()?.after else @trial?.puzzle.start() else Game(@contest.meadow)
 pub live meadow = @trial?.puzzle.meadow else @contest.meadow

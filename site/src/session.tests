@@ -1,7 +1,7 @@
 import json
 import random
 import test_tabs { BrowserTab, becomes_true, css, open_tab, wait }
-import ./playing { aim, click, crumb_map, grab, open_page, open_saved, settle }
+import ./playing { aim, click, crumb_map, grab, open_page, pick_puzzle, open_saved, pull, settle }
 
 with test_tabs
 
@@ -201,4 +201,87 @@ test "whatever is done in two tabs, and whenever, the game last changed is the o
     if games[front] != before and deed is :move | :undo { kept = games[front] }
     expect tabs[front].stored(:local, "contest") == json.encode(kept)
   }
+}
+
+test "a game that's left for a puzzle before its answer comes waits, and is answered once" {
+  set_time_limit(120s)
+  tab = open_page(Contest { rival: :cunning })
+  pull(tab, "2", "up")
+  left = tab.stored(:local, "contest")
+
+  // That's in mid-heave, and then while Cunning is thinking.
+  wait(each(400ms, 1800ms))
+  pick_puzzle(tab, "On the Doorstep")
+  wait(5s)
+  expect tab.is_visible("Move 1 of 1") and tab.count(css(".story li")) == 0
+  pull(tab, "1", "left")
+  settle()
+  expect tab.is_visible("Puzzle solved!") and tab.stored(:local, "contest") == left
+
+  if each(false, true) { tab.reload() } else { tab.click("Back to game") }
+  expect gets_your_turn_in(tab, 2)
+  wait(4s)
+  expect tab.texts(css(".matchup")) == ["Picnic Lawn, against Cunning"]
+  expect tab.texts(css(".story li"))[1] == "Wren pulls up. The crumb slides toward Poppy."
+  expect json.decode<Contest>(tab.stored(:local, "contest") else "").moves.size == 2
+}
+
+test "no move, answer or hint of a puzzle lands in the game" {
+  set_time_limit(120s)
+  tab = open_page(Contest { rival: :hasty })
+  start = tab.screen()
+  pick_puzzle(tab, "Snap!")
+  match each<Duration?>(none, 600ms, 1800ms, 2800ms) {
+    none => tab.press("h")
+    some(time) => {
+      pull(tab, "2", "left")
+      wait(time)
+    }
+  }
+
+  tab.click("Back to game")
+  wait(4s)
+  expect tab.screen() == start
+}
+
+test "a new game leaves the puzzle, and Cancel doesn't" {
+  tab = open_page(Contest { meadow: :rockery, rival: :hasty })
+  pick_puzzle(tab, "Snap!")
+  tab.click("New game")
+  tab.click("Cancel")
+  expect tab.is_visible("Move 1 of 2")
+  pull(tab, "2", "left")
+  tab.click("New game")
+  tab.click("Start")
+  wait(4s)
+  expect tab.texts(css(".matchup")) == ["The Rockery, against Hasty"]
+  expect tab.is_visible("Round 1 of 15") and tab.count(css(".story li")) == 0
+}
+
+test "whatever is done in puzzles, another tab's saved game and the ribbons are left alone" {
+  set_time_limit(120s)
+  var rng = random.new(each(0..3))
+  tab = open_page(Contest { rival: :dozy })
+  tab.resize(667, 375)
+  others = json.encode(Contest { meadow: :gate, moves: [aim(:pip, :north)] })
+  tab.store(:local, "contest", others)
+  pick_puzzle(tab, "On the Doorstep")
+  pull(tab, "1", "left")
+  for _ in 0..20 {
+    match rng.below(5) {
+      0 => pick_puzzle(tab, Puzzle.all[rng.below(8)].title)
+      1 => tab.press("u")
+      2 => for key in ["n", "enter"] { tab.press(key) }
+      3 => {
+        tab.press("h")
+        wait(400ms)
+        if tab.is_visible("Heave to confirm") { tab.press("enter") }
+      }
+      else => settle()
+    }
+  }
+
+  tab.click("Back to game")
+  expect tab.texts(css(".matchup")) == ["Picnic Lawn, against Dozy"]
+  expect tab.stored(:local, "contest") == others and tab.stored(:local, "ribbons") is none
 }
