@@ -1,5 +1,6 @@
 // Who won and why, and what to play next.
 import ./hand
+import ./marks
 import ./rules/crew { Village }
 import ./rules/opponent { Level }
 import ./rules/trial { Trial, Verdict }
@@ -55,7 +56,13 @@ pub view PuzzleEnding(trial: Trial) {
   <section class="prompt ending {if @is_solved { "bluebell" } else { "poppy" }}">
     <div role="status">
       <h2>if @is_solved { "Puzzle solved!" } else { "Puzzle failed" }</h2>
-      <p>{puzzle_verdict(trial)}</p>
+      <p>
+        {puzzle_verdict(trial)}
+        if trial.mark() is some(mark) {
+          " That earns a {mark.name}."
+          if not marks.is_saved(trial.puzzle, mark) { " This browser couldn't save it." }
+        }
+      </p>
     </div>
     <div class="row">
       if @is_solved and trial.puzzle.next() is some(next) {

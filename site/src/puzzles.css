@@ -10,6 +10,11 @@ li button:hover { border-color: var(--primary); background: var(--paper) }
 small, .clue { grid-column: 1 / -1; line-height: 1.25 }
 .clue { font-size: 0.85rem }
 
+.mark { display: flex; font-size: 1.1rem }
+.tick { color: #2c7a2f }
+.star { color: #a86a00 }
+.star :global(svg) { fill: #ffc93c }
+
 .goal { display: flex; align-items: center; justify-content: space-between; gap: 0.5rem; padding: 0.5rem 0.9rem; border-radius: var(--radius); background: var(--cream); box-shadow: var(--lift) }
 .goal p { margin: 0; font-size: 0.85rem; line-height: 1.3 }
 .goal button { flex: none }

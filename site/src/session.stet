@@ -1,6 +1,7 @@
 // The game that's being played, and any puzzle that it's waiting for.
 import storage
 import worker
+import ./marks
 import ./picture/playback
 import ./ribbons
 import ./rules/contest { Contest }
@@ -62,7 +63,9 @@ pub action play(move: Move) {
 
   // Everything is saved first, since the page may be left before the turn has played out.
   if @trial is some(trial) {
-    show_trial(trial.with_move(move))
+    next = trial.with_move(move)
+    show_trial(next)
+    if next.mark() is some(mark) { marks.award(next.puzzle, mark) }
   } else {
     go_to(@contest.with_move(move))
     if turn.after.winner() == Village.bluebell and @contest.rival is some(level) {

@@ -7,7 +7,7 @@ import ./meadow { Meadow }
 import ./opponent { after }
 
 // `length` is how many moves Bluebell has. A clue names no direction, since a tall window turns
-// the meadow on end.
+// the meadow on end. Marks are saved under the names in the first column, so those have to stay.
 pub table Puzzle | title: Str           | meadow: Meadow | length: Int | clue: Str {
   doorstep       | "On the Doorstep"    | :path          | 1           | "There's one cell to go, and good strength is going to waste."
   swing          | "Swing It In"        | :picnic        | 1           | "You can't drag it in, but it's longer one way than the other."

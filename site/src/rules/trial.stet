@@ -9,6 +9,8 @@ import ./turn { Turn }
 pub data Trial { puzzle: Puzzle, moves: List<Move> = [], is_helped: Bool = false }
 
 pub type Verdict = solved | failed
+
+// A later mark outranks an earlier one.
 pub type Mark = tick | star
 
 pub fn Trial.turns(self) -> List<Turn> {
