@@ -37,6 +37,12 @@ pub view Help(on.close) {
       "when the crumb turns, every hauler and every pull turns with it. Turn it at the right "
       "moment, and your rivals will be hauling it to your barn."
     </p>
+    <p>
+      <b>"Puzzles"</b>
+      " teach that trick. In each, you have one, two or three moves to bring the crumb to your "
+      "barnyard. Poppy defends perfectly, but doesn't answer your last move. Solve one for a tick, "
+      "or for a star if you use neither Hint nor Undo. Your game waits meanwhile."
+    </p>
     <details>
       <summary>"Keys"</summary>
       <p>"A key shows a move, and Enter makes it."</p>

@@ -152,3 +152,9 @@ test "the keyboard alone can open a puzzle, try it again, go on to the next and 
   tab_to(tab, "Back to game")
   expect tab.is_visible("Round 1 of 15")
 }
+
+test "How to play mentions them" {
+  tab = open_page()
+  tab.click("How to play")
+  expect tab.has_text(css(".help"), "Puzzles teach that trick.")
+}
