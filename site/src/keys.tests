@@ -12,7 +12,7 @@ fn type_keys(tab: BrowserTab, names: [Str]) {
 test "a round can be played from the keyboard" {
   tab = open_page()
   type_keys(tab, ["2", "up"])
-  expect advice(tab) == "Wren pulls up. The crumb slides toward Poppy."
+  expect advice(tab) == "Wren pulls up. The crumb slides toward Poppy. The score would be 4 to 19."
   tab.press("enter")
   settle()
   type_keys(tab, ["1", "left", "enter"])
@@ -30,7 +30,7 @@ test "on a phone's tall meadow, the arrows and the sums go by the screen" {
   tab.resize(390, 844)
   wait(400ms)
   type_keys(tab, ["3", "up"])
-  expect advice(tab) == "Pip pulls up. The crumb slides toward Poppy."
+  expect advice(tab) == "Pip pulls up. The crumb slides toward Poppy. The score would be 4 to 19."
   expect tab.texts(css(".amount")) == ["0", "4 up", "4 ↺"]
 }
 

@@ -4,6 +4,7 @@
 .crew b { display: grid; place-items: center; width: 1.6rem; height: 1.6rem; border-radius: 50%; background: var(--village-dark); color: white }
 .crew span { display: grid; line-height: 1.05; text-align: left }
 
+.score { color: var(--village-dark) }
 .puzzle-name { display: block }
 
 .story { display: grid; gap: 0.4rem; margin: 0; padding: 0; list-style: none; font-size: 0.85rem; line-height: 1.3 }

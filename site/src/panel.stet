@@ -61,6 +61,11 @@ view Advice() {
     "Poppy's haulers are putting their heads together…"
   } else if hand.preview is some(turn) {
     <Telling turn={turn}/>
+    " The score would be "
+    <b class="score bluebell">"{turn.after.share_of(:bluebell)}"</b>
+    " to "
+    <b class="score poppy">"{turn.after.share_of(:poppy)}"</b>
+    "."
   } else if hand.chosen is some(hauler) {
     if session.game.grip_of(hauler) is none {
       "Pick a handhold for {hauler.title}."

@@ -6,12 +6,33 @@ with test_tabs
 
 fn advice(tab: BrowserTab) -> Text { tab.texts(css(".prompt [role=status] p"))[0] }
 
+// The story, with the score that's now on the scoreboard.
+fn told_as_a_preview(tab: BrowserTab) -> List<Text> {
+  score = tab.texts(css(".share b")).join(" to ")
+  tab.texts(css(".story li")).map(turn => "{turn} The score would be {score}.")
+}
+
+test "the preview gives the score that a turn would leave, and the scoreboard stays as it is" {
+  tab = open_page()
+  tab.press("1")
+  tab.press("up")
+  expect advice(tab) == "Bruno pulls up. The crumb turns clockwise. The score would be 14 to 9."
+  expect tab.texts(css(".share")) == ["Bluebell 12", "Poppy 11"]
+}
+
+test "on Poppy's turn, the preview's score is still in the scoreboard's order" {
+  tab = open_page(Contest { moves: [aim(:wren, :north)] })
+  tab.press("1")
+  tab.press("left")
+  expect advice(tab).ends_with("slides toward Bluebell. The score would be 12 to 11.")
+}
+
 test "pointing at a marker says what would happen, and then that's what happens" {
   tab = open_page()
   expect tab.texts(css(".share")) == ["Bluebell 12", "Poppy 11"]
   tab.click("Wren")
   point(tab, 3.0, 2.4)
-  expect advice(tab) == "Wren pulls up. The crumb slides toward Poppy."
+  expect advice(tab) == "Wren pulls up. The crumb slides toward Poppy. The score would be 4 to 19."
   expect tab.texts(css(".share")) == ["Bluebell 12", "Poppy 11"]
 
   click(tab, 3.0, 2.4)
@@ -46,7 +67,7 @@ test "a hint is only shown, until Heave makes the very move that it describes" {
   expect hinted.contains("The crumb") and tab.count(css(".story li")) == 0
   tab.click("Heave!")
   settle()
-  expect tab.texts(css(".story li")) == [hinted]
+  expect told_as_a_preview(tab) == [hinted]
 }
 
 test "a hint that's still being sought doesn't outlive the position that it was for" {
@@ -66,7 +87,7 @@ test "a hint that comes late doesn't replace the move that was chosen meanwhile"
   settle()
   tab.press("enter")
   settle()
-  expect tab.texts(css(".story li")) == [chosen]
+  expect told_as_a_preview(tab) == [chosen]
 }
 
 type Choice = key(Text) | button(Text) | click_at(F64, F64) | tap_at(F64, F64)
