@@ -72,7 +72,7 @@ h1 { margin: 0 auto 0 0; font-size: clamp(1.15rem, 4.6vw, 1.9rem) }
 .prompt h2 { margin: 0; font-size: 1.2rem; color: var(--village-dark) }
 
 /* A long preview has room, so the buttons don't jump about under the pointer. */
-.prompt [role="status"] p { min-height: 4lh; margin: 0.15rem 0 0; line-height: 1.3 }
+.prompt [role="status"] p { min-height: 5lh; margin: 0.15rem 0 0; line-height: 1.3 }
 
 /* A phone on its side has no height to spare, so the meadow stays in view as the panel scrolls. */
 @media (orientation: landscape) and (min-width: 35rem) and (max-height: 32rem) {
@@ -87,6 +87,18 @@ h1 { margin: 0 auto 0 0; font-size: clamp(1.15rem, 4.6vw, 1.9rem) }
   .matchup { display: none }
   .prompt { gap: 0.35rem; padding: 0.35rem 0.7rem 0.6rem }
   .prompt h2 { font-size: 1.05rem }
-  .prompt [role="status"] p { min-height: 3lh; font-size: 0.85rem }
-  .stage { width: min(100%, max(20rem, (100dvh - 18rem) * 1250 / 1700)) }
+  .prompt [role="status"] p { min-height: 4lh; font-size: 0.85rem }
+  .stage { width: min(100%, max(20rem, (100dvh - 19rem) * 1250 / 1700)) }
+}
+
+/* On a small phone, the meadow leaves room under it for the longest preview, of six lines. */
+@media (orientation: portrait) and (max-height: 44rem) {
+  .game { gap: 0.25rem; padding-top: 0.25rem }
+  .game > header { gap: 0.3rem }
+  .game > header button { min-height: 0; height: 2rem }
+  h1 { font-size: 1rem; line-height: 1 }
+  .board { width: min(100%, max(12.5rem, (100dvh - 13.25rem) * 1250 / 1700)); margin-inline: auto }
+  .prompt { padding: 0.2rem 0.5rem 0.5rem }
+  .prompt h2 { line-height: 1.1 }
+  .prompt [role="status"] p { font-size: 0.8rem; line-height: 1.25 }
 }

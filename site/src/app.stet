@@ -60,7 +60,11 @@ view Masthead(on.open: Overlay) {
     <h1>"The Enormous Crumb"</h1>
     <p class="matchup">
       "{session.meadow.title}, "
-      if session.trial is some(trial) { "puzzle “{trial.puzzle.title}”" } else { "against {@rival}" }
+      if session.trial is some(trial) {
+        "puzzle “{trial.puzzle.title}”"
+      } else {
+        "against {@rival}"
+      }
     </p>
     <button aria-label="Sound" aria-pressed={sound.is_on} on.click={sound.toggle()}>
       <Icon name={if sound.is_on { icons.volume_2 } else { icons.volume_x }}/>

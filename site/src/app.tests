@@ -1,5 +1,5 @@
 import test_tabs { BrowserTab, becomes_true, css, open_tab, wait }
-import ./playing { aim, color_of, crumb_map, grab, open_page, open_saved, pixel_of }
+import ./playing { aim, color_of, crumb_map, grab, open_page, open_saved, pick_puzzle, pixel_of }
 import ./rules/contest { Contest }
 import ./rules/game { Move }
 
@@ -40,6 +40,35 @@ test "on a phone, the whole meadow and the Heave button are in view together" {
   expect heave.y + heave.height <= 844.0 and tab.bounding_box(css("canvas")).width > 340.0
 }
 
+test "on a small phone, even the longest preview can be read without scrolling" {
+  set_time_limit(120s)
+
+  // Bruno can now break off the corners that all six are holding.
+  moves: List<Move> = [
+    grab(:wren, 1, -2, :south), aim(:otto, :west), grab(:pip, 0, -2, :west),
+    grab(:dot, 1, -2, :north), grab(:wren, 0, -2, :north), grab(:marge, 2, -1, :west),
+  ]
+
+  tab = open_page(Contest { meadow: :rockery, moves })
+  sentence = css(".prompt [role=status] p")
+  tab.press("1")
+  for _ in 0..20 {
+    if not tab.has_text(sentence, "Marge loses hold. Bruno loses hold.") { tab.press("n") }
+  }
+
+  expect tab.texts(sentence)[0].size > 240
+  for (width, height) in [(320, 568), (360, 640), (375, 667), (320, 710), (568, 320)] {
+    tab.resize(width, height)
+    wait(400ms)
+    tab.scroll_by(css(".prompt"), 0.0, -1000.0)
+    wait(400ms)
+    box = tab.bounding_box(sentence)
+    expect tab.bounding_box(css("h1")).y >= 0.0
+    if width < height { expect tab.bounding_box(css("canvas")).width > 260.0 }
+    expect (width, height, box.y + box.height <= F64(height)) == (width, height, true)
+  }
+}
+
 test "on a small phone on its side, the score keeps clear of the panel" {
   tab = open_page()
   tab.resize(568, 320)
@@ -50,6 +79,7 @@ test "on a small phone on its side, the score keeps clear of the panel" {
 test "in a window of any shape, nothing spills out of its place and the meadow has room" {
   set_time_limit(120s)
   tab = open_page(Contest { meadow: :rockery, rival: :cunning })
+  if each(false, true) { pick_puzzle(tab, "The Long Way Round") }
   for width in [280, 320, 420, 500, 540, 568, 640, 720, 1024] {
     for height in [280, 400, 530, 800] {
       tab.resize(width, height)

@@ -11,3 +11,7 @@ p { margin: 0 }
 .balance { position: relative; grid-column: 1 / -1; height: 0.6rem; border-radius: 1rem; overflow: hidden; background: var(--poppy) }
 .balance div { height: 100%; background: var(--bluebell); transition: width 0.5s }
 .balance::after { content: ""; position: absolute; inset: 0 calc(50% - 1.5px); background: var(--paper) }
+
+@media (orientation: portrait) and (max-height: 44rem) {
+  .scoreboard { margin-bottom: 0.25rem }
+}

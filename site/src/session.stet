@@ -64,8 +64,8 @@ pub action play(move: Move) {
   // Everything is saved first, since the page may be left before the turn has played out.
   if @trial is some(trial) {
     next = trial.with_move(move)
-    show_trial(next)
     if next.mark() is some(mark) { marks.award(next.puzzle, mark) }
+    show_trial(next)
   } else {
     go_to(@contest.with_move(move))
     if turn.after.winner() == Village.bluebell and @contest.rival is some(level) {

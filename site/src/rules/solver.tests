@@ -1,6 +1,5 @@
 import random
 import ./crew { Hauler }
-import ./crumb { Handhold }
 import ./grid { Direction, Vector }
 import ./meadow { Meadow }
 
