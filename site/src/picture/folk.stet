@@ -32,26 +32,39 @@ pub fn paint_pull(pen: Pen, layout: Layout, figure: Figure) {
   })
 }
 
-// `seconds` drives the tramping of their feet.
-pub fn paint_hauler(pen: Pen, layout: Layout, figure: Figure, seconds: F64) {
-  at = layout.place(figure.at)
+fn scale_of(hauler: Hauler) -> F64 { 0.78 + 0.07 * F64(hauler.strength) }
+
+// Paints where the hauler's body is, given the way that they pull and how far their feet have
+// tramped, which `seconds` drives.
+fn posed(pen: Pen, layout: Layout, figure: Figure, seconds: F64, paint: fn(Point, F64)) {
   way = figure.hold.map(hold => Point.polar(layout.angle() + hold.angle, 1.0)) else Point {}
   stride = (seconds * 7.0 + F64(Int(figure.hauler)) * 2.0).sin() * way.length()
-  scale = 0.78 + 0.07 * F64(figure.hauler.strength)
-
-  oval(pen, at.shifted(0.0, 33.0 * scale), 27.0 * scale, 9.0 * scale, brush.shadow)
   placed(
     pen,
-    at.shifted(0.0, -70.0 * figure.leap),
+    layout.place(figure.at).shifted(0.0, -70.0 * figure.leap),
     angle: way.x * (0.2 + stride * 0.03),
-    scale: scale,
-    paint: () => {
-      paint_body(pen, figure.hauler, stride)
-      paint_head(pen, figure, way)
-    },
+    scale: scale_of(figure.hauler),
+    paint: () => paint(way, stride),
   )
+}
+
+pub fn paint_hauler(pen: Pen, layout: Layout, figure: Figure, seconds: F64) {
+  (at, scale) = (layout.place(figure.at), scale_of(figure.hauler))
+  oval(pen, at.shifted(0.0, 33.0 * scale), 27.0 * scale, 9.0 * scale, brush.shadow)
+  posed(pen, layout, figure, seconds, (way, stride) => {
+    paint_body(pen, figure.hauler, stride)
+    paint_head(pen, figure, way)
+  })
 
   if figure.is_resting { paint_snores(pen, at, seconds) }
+}
+
+// The number comes with its own patch of shirt, so it can be read over whatever else is there.
+pub fn paint_number(pen: Pen, layout: Layout, figure: Figure, seconds: F64) {
+  posed(pen, layout, figure, seconds, (_, _) => {
+    disc(pen, Point { y: 13.0 }, 16.0, brush.colors_of(figure.hauler.village).main)
+    brush.label(pen, "{figure.hauler.strength}", Point { y: 12.0 }, 30, cream)
+  })
 }
 
 fn paint_body(pen: Pen, hauler: Hauler, stride: F64) {
@@ -62,7 +75,6 @@ fn paint_body(pen: Pen, hauler: Hauler, stride: F64) {
   colors = brush.colors_of(hauler.village)
   oval(pen, Point { y: 8.0 }, 24.0, 23.0, colors.main)
   stroke(pen, colors.dark, 3.5)
-  brush.label(pen, "{hauler.strength}", Point { y: 12.0 }, 30, cream)
 }
 
 // They look the way that they're pulling.

@@ -4,7 +4,7 @@ import ../rules/crew { Hauler }
 import ../rules/turn { Turn }
 import ./bread { paint_buried_piece, paint_burst, paint_crumb, paint_piece }
 import ./brush { Pen }
-import ./folk { paint_hauler, paint_peg, paint_pull }
+import ./folk { paint_hauler, paint_number, paint_peg, paint_pull }
 import ./forecast { paint_forecast, paint_landing, paint_turned_pulls }
 import ./layout { Layout }
 import ./markers { paint_marker, paint_ring }
@@ -35,7 +35,8 @@ pub fn paint_scene(pen: Pen, layout: Layout, scene: Scene, offer: Offer, seconds
   }
 
   if offer.preview is some(turn) { paint_turned_pulls(pen, layout, turn) }
-  paint_figures(pen, layout, figures_of(scene, offer.preview, seconds), seconds)
+  figures = figures_of(scene, offer.preview, seconds)
+  paint_figures(pen, layout, figures, seconds)
   for burst in scene.bursts { paint_burst(pen, layout, burst) }
   if offer.preview is some(turn) { paint_forecast(pen, layout, turn) }
   for marker in offer.markers {
@@ -43,6 +44,7 @@ pub fn paint_scene(pen: Pen, layout: Layout, scene: Scene, offer: Offer, seconds
   }
 
   if scene.winner is some(winner) { paint_confetti(pen, layout, winner, seconds) }
+  for figure in figures { paint_number(pen, layout, figure, seconds) }
 }
 
 // A hauler is shown where the move in view would put them, and the winners jump for joy.

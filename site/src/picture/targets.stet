@@ -10,15 +10,15 @@ pub data Marker { move: Move, at: Point, angle: F64, turns_crumb: Bool }
 
 pub type Target = hauler(Hauler) | move(Move)
 
-// An aim's marker is beside the hauler, and a handhold's is on its peg. The aims come first, and
-// then the handholds, each in clockwise order.
+// An aim's marker is halfway to where the next hauler would stand, and a handhold's is on its peg.
+// The aims come first, and then the handholds, each in clockwise order.
 pub fn markers_of(game: Game, hauler: Hauler) -> List<Marker> {
   stance = Stance.of(game.crumb.pose)
   standing = figure_of(hauler, game.grip_of(hauler), stance).at
   markers = game.moves_of(hauler).filter_map(move => {
     turn = try Turn.of(game, move)
     at = match move.change {
-      :aim(direction) => standing + Point.of(direction.step) * 0.6
+      :aim(direction) => standing + Point.of(direction.step) * 0.5
       :grab(handhold) => stance.peg_of(handhold)
     }
 
