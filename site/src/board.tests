@@ -1,5 +1,5 @@
 import test_tabs { BrowserTab, TestColor, css, wait }
-import ./playing { open_page, pixel_of }
+import ./playing { color_of, open_page, pixel_of }
 
 with test_tabs
 
@@ -33,4 +33,48 @@ test "no marker or preview changes a pixel of anyone else's number" {
   wait(400ms)
   expect tab.is_visible("Heave to confirm")
   expect places.map(((x, y)) => patch(tab, x, y + 0.13, 0.07)) == before
+}
+
+fn bruno_trying_up() -> BrowserTab {
+  tab = still_page()
+  for key in ["1", "up"] { tab.press(key) }
+  wait(400ms)
+  tab
+}
+
+fn is_ink(color: TestColor) -> Bool { color.r < 0x70 and color.g < 0x68 and color.b < 0x60 }
+
+test "a turn's outline shows over the crumb, the markers and the grass" {
+  set_time_limit(120s)
+  tab = bruno_trying_up()
+
+  // These are on the crumb, on two markers, and on the grass. The last is between two squares.
+  on_edge = [(7.0, 4.5), (6.5, 4.2), (4.0, 3.5), (6.0, 5.5), (7.1, 5.5), (4.0, 6.5), (5.5, 6.0)]
+  for (x, y) in on_edge { expect patch(tab, x, y, 0.02).any(is_ink) }
+  expect not patch(tab, 6.5, 5.0, 0.02).any(is_ink)
+}
+
+test "a turn's arrows show over the markers, each in its village's color with its own number" {
+  set_time_limit(120s)
+  tab = bruno_trying_up()
+  (blue, red) = (
+    TestColor { r: 0xc5, g: 0xd6, b: 0xff, a: 0xff },
+    TestColor { r: 0xff, g: 0xcf, b: 0xc2, a: 0xff },
+  )
+
+  // Bruno's, Wren's and Pip's each cross a marker. The rest are Marge's, Otto's and Dot's.
+  arrows = [(5.45, 2.0), (6.0, 1.45), (4.0, 2.5), (5.0, 7.55), (6.0, 6.5), (4.0, 7.5)]
+  expect arrows.map(((x, y)) => color_of(tab, x, y)) == [blue, blue, blue, red, red, red]
+
+  // The villages' numbers match in pairs, as their strengths do.
+  tails = [(5.0, 2.0), (6.0, 2.0), (4.0, 3.0), (5.0, 7.0), (6.0, 6.0), (4.0, 7.0)]
+  digits = tails.map(((x, y)) => patch(tab, x, y, 0.1).map(color => color.g < 0x88))
+  for ours in 0..3 {
+    nearest = [3, 4, 5].min_by(theirs => differences(digits[ours], digits[theirs]))
+    expect nearest == ours + 3
+  }
+}
+
+fn differences(one: [Bool], other: [Bool]) -> Int {
+  List.filled_by(one.size, i => one[i] != other[i]).count(it => it)
 }

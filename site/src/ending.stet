@@ -55,7 +55,9 @@ pub view PuzzleEnding(trial: Trial) {
 
   <section class="prompt ending {if @is_solved { "bluebell" } else { "poppy" }}">
     <div role="status">
-      <h2>if @is_solved { "Puzzle solved!" } else { "Puzzle failed" }</h2>
+      <h2>
+        if @is_solved { "Puzzle solved!" } else { "Puzzle failed" }
+      </h2>
       <p>
         {puzzle_verdict(trial)}
         if trial.mark() is some(mark) {

@@ -35,7 +35,8 @@ pub view Help(on.close) {
     <p class="trick">
       <b>"The trick: "</b>
       "when the crumb turns, every hauler and every pull turns with it. Turn it at the right "
-      "moment, and your rivals will be hauling it to your barn."
+      "moment, and your rivals will be hauling it to your barn. Try a gold move, and pale numbered "
+      "arrows show where it would leave everyone."
     </p>
     <p>
       <b>"Puzzles"</b>

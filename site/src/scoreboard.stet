@@ -1,4 +1,5 @@
-// The weight on each side of the line, and how much daylight is left, or how many of a puzzle's moves.
+// The weight on each side of the line, and how much daylight is left, or how many of a puzzle's
+// moves.
 import icons { Icon }
 import ./rules/crew { Village }
 import ./rules/game { Game, rounds }
@@ -12,7 +13,9 @@ pub view Scoreboard(game: Game, trial: Trial?) {
       <p class="share {village.name}">"{village.title} " <b>"{game.share_of(village)}"</b></p>
     }
     if trial is some(current) {
-      <p class="round"><Icon name={icons.puzzle}/>"Move {current.move_number()} of {current.puzzle.length}"</p>
+      <p class="round">
+        <Icon name={icons.puzzle}/>"Move {current.move_number()} of {current.puzzle.length}"
+      </p>
     } else {
       <p class="round" class.late={@round > rounds - 3}>
         <Icon name={if @round > rounds - 3 { icons.sunset } else { icons.sun }}/>

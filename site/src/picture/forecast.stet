@@ -1,13 +1,13 @@
 // A picture of what a move would do, before it's made.
 import browser
 import math { pi }
+import ../rules/crew { Hauler }
 import ../rules/motion { Motion }
 import ../rules/turn { Turn }
 import ./bread { trace_crumb }
 import ./brush { Pen, cream, disc, fill, ink, line, placed, stroke }
-import ./folk { paint_pull }
 import ./layout { Layout, Point, angle_of }
-import ./scene { Stance, scene_of }
+import ./scene { Figure, Stance, scene_of }
 
 const alarm = "#c81e3a"
 
@@ -22,13 +22,73 @@ pub fn paint_landing(pen: Pen, layout: Layout, turn: Turn) {
   })
 }
 
-// A turn swings everyone's pull round, which is hard to foresee, so the new pulls are shown
-// faintly.
-pub fn paint_turned_pulls(pen: Pen, layout: Layout, turn: Turn) {
-  if turn.outcome is not :moved(:turn(_)) { return }
-  pen.global_alpha = 0.6
-  for figure in scene_of(turn.after).figures { paint_pull(pen, layout, figure) }
-  pen.global_alpha = 1.0
+// The edge of that shape, which goes over whatever is there now.
+pub fn paint_outline(pen: Pen, layout: Layout, turn: Turn) {
+  if turn.outcome is not :moved(_) { return }
+  stance = Stance.of(turn.after.crumb.pose)
+  pen.begin_path()
+  for edge in turn.after.crumb.handholds() {
+    middle = Point.of(edge.offset) + Point.of(edge.side.step) * 0.5
+    along = Point.of(edge.side.turned(:clockwise).step) * 0.5
+    from = layout.place(stance.point_of(middle - along))
+    to = layout.place(stance.point_of(middle + along))
+    pen.move_to(from.x, from.y)
+    pen.line_to(to.x, to.y)
+  }
+
+  stroke(pen, cream, 7.5)
+  stroke(pen, ink, 4.5)
+}
+
+// A hauler's pull as a turn would leave it, at a place and an angle in the picture.
+data TurnedPull { hauler: Hauler, at: Point, angle: F64 }
+
+const tag_radius = 21.0
+
+fn TurnedPull.length(self) -> F64 { 60.0 + 4.0 * F64(@hauler.strength) }
+
+// One that would hide the number of someone who stands there now moves to that cell's corner.
+fn turned_pulls(layout: Layout, turn: Turn, standing: [Figure]) -> List<TurnedPull> {
+  if turn.outcome is not :moved(:turn(_)) { return [] }
+  scene_of(turn.after).figures.filter_map(figure => {
+    hold = try figure.hold
+    is_taken = standing.any(other => (other.at - figure.at).length() < 0.5)
+    aside = if is_taken { 36.0 } else { 0.0 }
+    TurnedPull {
+      hauler: figure.hauler,
+      at: layout.place(figure.at).shifted(aside, -aside),
+      angle: layout.angle() + hold.angle,
+    }
+  })
+}
+
+// A turn swings everyone's pull round, which is hard to foresee. So each new pull is shown in its
+// village's pale color, with its hauler's number at its tail.
+pub fn paint_turned_pulls(pen: Pen, layout: Layout, turn: Turn, standing: [Figure]) {
+  pulls = turned_pulls(layout, turn, standing)
+  for pull in pulls {
+    colors = brush.colors_of(pull.hauler.village)
+    placed(pen, pull.at, angle: pull.angle, paint: () => {
+      brush.arrow(pen, 0.0, pull.length(), 4.0 + F64(pull.hauler.strength), 10.0, colors.pale)
+      stroke(pen, colors.dark, 4.0)
+    })
+  }
+
+  for pull in pulls {
+    colors = brush.colors_of(pull.hauler.village)
+    corner = pull.at.shifted(-tag_radius, -tag_radius)
+    brush.box(
+      pen,
+      corner.x,
+      corner.y,
+      2.0 * tag_radius,
+      2.0 * tag_radius,
+      colors.pale,
+      radius: 11.0,
+    )
+    stroke(pen, colors.dark, 4.0)
+    brush.label(pen, "{pull.hauler.strength}", pull.at, 34, colors.dark)
+  }
 }
 
 // The motion that would be tried, and whatever would stop it or break.

@@ -5,7 +5,7 @@ import ../rules/turn { Turn }
 import ./bread { paint_buried_piece, paint_burst, paint_crumb, paint_piece }
 import ./brush { Pen }
 import ./folk { paint_hauler, paint_number, paint_peg, paint_pull }
-import ./forecast { paint_forecast, paint_landing, paint_turned_pulls }
+import ./forecast { paint_forecast, paint_landing, paint_outline, paint_turned_pulls }
 import ./layout { Layout }
 import ./markers { paint_marker, paint_ring }
 import ./scene { Figure, Scene, figure_of }
@@ -34,13 +34,17 @@ pub fn paint_scene(pen: Pen, layout: Layout, scene: Scene, offer: Offer, seconds
     paint_ring(pen, layout, figure, offer.chosen == figure.hauler, seconds)
   }
 
-  if offer.preview is some(turn) { paint_turned_pulls(pen, layout, turn) }
   figures = figures_of(scene, offer.preview, seconds)
   paint_figures(pen, layout, figures, seconds)
   for burst in scene.bursts { paint_burst(pen, layout, burst) }
   if offer.preview is some(turn) { paint_forecast(pen, layout, turn) }
   for marker in offer.markers {
     paint_marker(pen, layout, marker, offer.preview?.move == marker.move)
+  }
+
+  if offer.preview is some(turn) {
+    paint_outline(pen, layout, turn)
+    paint_turned_pulls(pen, layout, turn, figures)
   }
 
   if scene.winner is some(winner) { paint_confetti(pen, layout, winner, seconds) }
