@@ -344,7 +344,7 @@ spec fn distance_to_barn(cell: Vector, village: Village) -> Int {
   if village == :bluebell { cell.x } else { meadow.width - 1 - cell.x }
 }
 
-spec fn has_reached(crumb: Crumb, village: Village) -> Bool {
+pub spec fn has_reached(crumb: Crumb, village: Village) -> Bool {
   any morsel in crumb.morsels {
     distance_to_barn(crumb.pose.cell_of(morsel.offset), village) == 0
   }
