@@ -4,6 +4,7 @@ import ./ending { Ending, PuzzleEnding }
 import ./hand
 import ./help { Help }
 import ./keys
+import ./marks
 import ./panel { Prompt, Story }
 import ./puzzles { Goal, Puzzles }
 import ./scoreboard { Scoreboard }
@@ -11,6 +12,9 @@ import ./session
 import ./setup { Setup }
 import ./sound
 import ./sums { Sums }
+
+// Nothing else saves anything, and the first two can't be called in a puzzle.
+claim never uses Storage.set except [session.go_to, session.add_to_game, marks.award, sound.toggle]
 
 type Overlay = setup | help | puzzles
 

@@ -67,10 +67,7 @@ pub action play(move: Move) {
     if next.mark() is some(mark) { marks.award(next.puzzle, mark) }
     show_trial(next)
   } else {
-    go_to(@contest.with_move(move))
-    if turn.after.winner() == Village.bluebell and @contest.rival is some(level) {
-      ribbons.award(@contest.meadow, level)
-    }
+    add_to_game(turn)
   }
 
   @playing = turn
@@ -85,6 +82,16 @@ pub action play(move: Move) {
     sound.finish(is_happy: verdict == :solved)
   } else if @game.winner() is some(village) {
     sound.finish(is_happy: village == :bluebell or @contest.rival is none)
+  }
+}
+
+fn add_to_game(turn: Turn) {
+  // Puzzles earn no ribbons.
+  proved require @trial is none
+
+  go_to(@contest.with_move(turn.move))
+  if turn.after.winner() == Village.bluebell and @contest.rival is some(level) {
+    ribbons.award(@contest.meadow, level)
   }
 }
 
@@ -125,6 +132,9 @@ fn show_trial(trial: Trial?) {
 }
 
 fn go_to(contest: Contest) {
+  // Nothing that's done in a puzzle changes the game.
+  proved require @trial is none
+
   @playing = none
   @contest = contest
   @saved.set(contest)

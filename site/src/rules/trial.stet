@@ -2,7 +2,7 @@
 import ./contest { Contest }
 import ./game { Game, Move }
 import ./puzzle { Puzzle }
-import ./solver { is_home, quickest_move, toughest_answer }
+import ./solver { can_solve, is_home, is_quickest, is_toughest, quickest_move, toughest_answer }
 import ./turn { Turn }
 
 // `moves` are both villages', since the puzzle's start. It's helped once Hint or Undo is used.
@@ -24,13 +24,26 @@ fn Trial.turns_left(self) -> Int { @puzzle.turns() - @moves.size }
 
 // This is none while the try goes on.
 fn verdict_on(game: Game, turns_left: Int) -> Verdict? {
+  claim (result == Verdict.solved) == is_home(game)
+  claim (result is none) == (not game.is_over() and turns_left > 0)
+
   if is_home(game) { return :solved }
   if game.is_over() or turns_left <= 0 { :failed } else { none }
 }
 
-pub fn Trial.verdict(self) -> Verdict? { verdict_on(@game(), @turns_left()) }
+pub fn Trial.verdict(self) -> Verdict? {
+  claim (result == Verdict.solved) == is_home(@game())
+
+  // It stops at Bluebell's last move, so Poppy never answers that.
+  claim (result is none) == (not @game().is_over() and (@moves.size + 1) / 2 < @puzzle.length)
+
+  verdict_on(@game(), @turns_left())
+}
 
 pub fn Trial.mark(self) -> Mark? {
+  claim (result is not none) == is_home(@game())
+  claim if result is some(mark) { (mark == :star) == not @is_helped }
+
   if @verdict() != Verdict.solved { return none }
   if @is_helped { :tick } else { :star }
 }
@@ -46,6 +59,10 @@ pub fn Trial.with_move(self, move: Move) -> Trial { Trial { ..self, moves: @move
 
 // Takes back Bluebell's latest move, and any answer to it.
 pub fn Trial.undone(self) -> Trial {
+  claim result.puzzle == @puzzle and not result.is_rivals_turn()
+  claim result.moves == @moves[..max(0, @moves.size - 1) / 2 * 2]
+  claim result.is_helped == (@is_helped or not @moves.is_empty())
+
   if @moves.is_empty() { return self }
   kept = @moves.size - if @is_rivals_turn() { 1 } else { 2 }
   Trial { ..self, moves: @moves[..kept], is_helped: true }
@@ -53,6 +70,17 @@ pub fn Trial.undone(self) -> Trial {
 
 // Poppy's answer, or the hint for Bluebell, who has none if Poppy can stop every move.
 pub fn Trial.best_move(self) -> Move? {
+  spec now = @game()
+  spec left = 2 * @puzzle.length - 1 - @moves.size
+  claim if not now.is_over() {
+    match (now.to_move(), result) {
+      (:bluebell, some(move)) => is_quickest(now, move, left)
+      (:bluebell, none) => not can_solve(now, left)
+      (:poppy, some(move)) => is_toughest(now, move, left)
+      (:poppy, none) => now.moves().is_empty()
+    }
+  }
+
   (game, turns) = (@game(), @turns_left())
   if game.to_move() == :poppy { toughest_answer(game, turns) } else { quickest_move(game, turns) }
 }
