@@ -13,7 +13,7 @@ It's a web page, written in Stet and drawn on a canvas. Stet's pages are experim
 
 Click a hauler, and then an arrow beside them or a handhold on the crumb. Pointing at one first shows just what it would do, and the gold ones turn the crumb. On a touch screen, tap once to look and again to heave. With a keyboard, 1, 2 and 3 pick a hauler, the arrows, N and P try moves, and Enter heaves.
 
-The preview gives the score that the move would leave, with Bluebell's first. It outlines where the crumb would land, and for a turn it shows each hauler's new pull as a pale arrow with their color and number. Nothing covers a hauler's number.
+The preview gives the score that the move would leave, with Bluebell's first. It outlines where the crumb would land, and for a turn it shows each hauler's new pull as a pale arrow with their color and number. If someone stands in that cell now, the arrow starts from its corner. Nothing covers a hauler's number.
 
 **New game** has four meadows, four rivals, and a game for two people at one screen. There's **Undo**, and a **Hint**, which is dropped if you choose for yourself before it comes. The browser keeps one game, the one that you last moved in, from the moment that you move. Each meadow shows a ribbon for the hardest rival that you've beaten there, with hints and Undo or without.
 
@@ -40,7 +40,7 @@ The brief leaves the numbers, the ending and the resting to the builder. Resting
 
 ## What's proved
 
-These hold for every game, by claims in site/src/rules. They say nothing of numbers too large for an Int, which a meadow of 12 by 9 doesn't reach, or of what the page draws.
+These hold for every game, by claims in site/src/rules, and for saving, in session.stet and app.stet. They say nothing of numbers too large for an Int, which a meadow of 12 by 9 doesn't reach, or of what the page draws.
 
 **The heave**
 - The totals are the exact whole-number sums of every hauler's pull and twist, however the crumb has turned.
@@ -70,6 +70,13 @@ These hold for every game, by claims in site/src/rules. They say nothing of numb
 - Hasty, Crafty and Cunning choose as well as a search that skips nothing would, looking one, two and four turns ahead. That search plays by the rules above, twist included. The proof supposes that there are at most 999 moves to choose from and that the other side isn't left without one, and both are only tested.
 - It ranks any win above an unfinished game, and that above any loss. It prefers a sooner win and a later loss whatever the scores, and after that the greater weight. How it ranks unfinished games among themselves is a matter of judgment, and is only tested.
 
+**Puzzles**
+- From any position, the search for a hint finds a move that solves it in the fewest turns, whatever Poppy does. It finds none only if no move can in the turns that are left.
+- The search for Poppy's answer finds one that stops you if any does, and otherwise one that holds out longest. It finds none only if Poppy has no move.
+- A try is solved just when the crumb is in Bluebell's barnyard and Bluebell has more than half of the weight, supposing that no crumb spans both barnyards. It goes on just while the game does and you have a move left.
+- Just a solved try earns a mark, which is a star unless the try is noted as helped. Undo notes that, takes back your latest move and any answer, and stops at the start. That Hint notes it too is only tested.
+- The page saves only the game, the ribbons, the marks and the sound's setting, and the code that changes the game or the ribbons never runs while a puzzle is open.
+
 ## What's checked as each game begins
 
 The proofs rely on how the crumb lands: clear of the stones, in one piece, inside the wall, with an odd weight of at most 99, and with its haulers apart. A game that didn't would panic, and a test starts one on every meadow.
@@ -79,20 +86,22 @@ The proofs rely on how the crumb lands: clear of the stones, in one piece, insid
 - **The start.** Reading the pebbles and the crumb from a map, the haulers' strengths, and where they first stand. The pebbles lie alike for both villages.
 - **Whole games.** Random ones always have a move until they end.
 - **The opponent's play.** Dozy takes the best of five moves, and Crafty beats Dozy on every meadow. Crafty picks a handhold whose twist turns your strength toward its barn.
-- **The page.** Tests play it by mouse, finger and keyboard, and read back the score, the sums, the sentences and the canvas's pixels. They check that it plays as the rival that was chosen, and gives Cunning's move as a hint. They also interrupt it with Undo, a new game, a reload, a second tab and a damaged save.
-- **Saving.** Whatever is done in two tabs, and whenever, the game that was last changed is the one that's kept.
-- **The picture.** No piece hides another, every hauler's arrow ends on the canvas, and the page fits windows from 280 pixels across.
+- **The twelve puzzles.** A real game reaches each, long before sunset. The proved search shows that each takes just its number of moves, and has one or two solutions. Following the hints solves each against every answer, and Poppy stops every wrong first move. A search that skips nothing agrees on those of one and two moves. Replaying a try from its puzzle's start is only tested, too.
+- **The page.** Tests play it by mouse, finger and keyboard, and read back the score, the sums, the sentences and the canvas's pixels. They check that it plays as the rival that was chosen, and gives Cunning's move as a hint. They also interrupt it with Undo, a new game, a reload, a second tab and a damaged save. They play puzzles in the same ways, and open and leave them in mid-heave and while Poppy is thinking.
+- **Saving.** Whatever is done in two tabs, and whenever, the game that was last changed is the one that's kept. Marks outlast a reload, a worse try and another tab's saves. If the browser refuses to save one, the page says so.
+- **The picture.** No piece hides another, every hauler's arrow ends on the canvas, and the page fits windows from 280 pixels across. In the first game's preview of a turn, the outline, the arrows and the haulers' numbers all show, and in random games no turned pull's number lands on another. The longest preview that a random search found fits a window of 320 by 568.
 
-Nothing tests how it sounds, or the search that the page falls back on if its worker can't be loaded.
+Nothing tests how it sounds, or the search that the page falls back on if its worker can't be loaded. A puzzle's hints and answers were timed by hand, in Chromium on a desktop, where the slowest took 0.6 seconds.
 
 ## The code
 
 | In site/src | |
 |-|-|
-| rules/ | The game and the opponent, as plain functions on whole numbers |
+| rules/ | The game, the opponent, the puzzles and their solver, as plain functions on whole numbers |
 | rules/clearance.stet, rules/proofs/ | What it means to pass clear of a stone, and the lemmas for that and for the search |
 | picture/ | What to draw at each moment, and the painting of it |
-| session.stet, hand.stet | The game that's being played, and the move that's being chosen |
+| session.stet, hand.stet | The game or the puzzle that's being played, and the move that's being chosen |
+| ribbons.stet, marks.stet | What the player has earned |
 | The rest | The views, the keys, the sentences and the sounds |
 
-It uses Stet's look, icons, dialog, shortcuts and data_table. It leaves out extra/undo, since a game is its list of moves, and Undo only has to shorten that.
+It uses Stet's look, icons, dialog, shortcuts and data_table. It leaves out extra/undo, since a game is its list of moves, and Undo only has to shorten that. The puzzles are a list of buttons and not a data_table, since there's nothing to sort or compare.
