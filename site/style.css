@@ -101,4 +101,5 @@ h1 { margin: 0 auto 0 0; font-size: clamp(1.15rem, 4.6vw, 1.9rem) }
   .prompt { padding: 0.2rem 0.5rem 0.5rem }
   .prompt h2 { line-height: 1.1 }
   .prompt [role="status"] p { font-size: 0.8rem; line-height: 1.25 }
+  .ending [role="status"] p { min-height: 0 }
 }

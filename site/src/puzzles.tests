@@ -153,6 +153,17 @@ test "the keyboard alone can open a puzzle, try it again, go on to the next and 
   expect tab.is_visible("Round 1 of 15")
 }
 
+test "on a small phone, Try again is in view when a puzzle ends" {
+  tab = page_at("On the Doorstep")
+  tab.resize(320, 568)
+  pull(tab, "3", "down")
+  settle()
+  tab.scroll_by(css("canvas"), 0.0, -1000.0)
+  wait(400ms)
+  button = tab.bounding_box("Try again")
+  expect tab.bounding_box(css("h1")).y >= 0.0 and button.y + button.height <= 568.0
+}
+
 test "How to play mentions them" {
   tab = open_page()
   tab.click("How to play")
