@@ -9,19 +9,24 @@ It's a web page, written in Stet and drawn on a canvas. Stet's pages are experim
     stet prove
     stet release        # writes the site to site/dist
 
+## A question for the owner
+
+- **What should a skid do when there's room for one cell, but not for two?** The ticket doesn't say. It slides the one cell and nothing breaks, so a harder pull never does worse than a weaker one, and can still reach a barnyard that's one cell away. The alternative is to let it snap corners off against the stone that stops it.
+
 ## Playing
 
 Click a hauler, and then an arrow beside them or a handhold on the crumb. Pointing at one first shows just what it would do, and the gold ones turn the crumb. On a touch screen, tap once to look and again to heave. With a keyboard, 1, 2 and 3 pick a hauler, the arrows, N and P try moves, and Enter heaves.
 
 The preview gives the score that the move would leave, with Bluebell's first. It outlines where the crumb would land, and for a turn it shows each hauler's new pull as a pale arrow with their color and number. If someone stands in that cell now, the arrow starts from its corner. Nothing covers a hauler's number.
 
-**New game** has four meadows, four rivals, and a game for two people at one screen. There's **Undo**, and a **Hint**, which is dropped if you choose for yourself before it comes. The browser keeps one game, the one that you last moved in, from the moment that you move. Each meadow shows a ribbon for the hardest rival that you've beaten there, with hints and Undo or without.
+**New game** has five meadows, four rivals, and a game for two people at one screen. There's **Undo**, and a **Hint**, which is dropped if you choose for yourself before it comes. The browser keeps one game, the one that you last moved in, from the moment that you move. Each meadow shows a ribbon for the hardest rival that you've beaten there, with hints and Undo or without.
 
 ## The rules
 
 - **A move** gives one hauler a new direction, or a free handhold, from which they pull straight out. A handhold is free if nobody stands in the cell beside it, so a hauler in a notch takes up both of its handholds. That hauler goes on pulling, but can't be picked on their village's next turn.
 - **The sums.** The haulers' strengths are 5, 3 and 2. A hauler's twist is their strength times the cells by which their line of pull misses the raisin.
 - **The heave.** A total twist of two fifths of the crumb's weight turns it a quarter round the raisin. Failing that, a total pull of a twelfth of its weight slides it one cell, along the stronger axis. A tie goes toward a barn.
+- **The skid.** Frozen Puddle is Picnic Lawn in winter. When the crumb slides there, and the total pull that way is a third of its present weight or more, it skids two cells in one heave. If a pebble or the wall is in the way of the second cell, it slides just one, and nothing breaks. If one is in the way of the first, it jams, snags or breaks as on any meadow.
 - **Stones.** Pebbles and the wall stop the crumb, at the end of a motion or anywhere along a turn. Haulers climb over them.
 - **Corners.** If only corners strike, and the effort to spare is at least their weight, they break off, with anything that they alone held on. That takes the turn, and whoever held them lets go. The raisin and the squares beside it never break. Pieces stay where they broke, even in a cell that already has one, and aren't obstacles.
 - **The end** comes when the crumb touches a barnyard, or at sunset after 15 rounds. The village with more weight on its side of the line wins, counting the pieces. Every crumb's weight is odd, so there are no draws.
