@@ -1,3 +1,4 @@
+import random
 import ./motion { Pose }
 
 fn aim(hauler: Hauler, direction: Direction) -> Move { Move { hauler, change: :aim(direction) } }
@@ -125,4 +126,28 @@ test "a game always has a move until it ends, and the crumb stays whole and insi
   winner = game.winner() else panic("the game outlasted the sun")
   expect game.share_of(winner) > game.share_of(winner.rival())
   expect game.moves().is_empty()
+}
+
+// A number that depends on where the crumb lies and on the score after every turn of 40 games.
+fn fingerprint(meadow: Meadow) -> Int {
+  var rng = random.new(1), sum = 0
+  for _ in 0..40 {
+    var game = Game(meadow)
+    while not game.is_over() {
+      moves = game.moves()
+      _ = game.play(moves[rng.below(moves.size)])
+      pose = game.crumb.pose
+      facts = [pose.raisin.x, pose.raisin.y, Int(pose.facing), game.crumb.weight()]
+      for fact in facts[..] + [game.share_of(:bluebell)] { sum = (sum * 31 + fact) % 1_000_003 }
+    }
+  }
+
+  sum
+}
+
+// A saved game is only its moves, so a change here would change games that people have saved.
+test "random games on the first four meadows go just as they always have" {
+  set_time_limit(120s)
+  expect [Meadow.picnic, Meadow.path, Meadow.gate, Meadow.rockery].map(fingerprint)
+    == [952048, 278257, 516786, 530513]
 }
