@@ -36,6 +36,7 @@ fn tones_of(outcome: Outcome) -> List<Tone> {
   match outcome {
     :still => [Tone { from: 160.0, to: 150.0, length: 0.2 }]
     :moved(:slide(_)) => [Tone { from: 130.0, to: 200.0, length: 0.45 }]
+    :moved(:skid(_)) => [Tone { from: 130.0, to: 340.0, length: 0.55 }]
     :moved(:turn(_)) => [Tone { from: 170.0, to: 520.0, length: 0.55 }]
     :blocked(_) | :snagged(_, _) => [Tone { from: 190.0, to: 50.0, length: 0.2 }]
     :broke(_, _) => List.filled_by(5, i => {

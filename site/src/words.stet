@@ -46,6 +46,7 @@ fn what_happens(outcome: Outcome, layout: Layout) -> Text {
   match outcome {
     :still => "The crumb doesn't budge."
     :moved(:slide(direction)) => "The crumb slides {heading(direction, layout)}."
+    :moved(:skid(direction)) => "The crumb skids two cells {heading(direction, layout)}."
     :moved(:turn(spin)) => "The crumb turns {spin.name}."
     :blocked(snag) => "{tries(snag.motion, layout)}, but it's jammed against a stone."
     :snagged(snag, shortfall) => {
@@ -60,7 +61,7 @@ fn what_happens(outcome: Outcome, layout: Layout) -> Text {
 
 fn tries(motion: Motion, layout: Layout) -> Text {
   match motion {
-    :slide(direction) => "The crumb tries to slide {heading(direction, layout)}"
+    :slide(direction) | :skid(direction) => "The crumb tries to slide {heading(direction, layout)}"
     :turn(spin) => "The crumb tries to turn {spin.name}"
   }
 }

@@ -108,9 +108,9 @@ pub fn paint_forecast(pen: Pen, layout: Layout, turn: Turn) {
 
 fn paint_motion(pen: Pen, motion: Motion, color: Str) {
   match motion {
-    :slide(direction) => {
+    :slide(direction) | :skid(direction) => {
       pen.rotate(angle_of(direction))
-      brush.arrow(pen, 32.0, 112.0, 9.0, 15.0, color)
+      brush.arrow(pen, 32.0, if motion is :skid(_) { 212.0 } else { 112.0 }, 9.0, 15.0, color)
       stroke(pen, cream, 4.0)
     }
     :turn(spin) => {

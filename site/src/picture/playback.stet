@@ -50,6 +50,7 @@ fn partway(pose: Pose, motion: Motion, amount: F64) -> Stance {
   stance = Stance.of(pose)
   match motion {
     :slide(way) => Stance { ..stance, raisin: stance.raisin + Point.of(way.step) * amount }
+    :skid(way) => Stance { ..stance, raisin: stance.raisin + Point.of(way.step) * (2.0 * amount) }
     :turn(:clockwise) => Stance { ..stance, angle: stance.angle + amount * pi / 2.0 }
     :turn(:counterclockwise) => Stance { ..stance, angle: stance.angle - amount * pi / 2.0 }
   }

@@ -1,11 +1,11 @@
 // What it means for the crumb to pass clear of a stone, at every instant of a motion. This is plain
 // geometry that owes nothing to `Path.strikes`, and the lemmas here prove that check against it.
-import ./grid { Spin, Vector }
+import ./grid { Direction, Spin, Vector }
 import ./motion { Motion, Path, Pose }
 
 part proofs/sweep
 
-// A slide that has gone `done / whole` of the way.
+// A slide or a skid that has gone `done / whole` cells.
 pub spec data Fraction { done: Int, whole: Int }
 
 // An angle whose cosine is `cos / unit` and whose sine is `sin / unit`. Such angles come as close
@@ -33,19 +33,26 @@ spec fn is_clear_at(angle: Angle, spin: Spin, x: Int, y: Int, stone_x: Int, ston
   )
 }
 
+// Whether a square that starts at (x, y) from a stone is a cell or more from it all along this many
+// cells.
+spec fn slides_clear(x: Int, y: Int, way: Direction, cells: Int) -> Bool {
+  every part: Fraction {
+    if 0 <= part.done <= cells * part.whole {
+      is_a_cell_or_more(
+        x * part.whole + way.step.x * part.done,
+        y * part.whole + way.step.y * part.done,
+        part.whole,
+      )
+    }
+  }
+}
+
 // The middle of a square that starts in the cell `from` is never less than a cell from the middle
 // of the stone. Its corners reach 0.71, so no part of it comes within 0.29.
 pub spec fn passes_clear(from: Vector, raisin: Vector, motion: Motion, stone: Vector) -> Bool {
   match motion {
-    :slide(way) => every part: Fraction {
-      if 0 <= part.done <= part.whole {
-        is_a_cell_or_more(
-          (from.x - stone.x) * part.whole + way.step.x * part.done,
-          (from.y - stone.y) * part.whole + way.step.y * part.done,
-          part.whole,
-        )
-      }
-    }
+    :slide(way) => slides_clear(from.x - stone.x, from.y - stone.y, way, 1)
+    :skid(way) => slides_clear(from.x - stone.x, from.y - stone.y, way, 2)
     :turn(spin) => every angle: Angle {
       if is_within_a_quarter(angle) {
         is_clear_at(
@@ -66,6 +73,7 @@ pub proof fn a_motion_is_rigid(pose: Pose, offset: Vector, motion: Motion) {
   spec (from, to) = (pose.cell_of(offset), pose.after(motion).cell_of(offset))
   claim match motion {
     :slide(way) => to.x == from.x + way.step.x and to.y == from.y + way.step.y
+    :skid(way) => to.x == from.x + 2 * way.step.x and to.y == from.y + 2 * way.step.y
     :turn(:clockwise) => to.x - pose.raisin.x == pose.raisin.y - from.y
       and to.y - pose.raisin.y == from.x - pose.raisin.x
     :turn(:counterclockwise) => to.x - pose.raisin.x == from.y - pose.raisin.y
@@ -82,19 +90,8 @@ pub proof fn no_strike_is_missed(pose: Pose, offset: Vector, motion: Motion, sto
   (x, y) = (from.x - pose.raisin.x, from.y - pose.raisin.y)
   (stone_x, stone_y) = (stone.x - pose.raisin.x, stone.y - pose.raisin.y)
   match motion {
-    :slide(way) => {
-      prove every part: Fraction {
-        if 0 <= part.done <= part.whole {
-          is_a_cell_or_more(
-            (from.x - stone.x) * part.whole + way.step.x * part.done,
-            (from.y - stone.y) * part.whole + way.step.y * part.done,
-            part.whole,
-          )
-        }
-      } by {
-        slide_is_clear(from.x - stone.x, from.y - stone.y, way.step.x, way.step.y, part)
-      }
-    }
+    :slide(way) => way_is_clear(from.x - stone.x, from.y - stone.y, way, 1)
+    :skid(way) => way_is_clear(from.x - stone.x, from.y - stone.y, way, 2)
     :turn(spin) => {
       a_miss_is_off_the_arc(pose.path_of(offset, motion), spin, stone, x, y, stone_x, stone_y)
       prove every angle: Angle {

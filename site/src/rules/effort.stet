@@ -40,11 +40,17 @@ pub fn total_effort(grips: [Grip], pose: Pose) -> Effort {
   total
 }
 
-// Both needs are rounded up. Even a crumb with no weight would need some effort.
+// Each need is rounded up. Even a crumb with no weight would need some effort.
 pub fn pull_to_slide(weight: Int) -> Int {
   claim if weight > 0 { 12 * (result - 1) < weight <= 12 * result }
 
   max(1, weight.ceil_div(12))
+}
+
+pub fn pull_to_skid(weight: Int) -> Int {
+  claim if weight > 0 { 3 * (result - 1) < weight <= 3 * result }
+
+  max(1, weight.ceil_div(3))
 }
 
 pub fn twist_to_turn(weight: Int) -> Int {
@@ -62,6 +68,7 @@ pub fn Effort.attempt(self, weight: Int) -> Attempt? {
     none => not can_turn and not can_slide
     some(:turn(spin)) => can_turn and (spin == :clockwise) == (@twist > 0)
     some(:slide(way)) => can_slide and not can_turn and @pull_toward(way) == strongest
+    some(:skid(_)) => false
   }
 
   // A tie goes toward a barn.
@@ -84,6 +91,10 @@ pub fn Effort.attempt(self, weight: Int) -> Attempt? {
   direction = @strongest_direction()
   spare_pull = @pull_toward(direction) - pull_to_slide(weight)
   if spare_pull >= 0 { Attempt { motion: :slide(direction), spare: spare_pull } } else { none }
+}
+
+pub fn Effort.is_enough_to_skid(self, direction: Direction, weight: Int) -> Bool {
+  @pull_toward(direction) >= pull_to_skid(weight)
 }
 
 pub fn Effort.pull_toward(self, direction: Direction) -> Int {

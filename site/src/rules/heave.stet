@@ -5,6 +5,7 @@ import ./crumb {
 }
 import ./effort { Attempt, Effort }
 import ./grid { Vector }
+import ./meadow { Ground }
 import ./motion { Motion, Pose }
 
 // A motion that was stopped, and the squares that struck something.
@@ -71,6 +72,17 @@ fn strikes_any(pose: Pose, morsel: Morsel, motion: Motion, obstacles: [Vector]) 
   obstacles.any(cell => path.strikes(cell))
 }
 
+// On ice, a hard enough slide becomes a skid if there's room for all of it. If there isn't, it
+// stays a slide, so pulling harder never leaves the crumb short of where a weaker pull would.
+pub fn attempt_on(ground: Ground, crumb: Crumb, effort: Effort, obstacles: [Vector]) -> Attempt? {
+  attempt = try effort.attempt(crumb.weight())
+  :slide(way) = attempt.motion else return attempt
+  if ground != :ice or not effort.is_enough_to_skid(way, crumb.weight()) { return attempt }
+  skid = Motion.skid(way)
+  is_stopped = crumb.morsels.any(morsel => strikes_any(crumb.pose, morsel, skid, obstacles))
+  if is_stopped { attempt } else { Attempt { ..attempt, motion: skid } }
+}
+
 // What's to become of an attempt: it's stopped by just the squares that strike something, and they
 // break only if they're all corners, and the effort to spare covers their total weight.
 pub spec fn is_fate_of(
@@ -93,8 +105,14 @@ pub spec fn is_fate_of(
 
 // Moves the crumb if the effort is enough and the way is clear. If only corners are in the way,
 // they break off when the effort to spare is at least their weight, and the crumb stays put.
-pub fn heave(edit crumb: Crumb, effort: Effort, obstacles: [Vector]) -> Outcome {
-  claim result.motion() == effort.attempt(old crumb.weight())?.motion
+pub fn heave(
+  edit crumb: Crumb,
+  effort: Effort,
+  obstacles: [Vector],
+  ground: Ground = :grass,
+) -> Outcome {
+  spec tried = attempt_on(ground, old crumb, effort, obstacles)
+  claim result.motion() == tried?.motion
   claim if result.motion() is some(motion) and has_room(old crumb, motion, obstacles) {
     result is :moved(_)
   }
@@ -105,9 +123,7 @@ pub fn heave(edit crumb: Crumb, effort: Effort, obstacles: [Vector]) -> Outcome 
     crumb.pose == old crumb.pose
   }
 
-  claim if effort.attempt(old crumb.weight()) is some(attempt) {
-    is_fate_of(result, attempt, old crumb, obstacles)
-  }
+  claim if tried is some(attempt) { is_fate_of(result, attempt, old crumb, obstacles) }
 
   claim if lies_clear(old crumb, obstacles) { lies_clear(crumb, obstacles) }
   claim if lies_clear(old crumb, obstacles) and result is :moved(motion) {
@@ -129,7 +145,7 @@ pub fn heave(edit crumb: Crumb, effort: Effort, obstacles: [Vector]) -> Outcome 
 
   claim every morsel in crumb.morsels { (old crumb.morsels).has(morsel) }
 
-  attempt = effort.attempt(crumb.weight()) else return :still
+  attempt = attempt_on(ground, crumb, effort, obstacles) else return :still
   motion = attempt.motion
   struck = crumb.morsels.filter(morsel => strikes_any(crumb.pose, morsel, motion, obstacles))
   if struck.is_empty() {

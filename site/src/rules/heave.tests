@@ -74,3 +74,47 @@ test "two corners that strike at once hold until the effort to spare matches the
   expect heave(edit crumb, Effort { pull: at(0, 8) }, pebbles).pieces()
     == [Piece { cell: at(7, 5), weight: 2 }, Piece { cell: at(3, 5), weight: 4 }]
 }
+
+// What a heave does to the plank on ice, and where that leaves its raisin.
+fn on_ice(effort: Effort, pebbles: [Vector]) -> (Outcome, Vector) {
+  var crumb = plank()
+  outcome = heave(edit crumb, effort, pebbles, ground: :ice)
+  (outcome, crumb.pose.raisin)
+}
+
+test "on ice, a pull of a third of the weight skids it two cells, and no pull goes further" {
+  expect on_ice(Effort { pull: at(4, 0) }, []) == (:moved(:slide(:east)), at(6, 5))
+  expect on_ice(Effort { pull: at(5, 0) }, []) == (:moved(:skid(:east)), at(7, 5))
+  expect on_ice(Effort { pull: at(0, -20) }, []) == (:moved(:skid(:north)), at(5, 3))
+}
+
+test "only the pull along the slide counts toward a skid, and a tie still goes toward a barn" {
+  expect on_ice(Effort { pull: at(-4, 4) }, []) == (:moved(:slide(:west)), at(4, 5))
+  expect on_ice(Effort { pull: at(-5, 5) }, []) == (:moved(:skid(:west)), at(3, 5))
+}
+
+test "on ice, twist still beats pull" {
+  expect on_ice(Effort { pull: at(20, 0), twist: 6 }, []) == (:moved(:turn(:clockwise)), at(5, 5))
+}
+
+test "a pebble in the way of a skid's second cell leaves a slide, and breaks nothing" {
+  pebble = each(at(7, 7), at(5, 7))
+  expect on_ice(Effort { pull: at(0, 20) }, [pebble]) == (:moved(:slide(:south)), at(5, 6))
+}
+
+test "a skid can't jump a pebble, which jams, snags or breaks the crumb as it would on grass" {
+  (pebble, pull) = (each(at(5, 6), at(7, 6)), each(3, 5, 20))
+  var crumb = plank()
+  on_grass = heave(edit crumb, Effort { pull: at(0, pull) }, [pebble])
+  expect on_grass.snag() is not none
+  expect on_ice(Effort { pull: at(0, pull) }, [pebble]) == (on_grass, at(5, 5))
+}
+
+test "a crumb that has lost a corner skids for less" {
+  var crumb = plank()
+  crumb.morsels[0].weight = 2
+  expect heave(edit crumb, Effort { pull: at(0, 4) }, [at(7, 6)], ground: :ice) is :broke(_, _)
+  expect crumb.weight() == 12
+  expect heave(edit crumb, Effort { pull: at(0, 4) }, [at(7, 6)], ground: :ice)
+    == :moved(:skid(:south))
+}

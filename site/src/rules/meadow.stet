@@ -10,6 +10,8 @@ pub const height = 9
 
 const raisin_weight = 3
 
+pub type Ground = grass | ice
+
 pub table Meadow | title: Str    | blurb: Str {
   picnic         | "Picnic Lawn" | "A plump bit of scone, and plenty of room."
   path           | "Garden Path" | "A long crust that sweeps wide when it turns."

@@ -1,7 +1,8 @@
 // How the crumb moves, and which cells each part of it passes over on the way.
 import ./grid { Direction, Spin, Vector }
 
-pub type Motion = slide(Direction) | turn(Spin)
+// A slide goes one cell, and a skid goes two.
+pub type Motion = slide(Direction) | skid(Direction) | turn(Spin)
 
 // Where the crumb lies. It turns round its raisin, and `facing` is where its own east now points.
 // Everything on the crumb is given as an offset from the raisin, so it's all carried along.
@@ -12,6 +13,7 @@ pub fn Pose.cell_of(self, offset: Vector) -> Vector { @raisin.plus(offset.facing
 pub fn Pose.after(self, motion: Motion) -> Pose {
   match motion {
     :slide(direction) => Pose { ..self, raisin: @raisin.plus(direction.step) }
+    :skid(direction) => Pose { ..self, raisin: @raisin.plus(direction.step.times(2)) }
     :turn(spin) => Pose { ..self, facing: @facing.turned(spin) }
   }
 }
@@ -27,11 +29,13 @@ pub fn Pose.path_of(self, offset: Vector, motion: Motion) -> Path {
 pub fn Path.strikes(self, cell: Vector) -> Bool {
   claim if cell == @to { result }
   claim if @motion is :slide(_) { result == (cell == @to) }
+  claim if @motion is :skid(way) { result == (cell == @to or cell == @from.plus(way.step)) }
 
   if cell == @to { return true }
   (from, to, target) = (@from.minus(@pivot), @to.minus(@pivot), cell.minus(@pivot))
   match @motion {
     :slide(_) => false
+    :skid(direction) => cell == @from.plus(direction.step)
     :turn(:clockwise) => is_near_arc(target, from, to)
     :turn(:counterclockwise) => is_near_arc(target, to, from)
   }

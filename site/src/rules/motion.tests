@@ -19,6 +19,10 @@ test "a slide strikes only the next cell" {
   expect struck_cells(Vector { x: 2, y: 1 }, :slide(:north)) == [(2, 0)]
 }
 
+test "a skid strikes the cell that it crosses, as well as the one that it ends in" {
+  expect struck_cells(Vector { x: 2, y: 1 }, :skid(:north)) == [(2, -1), (2, 0)]
+}
+
 test "a turn strikes the cells along its arc, and none behind it" {
   expect struck_cells(Vector { x: 1 }, :turn(:clockwise)) == [(0, 1), (1, 1)]
   expect struck_cells(Vector { x: 1 }, :turn(:counterclockwise)) == [(0, -1), (1, -1)]

@@ -1,9 +1,33 @@
 // The algebra behind `no_strike_is_missed`.
 part of clearance
 
-proof fn slide_is_clear(x: Int, y: Int, step_x: Int, step_y: Int, part: Fraction) {
-  require 0 <= part.done <= part.whole and step_x.abs() + step_y.abs() == 1
-  require (x != 0 or y != 0) and (x + step_x != 0 or y + step_y != 0)
+// The stone is in none of the cells that the square starts in, crosses or ends in.
+spec fn is_off_line(x: Int, y: Int, step_x: Int, step_y: Int, cells: Int) -> Bool {
+  (x != 0 or y != 0)
+    and (x + step_x != 0 or y + step_y != 0)
+    and (cells == 1 or (cells == 2 and (x + 2 * step_x != 0 or y + 2 * step_y != 0)))
+}
+
+proof fn way_is_clear(x: Int, y: Int, way: Direction, cells: Int) {
+  require is_off_line(x, y, way.step.x, way.step.y, cells)
+  claim slides_clear(x, y, way, cells)
+
+  prove every part: Fraction {
+    if 0 <= part.done <= cells * part.whole {
+      is_a_cell_or_more(
+        x * part.whole + way.step.x * part.done,
+        y * part.whole + way.step.y * part.done,
+        part.whole,
+      )
+    }
+  } by {
+    slide_is_clear(x, y, way.step.x, way.step.y, cells, part)
+  }
+}
+
+proof fn slide_is_clear(x: Int, y: Int, step_x: Int, step_y: Int, cells: Int, part: Fraction) {
+  require 0 <= part.done <= cells * part.whole and step_x.abs() + step_y.abs() == 1
+  require is_off_line(x, y, step_x, step_y, cells)
   claim is_a_cell_or_more(
     x * part.whole + step_x * part.done,
     y * part.whole + step_y * part.done,
