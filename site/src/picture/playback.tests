@@ -1,6 +1,6 @@
 import random
 import ../rules/contest { Contest }
-import ../rules/game { Game }
+import ../rules/game { Game, Move }
 import ../rules/meadow { Meadow }
 
 fn some_turns(meadow: Meadow, choices: [u8]) -> List<Turn> {
@@ -41,6 +41,25 @@ test "the crumb is never shown sinking into a stone" {
       for square in squares_of(scene_during(turn, F64(step) / 20.0)) {
         expect turn.before.obstacles.value.all(stone => (square - Point.of(stone)).length() > 0.82)
       }
+    }
+  }
+}
+
+test "a skid is one glide that doesn't slacken in the middle, and the haulers ride along" {
+  turn = Turn.of(Game(:puddle), Move { hauler: :bruno, change: :aim(:east) }) else panic("refused")
+  scenes = List.filled_by(11, i => scene_during(turn, heave_begins + 0.06 * F64(i)))
+  gone = scenes.map(scene => scene.stance.raisin.x - 5.0)
+  expect gone[0] == 0.0 and (gone[10] - 2.0).abs() < 0.001
+
+  // It gathers speed all through the first cell, and loses it all through the second.
+  strides = List.filled_by(10, i => gone[i + 1] - gone[i])
+  for i in 0..4 {
+    expect 0.0 < strides[i] < strides[i + 1] and strides[i + 5] > strides[i + 6] > 0.0
+  }
+
+  for i, scene in scenes {
+    for j, figure in scene.figures {
+      expect (figure.at - scenes[0].figures[j].at.shifted(gone[i], 0.0)).length() < 0.001
     }
   }
 }

@@ -7,8 +7,8 @@ import ./crumb {
 }
 import ./effort { Effort, total_effort }
 import ./grid { Direction, Vector }
-import ./heave { Outcome, has_room, heave, is_fate_of, passes_every_stone }
-import ./meadow { Meadow, is_barnyard, is_inside, is_walled, owner_of }
+import ./heave { Outcome, attempt_on, has_room, heave, is_fate_of, passes_every_stone }
+import ./meadow { Ground, Meadow, is_barnyard, is_inside, is_walled, owner_of }
 
 // The sun sets once each village has had this many turns.
 pub const rounds = 15
@@ -25,6 +25,7 @@ pub Move is Json
 pub data IllegalMove {}
 
 pub type Game {
+  pub readonly ground: Ground,
   pub readonly obstacles: Frozen<List<Vector>>,
   pub readonly crumb: Crumb,
   pub readonly full_weight: Int,
@@ -67,6 +68,7 @@ pub fn Game.new(meadow: Meadow) -> Game {
   claim result.turns_taken == 0 and result.to_move() == :bluebell and result.pieces.is_empty()
   claim every hauler: Hauler { not result.is_resting(hauler) }
   claim result.crumb == meadow.crumb() and result.obstacles.value == meadow.obstacles()
+  claim (result.ground == :ice) == (meadow == :puddle)
 
   crumb = meadow.crumb()
   obstacles = Frozen.of(meadow.obstacles())
@@ -79,7 +81,7 @@ pub fn Game.new(meadow: Meadow) -> Game {
   if crumb.weight() % 2 != 1 { panic("the crumb could be shared out evenly") }
   if crumb.weight() > greatest_weight { panic("the crumb is too heavy") }
 
-  var game = Game { obstacles, full_weight: crumb.weight(), crumb }
+  var game = Game { ground: meadow.ground, obstacles, full_weight: crumb.weight(), crumb }
   for hauler in Hauler.all {
     handhold = game.first_handhold(hauler) else panic("the crumb misses a hauler's row")
     if not game.is_free(handhold) { panic("two haulers start on one spot") }
@@ -234,9 +236,10 @@ pub fn Game.play(edit self, move: Move) -> Outcome {
   claim if succeeds { @pieces == old @pieces + result.pieces() }
   claim if succeeds { are_pieces_of(result.pieces(), old @crumb, @crumb.morsels) }
   claim if fails { identical(self, old self) }
-  claim @obstacles == old @obstacles and @full_weight == old @full_weight
+  claim @ground == old @ground and @obstacles == old @obstacles and @full_weight == old @full_weight
   claim if succeeds and allowed is some(grip) {
-    tried = total_effort(regripped(old @grips, grip), old @crumb.pose).attempt(old @crumb.weight())
+    total = total_effort(regripped(old @grips, grip), old @crumb.pose)
+    tried = attempt_on(@ground, old @crumb, total, @obstacles.value)
     result.motion() == tried?.motion
       and if tried is some(attempt) { is_fate_of(result, attempt, old @crumb, @obstacles.value) }
   }
@@ -303,7 +306,7 @@ pub fn Game.play(edit self, move: Move) -> Outcome {
   grips = regripped(@grips, grip)
   effort = total_effort(grips, @crumb.pose)
   prove every held in grips { @crumb.offers(held.handhold) }
-  outcome = heave(edit @crumb, effort, @obstacles.value)
+  outcome = heave(edit @crumb, effort, @obstacles.value, ground: @ground)
   prove every held in grips {
     @crumb.offers(held.handhold) == @crumb.has(held.handhold.offset)
   }

@@ -93,7 +93,7 @@ test "pieces on either side of the line can outweigh the crumb" {
     Piece { cell: Vector { x: 6 }, weight: 6 },
   ]
 
-  game = Game { obstacles: start.obstacles, crumb, pieces, full_weight: 11 }
+  game = Game { ground: :grass, obstacles: start.obstacles, crumb, pieces, full_weight: 11 }
   expect (game.share_of(:bluebell), game.share_of(:poppy)) == (5, 6)
   expect game.delivered_to() == Village.bluebell and game.winner() == Village.poppy
 }
@@ -150,4 +150,23 @@ test "random games on the first four meadows go just as they always have" {
   set_time_limit(120s)
   expect [Meadow.picnic, Meadow.path, Meadow.gate, Meadow.rockery].map(fingerprint)
     == [952048, 278257, 516786, 530513]
+}
+
+test "Frozen Puddle starts just as Picnic Lawn does, apart from its ground" {
+  (puddle, picnic) = (Game(:puddle), Game(:picnic))
+  expect puddle.crumb == picnic.crumb and puddle.grips == picnic.grips
+  expect puddle.obstacles == picnic.obstacles
+  expect Meadow.all.filter(meadow => meadow.ground == :ice) == [Meadow.puddle]
+}
+
+fn puddle_after(moves: [Move]) -> Game {
+  var game = Game(:puddle)
+  for move in moves { _ = game.play(move) }
+  game
+}
+
+test "a pull that could skid still brings the crumb to a barnyard that's one cell away" {
+  var game = puddle_after([aim(:bruno, :east), aim(:dot, :west)])
+  expect game.play(aim(:pip, :south)) == :moved(:slide(:east))
+  expect game.effort().pull.x == 8 and game.delivered_to() == Village.poppy
 }

@@ -12,11 +12,12 @@ const raisin_weight = 3
 
 pub type Ground = grass | ice
 
-pub table Meadow | title: Str    | blurb: Str {
-  picnic         | "Picnic Lawn" | "A plump bit of scone, and plenty of room."
-  path           | "Garden Path" | "A long crust that sweeps wide when it turns."
-  gate           | "Narrow Gate" | "This shard won't fit between the gateposts as it lies."
-  rockery        | "The Rockery" | "A brittle flake, with pebbles all round."
+pub table Meadow | title: Str      | ground: Ground | blurb: Str {
+  picnic         | "Picnic Lawn"   | :grass         | "A plump bit of scone, and plenty of room."
+  path           | "Garden Path"   | :grass         | "A long crust that sweeps wide when it turns."
+  gate           | "Narrow Gate"   | :grass         | "This shard won't fit between the gateposts as it lies."
+  rockery        | "The Rockery"   | :grass         | "A brittle flake, with pebbles all round."
+  puddle         | "Frozen Puddle" | :ice           | "Pull hard together, and it skids two cells."
 }
 
 pub Meadow is Json
@@ -25,7 +26,7 @@ pub Meadow is Json
 // crumb's weight is odd, so that there are no draws.
 fn Meadow.map(self) -> Str {
   match self {
-    :picnic => """
+    :picnic | :puddle => """
       ............
       ............
       ..o...2.....

@@ -151,3 +151,12 @@ test "the seed chooses among moves that are equally good" {
   expect values.count(value => value == values.max()) == 2
   expect Set.of(List.filled_by(20, seed => choose_move(game, :hasty, seed))).size == 2
 }
+
+test "on ice, Bruno's pull toward Poppy is always answered by a skid that wins at once" {
+  set_time_limit(120s)
+  game = after(Game(:puddle), aim(:bruno, :east))
+  level = each(Level.hasty, Level.crafty, Level.cunning)
+  move = choose_move(game, level, each(0..4)) else panic("no move")
+  turn = Turn.of(game, move) else panic("the move isn't allowed")
+  expect turn.outcome == :moved(:skid(:east)) and turn.after.winner() == Village.poppy
+}

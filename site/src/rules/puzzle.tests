@@ -15,9 +15,9 @@ fn outcome_of(game: Game, move: Move) -> Outcome {
 
 fn found(move: Move?) -> Move { move else panic("there's no move") }
 
-test "there are twelve, shortest first, on every meadow, and no two are alike" {
+test "there are twelve, shortest first, on every grassy meadow, and no two are alike" {
   expect Puzzle.all.map(it => it.length) == [1, 1, 1, 2, 2, 2, 2, 2, 3, 3, 3, 3]
-  expect Meadow.all.all(meadow => Puzzle.all.any(it => it.meadow == meadow))
+  expect Meadow.all.all(meadow => Puzzle.all.any(it => it.meadow == meadow) == (meadow != :puddle))
   for puzzle in Puzzle.all {
     expect Puzzle.all.count(it => it.title == puzzle.title or it.start() == puzzle.start()) == 1
   }
