@@ -47,6 +47,7 @@ view Page() {
         title={if hand.preview is none { "All the pulls, added up" } else { "If you do that" }}
         grips={hand.preview?.grips else session.playing?.grips else session.game.grips}
         crumb={session.game.crumb}
+        ground={session.game.ground}
         layout={board.layout}
       />
       <Story/>

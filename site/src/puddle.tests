@@ -1,6 +1,6 @@
 // Frozen Puddle, played on the page.
 import test_tabs { BrowserTab, becomes_true, css, wait }
-import ./playing { aim, crumb_map, open_page, pull, settle }
+import ./playing { aim, crumb_map, open_page, pick_puzzle, pull, settle }
 import ./rules/contest { Contest }
 import ./rules/game { Move }
 import ./rules/opponent { Level }
@@ -53,6 +53,38 @@ test "a skid is one heave, which outlasts a reload and is taken back by one Undo
   wait(400ms)
   expect crumb_map(tab, 2, 5) == [".....#....", "...###....", "...####...", "....###..."]
   expect score(tab) == "12 to 11" and tab.is_disabled("Undo")
+}
+
+test "the sums say what pull makes it skid, at its present weight" {
+  expect open_puddle().texts(css(".needs")) == [
+    "At a weight of 23, a twist of 10 turns it. Failing that, a pull of 2 slides it. "
+      + "A pull of 8 makes it skid two cells.",
+  ]
+
+  // It skids up to the wall, and then its tip breaks off.
+  tab = open_puddle([aim(:wren, :north), aim(:marge, :north), aim(:bruno, :north)])
+  expect tab.texts(css(".needs")) == [
+    "At a weight of 21, a twist of 9 turns it. Failing that, a pull of 2 slides it. "
+      + "A pull of 7 makes it skid two cells.",
+  ]
+}
+
+test "a puzzle that's opened from the ice has no skids" {
+  tab = open_puddle()
+  pick_puzzle(tab, "Swing It In")
+  expect not tab.has_text(css(".sums"), "skid")
+  tab.click("Back to game")
+  expect tab.has_text(css(".sums"), "skid")
+}
+
+test "New game lists it last and tells of the skid, and so does How to play" {
+  tab = open_page()
+  tab.click("New game")
+  expect tab.texts(css(".meadows b")).last() == "Frozen Puddle"
+  expect tab.texts(css(".meadows small"))[4] == "Pull hard together, and it skids two cells."
+  tab.click("Cancel")
+  tab.click("How to play")
+  expect tab.has_text(css(".help"), "a third of the crumb's weight or more skids two cells.")
 }
 
 test "a pull of 8 is just enough" {

@@ -4,7 +4,8 @@ import extra/data_table
 import ./picture/layout { Layout }
 import ./rules/crew { Grip, Hauler }
 import ./rules/crumb { Crumb }
-import ./rules/effort { effort_of, pull_to_slide, total_effort, twist_to_turn }
+import ./rules/effort { effort_of, pull_to_skid, pull_to_slide, total_effort, twist_to_turn }
+import ./rules/meadow { Ground }
 import ./words { way }
 
 pub data Share { hauler: Text, village: Text, pull: Text, twist: Text }
@@ -29,7 +30,7 @@ fn share_of(hauler: Hauler, grips: [Grip], crumb: Crumb, layout: Layout) -> Shar
   }
 }
 
-pub view Sums(title: Str, grips: List<Grip>, crumb: Crumb, layout: Layout) {
+pub view Sums(title: Str, grips: List<Grip>, crumb: Crumb, ground: Ground, layout: Layout) {
   live total = total_effort(grips, crumb.pose)
   live pull = @total.pull.facing(layout.east)
   live to_slide = pull_to_slide(crumb.weight())
@@ -52,6 +53,9 @@ pub view Sums(title: Str, grips: List<Grip>, crumb: Crumb, layout: Layout) {
     <p class="needs">
       "At a weight of {crumb.weight()}, a twist of {@to_turn} turns it. "
       "Failing that, a pull of {@to_slide} slides it."
+      if ground == :ice {
+        " A pull of {pull_to_skid(crumb.weight())} makes it skid two cells."
+      }
     </p>
     <data_table.Table table={@table} label="Each hauler's part" cards={false} class="shares">
       view cell(share, field) {

@@ -37,6 +37,8 @@ pub fn describe_outcome(turn: Turn, layout: Layout) -> Text {
   for hauler in turn.fallen() { text.add(" {hauler.title} loses hold.") }
   if turn.after.delivered_to() is some(village) {
     text.add(" It reaches {village.title}'s barnyard!")
+  } else if turn.is_skid_cut_short() {
+    text.add(" A stone leaves it no room to skid.")
   }
 
   text

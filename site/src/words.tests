@@ -4,11 +4,12 @@ import ./rules/crumb { Handhold, Morsel }
 import ./rules/game { Move }
 import ./rules/grid { Vector }
 import ./rules/heave { Snag }
+import ./rules/meadow { Meadow }
 
 fn aim(hauler: Hauler, direction: Direction) -> Move { Move { hauler, change: :aim(direction) } }
 
-fn told(moves: List<Move>, layout: Layout) -> List<Text> {
-  turns = (Contest { moves }).turns()
+fn told(moves: List<Move>, layout: Layout, meadow: Meadow = :picnic) -> List<Text> {
+  turns = (Contest { meadow, moves }).turns()
   turns.map(turn => "{describe_move(turn, layout)} {describe_outcome(turn, layout)}")
 }
 
@@ -45,4 +46,21 @@ test "a snag says how much more it would take" {
     == "The crumb tries to slide left, but it snags. 2 more pull would snap the corner off."
   expect what_happens(:blocked(snag), :wide)
     == "The crumb tries to slide up, but it's jammed against a stone."
+}
+
+test "a skid's direction is named as it's drawn" {
+  moves: List<Move> = [aim(:wren, :north), aim(:marge, :north)]
+  expect told(moves, :tall, meadow: :puddle)[1]
+    == "Marge pulls left. The crumb skids two cells left."
+}
+
+test "a pull that could skid but only slides is explained, unless it reaches a barnyard" {
+  to_pebble: List<Move> = [aim(:bruno, :north), aim(:marge, :east), aim(:wren, :south)]
+  expect told(to_pebble, :wide, meadow: :puddle)[2]
+    == "Wren pulls down. The crumb slides toward Poppy. A stone leaves it no room to skid."
+  expect told(to_pebble, :wide)[2] == "Wren pulls down. The crumb slides toward Poppy."
+
+  to_barn: List<Move> = [aim(:bruno, :east), aim(:dot, :west), aim(:pip, :south)]
+  expect told(to_barn, :wide, meadow: :puddle)[2]
+    == "Pip pulls down. The crumb slides toward Poppy. It reaches Poppy's barnyard!"
 }

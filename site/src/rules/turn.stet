@@ -1,5 +1,6 @@
 // One turn from start to finish, which the page can show before it's taken, as it plays, or after.
 import ./crew { Grip, Hauler }
+import ./effort { total_effort }
 import ./game { Game, Move, is_allowed, regripped }
 import ./grid { Vector }
 import ./heave { Outcome }
@@ -43,6 +44,13 @@ pub fn Turn.struck_stones(self) -> List<Vector> {
   snag = @outcome.snag() else return []
   paths = snag.morsels.map(morsel => @before.crumb.pose.path_of(morsel.offset, snag.motion))
   @before.obstacles.value.filter(cell => paths.any(path => path.strikes(cell)))
+}
+
+// Whether the pull was enough for a skid, but there was only room for a slide.
+pub fn Turn.is_skid_cut_short(self) -> Bool {
+  :moved(:slide(way)) = @outcome else return false
+  crumb = @before.crumb
+  @before.ground == :ice and total_effort(@grips, crumb.pose).is_enough_to_skid(way, crumb.weight())
 }
 
 // The haulers who were holding a piece that broke off.
