@@ -84,7 +84,17 @@ view Sketch(field: Meadow) {
 
   <svg viewBox="0 0 {meadow.width} {meadow.height}" aria-hidden="true">
     <rect width={meadow.width} height={meadow.height} fill="#ecd791"/>
-    <rect x="1" width={meadow.width - 2} height={meadow.height} fill="#a4cb6d"/>
+    if field.ground == :ice {
+      <rect x="1" width={meadow.width - 2} height={meadow.height} fill="#8ac7df"/>
+      <path
+        d="M1.6 7.8l1.6-1.6m-0.6 1.6l0.8-0.8M8.4 2.8l1.6-1.6m-0.6 1.6l0.8-0.8"
+        stroke="#e4f4fa"
+        stroke-width="0.2"
+        stroke-linecap="round"
+      />
+    } else {
+      <rect x="1" width={meadow.width - 2} height={meadow.height} fill="#a4cb6d"/>
+    }
     for i, morsel in @crumb.morsels key i {
       cell = @crumb.pose.cell_of(morsel.offset)
       <rect

@@ -11,14 +11,14 @@ import ./scene { Figure, Stance, scene_of }
 
 const alarm = "#c81e3a"
 
-// Where the crumb would come to lie, as a pale shape on the grass.
+// Where the crumb would come to lie, as a pale shape on the ground.
 pub fn paint_landing(pen: Pen, layout: Layout, turn: Turn) {
   if turn.outcome is not :moved(_) { return }
   stance = Stance.of(turn.after.crumb.pose)
   placed(pen, layout.place(stance.raisin), angle: layout.angle() + stance.angle, paint: () => {
     trace_crumb(pen, turn.after.crumb)
     stroke(pen, cream, 13.0)
-    fill(pen, "#dcebb4")
+    fill(pen, brush.colors_of_ground(turn.before.ground).landing)
   })
 }
 

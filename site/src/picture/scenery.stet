@@ -1,39 +1,49 @@
-// Everything that stays put during a game: the grass, the wall, the pebbles and the villages.
+// Everything that stays put during a game: the ground, the wall, the pebbles and the villages.
 import browser
 import math { tau }
 import ../rules/crew { Village }
 import ../rules/grid { Vector }
-import ../rules/meadow { Meadow, is_barnyard }
-import ./brush { Pen, box, disc, line, lump, oval, scatter }
+import ../rules/meadow { Ground, Meadow, is_barnyard }
+import ./brush { Pen, box, colors_of_ground, disc, line, lump, oval, scatter }
 import ./layout { Layout, Point, cell_size }
 import ./village { paint_village }
 
 pub fn paint_scenery(pen: Pen, layout: Layout, field: Meadow) {
-  paint_long_grass(pen, layout)
+  paint_verge(pen, layout, field.ground)
   for y in 0..meadow.height {
-    for x in 0..meadow.width { paint_ground(pen, layout, Vector { x, y }) }
+    for x in 0..meadow.width { paint_ground(pen, layout, Vector { x, y }, field.ground) }
   }
 
   paint_chalk_line(pen, layout)
-  for i, cell in meadow.wall() { paint_wall_stone(pen, layout.place_cell(cell), i) }
+  for i, cell in meadow.wall() {
+    paint_wall_stone(pen, layout.place_cell(cell), i, field.ground)
+  }
+
   for i, cell in field.pebbles() { paint_pebble(pen, layout.place_cell(cell), i + 90) }
   for village in Village.all { paint_village(pen, layout, village) }
 }
 
-fn paint_long_grass(pen: Pen, layout: Layout) {
-  box(pen, 0.0, 0.0, layout.width, layout.height, "#6a9c48")
+// Long grass, or snow with the grass poking through.
+fn paint_verge(pen: Pen, layout: Layout, ground: Ground) {
+  colors = colors_of_ground(ground)
+  box(pen, 0.0, 0.0, layout.width, layout.height, colors.verge)
   for seed in 0..520 {
     at = Point { x: scatter(seed, 0) * layout.width, y: scatter(seed, 1) * layout.height }
-    if seed % 8 == 0 { paint_daisy(pen, at) } else { paint_tuft(pen, at, "#578739") }
+    if ground == :grass and seed % 8 == 0 {
+      paint_daisy(pen, at)
+    } else {
+      paint_tuft(pen, at, colors.tuft)
+    }
   }
 }
 
-fn paint_ground(pen: Pen, layout: Layout, cell: Vector) {
+fn paint_ground(pen: Pen, layout: Layout, cell: Vector, ground: Ground) {
+  colors = colors_of_ground(ground)
   is_light = (cell.x + cell.y) % 2 == 0
   color = if is_barnyard(cell) {
     if is_light { "#ecd791" } else { "#e5cd82" }
   } else {
-    if is_light { "#a9cf72" } else { "#9fc768" }
+    if is_light { colors.light } else { colors.dark }
   }
 
   middle = layout.place_cell(cell)
@@ -47,7 +57,11 @@ fn paint_ground(pen: Pen, layout: Layout, cell: Vector) {
       line(pen, at, at + Point.polar(scatter(seed, straw + 4) * tau, 20.0), "#cfae58", 3.0)
     }
   } else if scatter(seed, 0) < 0.4 {
-    paint_tuft(pen, middle + Point.polar(scatter(seed, 1) * tau, 28.0), "#8cb857")
+    way = scatter(seed, 1) * tau
+    match ground {
+      :grass => paint_tuft(pen, middle + Point.polar(way, 28.0), "#8cb857")
+      :ice => paint_glint(pen, middle + Point.polar(way, 18.0))
+    }
   }
 }
 
@@ -79,6 +93,12 @@ fn paint_tuft(pen: Pen, at: Point, color: Str) {
   }
 }
 
+fn paint_glint(pen: Pen, at: Point) {
+  color = "rgb(255 255 255 / 0.5)"
+  line(pen, at.shifted(-20.0, 16.0), at.shifted(16.0, -20.0), color, 5.0)
+  line(pen, at.shifted(-2.0, 16.0), at.shifted(16.0, -2.0), color, 3.0)
+}
+
 fn paint_daisy(pen: Pen, at: Point) {
   for petal in 0..5 {
     disc(pen, at + Point.polar(F64(petal) * tau / 5.0, 7.0), 5.0, "#f4f7e8")
@@ -87,12 +107,16 @@ fn paint_daisy(pen: Pen, at: Point) {
   disc(pen, at, 4.0, "#f2c230")
 }
 
-// The wall is mossy, so that it doesn't draw the eye from the pebbles.
-fn paint_wall_stone(pen: Pen, at: Point, seed: Int) {
-  lump(pen, at.shifted(2.0, 7.0), 47.0, seed, "#4c7434")
-  lump(pen, at, 46.0, seed, "hsl(85 13% {50.0 + scatter(seed, 20) * 8.0}%)")
+// The wall is mossy or snowy, so that it doesn't draw the eye from the pebbles.
+fn paint_wall_stone(pen: Pen, at: Point, seed: Int, ground: Ground) {
+  colors = colors_of_ground(ground)
+  (hue, lightness) = if ground == :ice { (205, 66.0) } else { (85, 50.0) }
+  lump(pen, at.shifted(2.0, 7.0), 47.0, seed, colors.shade)
+  lump(pen, at, 46.0, seed, "hsl({hue} 13% {lightness + scatter(seed, 20) * 8.0}%)")
   lump(pen, at.shifted(-5.0, -7.0), 32.0, seed, "rgb(255 255 255 / 0.14)")
-  if seed % 3 == 0 { lump(pen, at.shifted(12.0, 14.0), 17.0, seed + 1, "#74a04e") }
+  if seed % 3 == 0 {
+    lump(pen, at.shifted(12.0, 14.0), 17.0, seed + 1, colors.moss)
+  }
 }
 
 fn paint_pebble(pen: Pen, at: Point, seed: Int) {
