@@ -39,15 +39,15 @@ pub view Help(on.close) {
       "arrows show where it would leave everyone."
     </p>
     <p>
-      <b>"On Frozen Puddle,"</b>
-      " a slide whose pull is a third of the crumb's weight or more skids two cells. Twist still "
-      "beats pull. If a stone is in the way of the second cell, it slides just one, and nothing breaks."
-    </p>
-    <p>
       <b>"Puzzles"</b>
       " teach that trick. In each, you have one, two or three moves to bring the crumb to your "
       "barnyard. Poppy defends perfectly, but doesn't answer your last move. Solve one for a tick, "
       "or for a star if you use neither Hint nor Undo. Your game waits meanwhile."
+    </p>
+    <p>
+      <b>"On Frozen Puddle,"</b>
+      " a slide whose pull is a third of the crumb's weight or more skids two cells. Twist still "
+      "beats pull. If a stone is in the way of the second cell, it slides just one, and nothing breaks."
     </p>
     <details>
       <summary>"Keys"</summary>
