@@ -4,7 +4,7 @@ import ./crumb {
   Crumb, Morsel, Piece, is_brittle, is_core, is_left_after, are_pieces_of, is_whole, lies_clear,
 }
 import ./effort { Attempt, Effort }
-import ./grid { Vector }
+import ./grid { Direction, Vector }
 import ./meadow { Ground }
 import ./motion { Motion, Pose }
 
@@ -72,9 +72,30 @@ fn strikes_any(pose: Pose, morsel: Morsel, motion: Motion, obstacles: [Vector]) 
   obstacles.any(cell => path.strikes(cell))
 }
 
+// No square would be on a stone if the crumb lay this many cells further that way.
+spec fn fits_at(crumb: Crumb, way: Direction, cells: Int, obstacles: [Vector]) -> Bool {
+  every morsel in crumb.morsels {
+    from = crumb.pose.cell_of(morsel.offset)
+    every stone in obstacles {
+      stone.x != from.x + cells * way.step.x or stone.y != from.y + cells * way.step.y
+    }
+  }
+}
+
 // On ice, a hard enough slide becomes a skid if there's room for all of it. If there isn't, it
 // stays a slide, so pulling harder never leaves the crumb short of where a weaker pull would.
 pub fn attempt_on(ground: Ground, crumb: Crumb, effort: Effort, obstacles: [Vector]) -> Attempt? {
+  spec plain = effort.attempt(crumb.weight())
+  claim if ground == :ice
+      and plain?.motion is some(:slide(way))
+      and 3 * effort.pull_toward(way) >= crumb.weight()
+      and fits_at(crumb, way, 1, obstacles)
+      and fits_at(crumb, way, 2, obstacles) {
+    result?.motion == Motion.skid(way) and has_room(crumb, :skid(way), obstacles)
+  } else {
+    result == plain
+  }
+
   attempt = try effort.attempt(crumb.weight())
   :slide(way) = attempt.motion else return attempt
   if ground != :ice or not effort.is_enough_to_skid(way, crumb.weight()) { return attempt }
@@ -159,4 +180,28 @@ pub fn heave(
   if shortfall > 0 { return :snagged(snag, shortfall) }
   pieces = crumb.break_off(snag.morsels)
   :broke(snag, pieces)
+}
+
+data Heaved { outcome: Outcome, crumb: Crumb }
+
+fn heaved(crumb: Crumb, effort: Effort, obstacles: [Vector], ground: Ground) -> Heaved {
+  var after = copy crumb
+  outcome = heave(edit after, effort, obstacles, ground: ground)
+  Heaved { outcome, crumb: after }
+}
+
+// Ice never costs the haulers a slide, a turn or a corner. All that it can do is carry the crumb
+// one cell further than it would have slid on grass.
+pub proof fn ice_only_adds_a_cell(crumb: Crumb, effort: Effort, obstacles: [Vector]) {
+  spec grassy = heaved(crumb, effort, obstacles, :grass)
+  spec icy = heaved(crumb, effort, obstacles, :ice)
+  claim grassy.outcome.motion() is not some(:skid(_))
+  claim if icy.outcome.motion() is some(:skid(way)) {
+    icy.outcome is :moved(_)
+      and grassy.outcome == :moved(:slide(way))
+      and icy.crumb.morsels == grassy.crumb.morsels
+      and icy.crumb.pose == grassy.crumb.pose.after(:slide(way))
+  } else {
+    icy == grassy
+  }
 }
