@@ -11,7 +11,7 @@ It's a web page, written in Stet and drawn on a canvas. Stet's pages are experim
 
 ## A question for the owner
 
-- **What should a skid do when there's room for one cell, but not for two?** The ticket doesn't say. It slides the one cell and nothing breaks, so a harder pull never does worse than a weaker one, and can still reach a barnyard that's one cell away. The alternative is to let it snap corners off against the stone that stops it.
+- **What should a skid do when there's room for one cell, but not for two?** The ticket doesn't say. It slides the one cell and nothing breaks, so a harder pull never moves it less than a weaker one, and can still reach a barnyard that's one cell away. The preview says "A stone leaves it no room to skid." The alternative is to let it snap corners off against the stone that stops it.
 
 ## Playing
 
@@ -26,7 +26,7 @@ The preview gives the score that the move would leave, with Bluebell's first. It
 - **A move** gives one hauler a new direction, or a free handhold, from which they pull straight out. A handhold is free if nobody stands in the cell beside it, so a hauler in a notch takes up both of its handholds. That hauler goes on pulling, but can't be picked on their village's next turn.
 - **The sums.** The haulers' strengths are 5, 3 and 2. A hauler's twist is their strength times the cells by which their line of pull misses the raisin.
 - **The heave.** A total twist of two fifths of the crumb's weight turns it a quarter round the raisin. Failing that, a total pull of a twelfth of its weight slides it one cell, along the stronger axis. A tie goes toward a barn.
-- **The skid.** Frozen Puddle is Picnic Lawn in winter. When the crumb slides there, and the total pull that way is a third of its present weight or more, it skids two cells in one heave. If a pebble or the wall is in the way of the second cell, it slides just one, and nothing breaks. If one is in the way of the first, it jams, snags or breaks as on any meadow.
+- **The skid.** Frozen Puddle is Picnic Lawn in winter. When the crumb slides there, and the total pull that way is a third of its present weight or more, it skids two cells in one heave. If a pebble or the wall is in the way of the second cell, it slides just one, and nothing breaks. If one is in the way of the first, it jams, snags or breaks as on any meadow. The sums say what pull makes it skid.
 - **Stones.** Pebbles and the wall stop the crumb, at the end of a motion or anywhere along a turn. Haulers climb over them.
 - **Corners.** If only corners strike, and the effort to spare is at least their weight, they break off, with anything that they alone held on. That takes the turn, and whoever held them lets go. The raisin and the squares beside it never break. Pieces stay where they broke, even in a cell that already has one, and aren't obstacles.
 - **The end** comes when the crumb touches a barnyard, or at sunset after 15 rounds. The village with more weight on its side of the line wins, counting the pieces. Every crumb's weight is odd, so there are no draws.
@@ -50,7 +50,9 @@ These hold for every game, by claims in site/src/rules, and for saving, in sessi
 **The heave**
 - The totals are the exact whole-number sums of every hauler's pull and twist, however the crumb has turned.
 - The crumb tries a turn or a slide just when those totals are enough, and in the direction that they give. A tie goes toward a barn.
-- It never passes through an obstacle. Throughout a slide or a turn, the middle of each square stays a cell or more from the middle of each stone, so no part of the crumb comes within 0.29 of a cell of that. For a turn, this is proved at each angle whose sine and cosine are fractions, and those come as close as you like to any other.
+- A slide becomes a skid of two cells just when the game is on Frozen Puddle, the pull that way is a third of the present weight or more, and the crumb fits at both cells.
+- A heave on ice does just what it would on grass, except that a skid goes one cell further than the slide would have. So a skid breaks nothing.
+- It never passes through an obstacle. Throughout a slide, a skid or a turn, the middle of each square stays a cell or more from the middle of each stone, so no part of the crumb comes within 0.29 of a cell of that. For a turn, this is proved at each angle whose sine and cosine are fractions, and those come as close as you like to any other.
 - It makes the motion if no square strikes a stone, and otherwise stays where it is. A slide strikes only a stone that it would land on. That a turn strikes only stones near its path is only tested, against a square that swings a degree at a time.
 - It's always in one piece, and inside the wall.
 
@@ -72,7 +74,7 @@ These hold for every game, by claims in site/src/rules, and for saving, in sessi
 
 **The opponent**
 - Any move that it chooses is allowed. That it always finds one is only tested.
-- Hasty, Crafty and Cunning choose as well as a search that skips nothing would, looking one, two and four turns ahead. That search plays by the rules above, twist included. The proof supposes that there are at most 999 moves to choose from and that the other side isn't left without one, and both are only tested.
+- Hasty, Crafty and Cunning choose as well as a search that skips nothing would, looking one, two and four turns ahead. That search plays by the rules above, twist and skids included. The proof supposes that there are at most 999 moves to choose from and that the other side isn't left without one, and both are only tested.
 - It ranks any win above an unfinished game, and that above any loss. It prefers a sooner win and a later loss whatever the scores, and after that the greater weight. How it ranks unfinished games among themselves is a matter of judgment, and is only tested.
 
 **Puzzles**
@@ -88,13 +90,13 @@ The proofs rely on how the crumb lands: clear of the stones, in one piece, insid
 
 ## What's only tested
 
-- **The start.** Reading the pebbles and the crumb from a map, the haulers' strengths, and where they first stand. The pebbles lie alike for both villages.
-- **Whole games.** Random ones always have a move until they end.
-- **The opponent's play.** Dozy takes the best of five moves, and Crafty beats Dozy on every meadow. Crafty picks a handhold whose twist turns your strength toward its barn.
+- **The start.** Reading the pebbles and the crumb from a map, the haulers' strengths, and where they first stand. The pebbles lie alike for both villages, and Frozen Puddle starts as Picnic Lawn does.
+- **Whole games.** Random ones always have a move until they end. Forty on each of the four grassy meadows go just as they did before Frozen Puddle was added.
+- **The opponent's play.** Dozy takes the best of five moves, and Crafty beats Dozy on every meadow. Crafty picks a handhold whose twist turns your strength toward its barn. On ice, Hint and every rival but Dozy find a skid that wins at once.
 - **The twelve puzzles.** A real game reaches each, long before sunset. The proved search shows that each takes just its number of moves, and has one or two solutions. Following the hints solves each against every answer, and Poppy stops every wrong first move. A search that skips nothing agrees on those of one and two moves. Replaying a try from its puzzle's start is only tested, too.
 - **The page.** Tests play it by mouse, finger and keyboard, and read back the score, the sums, the sentences and the canvas's pixels. They check that it plays as the rival that was chosen, and gives Cunning's move as a hint. They also interrupt it with Undo, a new game, a reload, a second tab and a damaged save. They play puzzles in the same ways, and open and leave them in mid-heave and while Poppy is thinking.
 - **Saving.** Whatever is done in two tabs, and whenever, the game that was last changed is the one that's kept. Marks outlast a reload, a worse try and another tab's saves. If the browser refuses to save one, the page says so.
-- **The picture.** No piece hides another, every hauler's arrow ends on the canvas, and the page fits windows from 280 pixels across. In one preview of a turn, the outline, the arrows and the haulers' numbers all show, and in random games no turned pull's number lands on another. The longest preview that a random search found fits a window of 320 by 568.
+- **The picture.** No piece hides another, every hauler's arrow ends on the canvas, and the page fits windows from 280 pixels across. In one preview of a turn, the outline, the arrows and the haulers' numbers all show, and in random games no turned pull's number lands on another. The longest preview that a random search found fits a window of 320 by 568. A skid is one glide with the haulers riding along, and its preview is outlined where it ends. By day, the cells and the chalk line stand out on ice as much as on grass.
 
 Nothing tests how it sounds, or the search that the page falls back on if its worker can't be loaded. A puzzle's hints and answers were timed by hand, in Chromium on a desktop, where the slowest took 0.6 seconds.
 
