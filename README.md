@@ -45,15 +45,17 @@ The brief leaves the numbers, the ending and the resting to the builder. Resting
 
 ## What's proved
 
-These hold for every game, by claims in site/src/rules, and for saving, in session.stet and app.stet. They say nothing of numbers too large for an Int, which a meadow of 12 by 9 doesn't reach, or of what the page draws.
+These hold for every game, by claims in site/src/rules. The last one's claims are in session.stet and app.stet.
+
+The proofs are about the rules. That the page follows them is only tested: what it draws and says, what each button does, and that it saves the right game, ribbon or mark. They also leave out numbers too large for an Int, which a meadow of 12 by 9 doesn't reach.
 
 **The heave**
 - The totals are the exact whole-number sums of every hauler's pull and twist, however the crumb has turned.
 - The crumb tries a turn or a slide just when those totals are enough, and in the direction that they give. A tie goes toward a barn.
 - A slide becomes a skid of two cells just when the game is on Frozen Puddle, the pull that way is a third of the present weight or more, and the crumb fits at both cells.
 - A heave on ice does just what it would on grass, except that a skid goes one cell further than the slide would have. So a skid breaks nothing.
-- It never passes through an obstacle. Throughout a slide, a skid or a turn, the middle of each square stays a cell or more from the middle of each stone, so no part of the crumb comes within 0.29 of a cell of that. For a turn, this is proved at each angle whose sine and cosine are fractions, and those come as close as you like to any other.
-- It makes the motion if no square strikes a stone, and otherwise stays where it is. A slide strikes only a stone that it would land on. That a turn strikes only stones near its path is only tested, against a square that swings a degree at a time.
+- The crumb never passes through a stone. All through a slide, a skid or a turn, the middle of each square stays a cell or more from the middle of each stone. So no part of the crumb comes within 0.29 of a cell of a stone's middle. For a turn, that's proved at the angles whose sine and cosine are fractions, which come as close as you like to every other angle.
+- It makes the motion if no square strikes a stone, and otherwise stays where it is. A slide strikes only a stone that it would land on. It's only tested that a turn isn't stopped by a stone that's clear of its path.
 - It's always in one piece, and inside the wall.
 
 **Breaking**
@@ -68,21 +70,22 @@ These hold for every game, by claims in site/src/rules, and for saving, in sessi
 - A saved game is replayed in order from the start of its own meadow, and stops short only at a move that isn't allowed. Undo drops a person's latest move and the page's answer to it, and never leaves the page to move.
 
 **The end**
-- A game ends just when the crumb touches a barnyard or 15 rounds are up.
-- The round is that of the next turn, or of the last one once the game is over.
+- A game ends just when a heave leaves part of the crumb in a barnyard, or 15 rounds are up. A tip that swings across a barnyard during a turn doesn't end it.
+- The round's number goes up after each of Poppy's turns, and stops when the game ends.
 - Each square and each piece counts for the side that it lies on. The two scores add up to what landed, and the winner has more than half.
 
 **The opponent**
 - Any move that it chooses is allowed. That it always finds one is only tested.
-- Hasty, Crafty and Cunning choose as well as a search that skips nothing would, looking one, two and four turns ahead. That search plays by the rules above, twist and skids included. The proof supposes that there are at most 999 moves to choose from and that the other side isn't left without one, and both are only tested.
+- Hasty, Crafty and Cunning choose as well as a search that skips nothing would, looking one, two and four turns ahead. That search plays by the rules above, twist and skids included. The proof supposes that a village always has between 1 and 999 moves until the game ends, which is only tested.
 - It ranks any win above an unfinished game, and that above any loss. It prefers a sooner win and a later loss whatever the scores, and after that the greater weight. How it ranks unfinished games among themselves is a matter of judgment, and is only tested.
 
 **Puzzles**
 - From any position, the search for a hint finds a move that solves it in the fewest turns, whatever Poppy does. It finds none only if no move can in the turns that are left.
 - The search for Poppy's answer finds one that stops you if any does, and otherwise one that holds out longest. It finds none only if Poppy has no move.
 - A try is solved just when the crumb is in Bluebell's barnyard and Bluebell has more than half of the weight, supposing that no crumb spans both barnyards. It goes on just while the game does and you have a move left.
-- Just a solved try earns a mark, which is a star unless the try is noted as helped. Undo notes that, takes back your latest move and any answer, and stops at the start. That Hint notes it too is only tested.
-- The page saves only the game, the ribbons, the marks and the sound's setting, and the code that changes the game or the ribbons never runs while a puzzle is open.
+- A try earns a mark just when it's solved. That's a star if you had no help, and otherwise a tick. Undo counts as help. That Hint does too is only tested.
+- Undo takes back your latest move and any answer, and stops at the puzzle's start.
+- The code that saves your game and its ribbon never runs while a puzzle is open. The only other code that saves anything is for marks and the sound's setting. That Back to game finds your game as you left it is only tested.
 
 ## What's checked as each game begins
 
