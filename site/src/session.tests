@@ -155,6 +155,60 @@ test "between friends, Undo takes back one move" {
   expect tab.is_visible("Poppy's turn") and tab.count(css(".story li")) == 1
 }
 
+fn play_the_puddle_game(tab: BrowserTab) {
+  for label in ["New game", "Frozen Puddle", "A friend", "Start"] { tab.click(label) }
+  for hauler in ["2", "1", "3"] {
+    pull(tab, hauler, "down")
+    settle()
+  }
+}
+
+fn standing(tab: BrowserTab) -> List<Text> {
+  tab.texts(css(".matchup, .share b, .round, .prompt h2"))
+}
+
+const puddle_game: List<Text> = [
+  "Frozen Puddle, against a friend",
+  "21",
+  "2",
+  "Round 2 of 15",
+  "Poppy's turn",
+]
+
+test "looking at an old tab, whose rival then answers, leaves the newer game kept" {
+  set_time_limit(120s)
+  (first, second) = (open_saved(none), open_saved(none))
+  pull(first, "2", "up")
+  wait(400ms)
+  first.hide()
+  play_the_puddle_game(second)
+  is_closed = each(false, true)
+  if is_closed { second.close() } else { second.hide() }
+
+  first.show()
+  expect gets_your_turn_in(first, 2)
+  if not is_closed { second.reload() }
+  expect standing(if is_closed { open_tab("/") } else { second }) == puddle_game
+}
+
+test "a game that's come back to from a puzzle is kept only once a person moves in it" {
+  set_time_limit(120s)
+  (first, second) = (open_saved(none), open_saved(none))
+  pull(first, "2", "up")
+  pick_puzzle(first, "On the Doorstep")
+  play_the_puddle_game(second)
+  second.close()
+  first.click("Back to game")
+  expect gets_your_turn_in(first, 2)
+  third = open_tab("/")
+  expect standing(third) == puddle_game
+  third.close()
+
+  pull(first, "3", "down")
+  expect gets_your_turn_in(first, 3)
+  expect open_tab("/").screen() == first.screen()
+}
+
 type Deed = move | undo | reload | change_tabs | pause
 
 // Makes some move by the keyboard, once the tab is ready for one.
