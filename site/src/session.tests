@@ -257,6 +257,77 @@ test "whatever is done in two tabs, and whenever, the game last changed is the o
   }
 }
 
+// The tab is closed before any time passes, so its own rival never moves.
+fn kept_screen() -> Text {
+  tab = open_tab("/")
+  screen = tab.screen()
+  tab.close()
+  screen
+}
+
+fn come_back_to(tab: BrowserTab) {
+  tab.show()
+  if tab.count(css(".goal")) == 1 { tab.click("Back to game") }
+  expect becomes_true(10s, () => tab.count(css(".ending")) == 1 or tab.is_enabled("Hint"))
+}
+
+test "whichever tab's rival answers, and whenever, what's kept is the game a person last changed" {
+  set_time_limit(120s)
+  var rng = random.new(each(0..4))
+  tabs = [open_saved(none), open_saved(none)]
+  for tab in tabs { tab.hide() }
+  var kept = kept_screen()
+
+  // Whether each tab has the kept game, as it's kept.
+  var has_kept = [true, true]
+  for _ in 0..10 {
+    front = rng.below(2)
+    tab = tabs[front]
+    come_back_to(tab)
+    if has_kept[front] and tab.screen() != kept {
+      kept = tab.screen()
+      has_kept[1 - front] = false
+    }
+
+    expect kept_screen() == kept
+    deed = rng.below(7)
+    before = tab.screen()
+    match deed {
+      0 => tab.reload()
+      1 => for label in ["New game", Meadow.all[rng.below(2)].title, "Start"] { tab.click(label) }
+      2 => tab.press("u")
+      else => for key in ["n", "enter"] { tab.press(key) }
+    }
+
+    if deed == 0 {
+      has_kept[front] = true
+    } else if deed == 1 or tab.screen() != before {
+      has_kept = [front == 0, front == 1]
+      kept = kept_screen()
+    }
+
+    // Either way, the rival can't answer until the person comes back.
+    if deed == 0 or rng.below(2) == 0 { pick_puzzle(tab, "On the Doorstep") }
+    tab.hide()
+  }
+}
+
+test "an old tab's rival doesn't answer for a newer game that has gone the same way" {
+  set_time_limit(120s)
+  tabs = [open_saved(none), open_saved(none)]
+  for tab in tabs {
+    pull(tab, "2", "up")
+    wait(400ms)
+    tab.hide()
+  }
+
+  unanswered = kept_screen()
+  come_back_to(tabs[0])
+  expect kept_screen() == unanswered
+  come_back_to(tabs[1])
+  expect kept_screen() == tabs[1].screen()
+}
+
 test "a game that's left for a puzzle before its answer comes waits, and is answered once" {
   set_time_limit(120s)
   tab = open_page(Contest { rival: :cunning })
