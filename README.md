@@ -19,7 +19,9 @@ Click a hauler, and then an arrow beside them or a handhold on the crumb. Pointi
 
 The preview gives the score that the move would leave, with Bluebell's first. It outlines where the crumb would land, and for a turn it shows each hauler's new pull as a pale arrow with their color and number. If someone stands in that cell now, the arrow starts from its corner. Nothing covers a hauler's number.
 
-**New game** has five meadows, four rivals, and a game for two people at one screen. There's **Undo**, and a **Hint**, which is dropped if you choose for yourself before it comes. The browser keeps one game, the one that you last moved in, from the moment that you move. Each meadow shows a ribbon for the hardest rival that you've beaten there, with hints and Undo or without.
+**New game** has five meadows, four rivals, and a game for two people at one screen. There's **Undo**, and a **Hint**, which is dropped if you choose for yourself before it comes. Each meadow shows a ribbon for the hardest rival that you've beaten there, with hints and Undo or without.
+
+**The browser keeps one game,** the one in which you last moved, took a move back or pressed Start. A rival's answer is kept with its game only while that's still the kept one. Any other tab goes on with its own game, which still earns its ribbon, and becomes the kept one if you move there. If two tabs have the kept game and both rivals answer, the first answer is kept.
 
 ## The rules
 
@@ -98,7 +100,7 @@ The proofs rely on how the crumb lands: clear of the stones, in one piece, insid
 - **The opponent's play.** Dozy takes the best of five moves, and Crafty beats Dozy on every meadow. Crafty picks a handhold whose twist turns your strength toward its barn. On ice, Hint and every rival but Dozy find a skid that wins at once.
 - **The twelve puzzles.** A real game reaches each, long before sunset. The proved search shows that each takes just its number of moves, and has one or two solutions. Following the hints solves each against every answer, and Poppy stops every wrong first move. A search that skips nothing agrees on those of one and two moves. Replaying a try from its puzzle's start is only tested, too.
 - **The page.** Tests play it by mouse, finger and keyboard, and read back the score, the sums, the sentences and the canvas's pixels. They check that it plays as the rival that was chosen, and gives Cunning's move as a hint. They also interrupt it with Undo, a new game, a reload, a second tab and a damaged save. They play puzzles in the same ways, and open and leave them in mid-heave and while Poppy is thinking.
-- **Saving.** Whatever is done in two tabs, and whenever, the game that was last changed is the one that's kept. Marks outlast a reload, a worse try and another tab's saves. If the browser refuses to save one, the page says so.
+- **Saving.** Whatever is done in two tabs, and whenever their rivals answer, the game that a person last changed is the one that's kept. Marks outlast a reload, a worse try and another tab's saves. If the browser refuses to save one, the page says so.
 - **The picture.** No piece hides another, every hauler's arrow ends on the canvas, and the page fits windows from 280 pixels across. In one preview of a turn, the outline, the arrows and the haulers' numbers all show, and in random games no turned pull's number lands on another. The longest preview that a random search found fits a window of 320 by 568. A skid is one glide with the haulers riding along, and its preview is outlined where it ends. By day, the cells and the chalk line stand out on ice as much as on grass.
 
 Nothing tests how it sounds, or the search that the page falls back on if its worker can't be loaded. A puzzle's hints and answers were timed by hand, in Chromium on a desktop, where the slowest took 0.6 seconds.
@@ -111,7 +113,7 @@ Nothing tests how it sounds, or the search that the page falls back on if its wo
 | rules/clearance.stet, rules/proofs/ | What it means to pass clear of a stone, and the lemmas for that and for the search |
 | picture/ | What to draw at each moment, and the painting of it |
 | session.stet, hand.stet | The game or the puzzle that's being played, and the move that's being chosen |
-| ribbons.stet, marks.stet | What the player has earned |
+| kept.stet, ribbons.stet, marks.stet | The game that the browser keeps, and what the player has earned |
 | The rest | The views, the keys, the sentences and the sounds |
 
 It uses Stet's look, icons, dialog, shortcuts and data_table. It leaves out extra/undo, since a game is its list of moves, and Undo only has to shorten that. The puzzles are a list of buttons and not a data_table, since there's nothing to sort or compare.

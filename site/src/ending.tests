@@ -1,8 +1,9 @@
-import test_tabs { BrowserTab, becomes_true, css, wait }
-import ./playing { aim, click, open_page, settle }
+import random
+import test_tabs { BrowserTab, becomes_true, css, open_tab, wait }
+import ./playing { aim, click, open_page, pick_puzzle, settle }
 import ./rules/contest { Contest }
 import ./rules/game { Game, Move }
-import ./rules/opponent { choose_move }
+import ./rules/opponent { after, choose_move }
 
 with test_tabs
 
@@ -138,6 +139,37 @@ test "two tabs play their own games, and neither loses the other's ribbon" {
   expect first.is_visible("Take on Cunning") and second.is_visible("Take on Hasty")
   second.click("New game")
   expect second.texts(css(".ribbon")) == ["Beat Crafty"]
+}
+
+// A game against Dozy that Bluebell wins at Poppy's next heave, whatever Poppy does.
+fn lost_for_poppy() -> Contest {
+  var rng = random.new(1)
+  loop {
+    var contest = Contest { rival: :dozy }, game = Game(:picnic)
+    while not game.is_over() {
+      moves = game.moves()
+      is_lost = moves.all(move => after(game, move).winner() == Village.bluebell)
+      if is_lost and contest.is_rivals_turn() { return contest }
+      move = moves[rng.below(moves.size)]
+      contest.moves.push(move)
+      _ = game.play(move)
+    }
+  }
+}
+
+test "a game that's no longer the kept one still earns its ribbon at the rival's heave" {
+  set_time_limit(120s)
+  first = open_page(lost_for_poppy())
+  pick_puzzle(first, "On the Doorstep")
+  second = open_tab("/")
+  for label in ["New game", "Narrow Gate", "Start"] { second.click(label) }
+  second.close()
+  first.click("Back to game")
+  expect becomes_true(5s, () => first.is_visible("You win!"))
+  first.reload()
+  expect first.texts(css(".matchup")) == ["Narrow Gate, against Dozy"]
+  first.click("New game")
+  expect first.texts(css(".choice:has(.ribbon) :is(b, .ribbon)")) == ["Picnic Lawn", "Beat Dozy"]
 }
 
 test "a village that's outweighed by the pieces is told why it lost" {

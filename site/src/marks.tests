@@ -1,6 +1,6 @@
 import json
 import test_tabs { BrowserTab, becomes_true, css, open_tab }
-import ./playing { aim, open_page, pick_puzzle, pull, settle }
+import ./playing { aim, open_page, pick_puzzle, pull, settle, stored_game }
 import ./rules/contest { Contest }
 
 with test_tabs
@@ -98,7 +98,7 @@ test "two tabs' marks are all kept, with the game and the ribbons from before pu
   third = open_tab("/")
   for tab in [first, second, third] { expect listed(tab) == ["star On the Doorstep", "tick Snap!"] }
 
-  expect third.stored(:local, "contest") == json.encode(game) and third.is_visible("Poppy's turn")
+  expect stored_game(third) == json.encode(game) and third.is_visible("Poppy's turn")
   third.click("New game")
   expect third.texts(css(".ribbon")) == ["Beat Crafty"]
 }

@@ -1,6 +1,6 @@
 // The game that's being played, and any puzzle that it's waiting for.
-import storage
 import worker
+import ./kept
 import ./marks
 import ./picture/playback
 import ./ribbons
@@ -16,9 +16,8 @@ import ./sound
 
 const turn_milliseconds = 1400.0
 
-// Each tab plays its own game, and the one that moved last is there when the page is next opened.
-live saved = storage.slot("contest", Contest { rival: :dozy })
-pub var contest = @saved.value.mended()
+// Each tab plays its own game, which begins as the kept one.
+pub var contest = kept.contest.mended()
 
 // While there's a try at a puzzle, it's played in place of the contest. It's never saved.
 pub var trial: Trial? = none
@@ -89,7 +88,9 @@ fn add_to_game(turn: Turn) {
   // Puzzles earn no ribbons.
   proved require @trial is none
 
-  go_to(@contest.with_move(turn.move))
+  next = @contest.with_move(turn.move)
+  if @contest.is_rivals_turn() { kept.add_answer(next) } else { kept.replace_with(next) }
+  @contest = next
   if turn.after.winner() == Village.bluebell and @contest.rival is some(level) {
     ribbons.award(@contest.meadow, level)
   }
@@ -137,7 +138,7 @@ fn go_to(contest: Contest) {
 
   @playing = none
   @contest = contest
-  @saved.set(contest)
+  kept.replace_with(contest)
 }
 
 // A search runs on another core, so that the meadow keeps moving. If the worker's script can't

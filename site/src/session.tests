@@ -2,6 +2,7 @@ import json
 import random
 import test_tabs { BrowserTab, becomes_true, css, open_tab, wait }
 import ./playing { aim, click, crumb_map, grab, open_page, pick_puzzle, open_saved, pull, settle }
+import ./playing { store_game, stored_game }
 
 with test_tabs
 
@@ -31,7 +32,7 @@ const crossroads: List<Move> = [aim(:wren, :south), aim(:marge, :west), aim(:bru
 
 fn answer_at_crossroads(tab: BrowserTab) -> Move {
   expect gets_your_turn_in(tab, 3)
-  text = tab.stored(:local, "contest") else panic("nothing was saved")
+  text = stored_game(tab) else panic("nothing was saved")
   json.decode<Contest>(text).moves[3]
 }
 
@@ -53,7 +54,7 @@ test "Dozy's answer varies, where every other rival has just one" {
   var answers = Set<Move>()
   for _ in 0..4 {
     answers.add(answer_at_crossroads(tab))
-    tab.store(:local, "contest", json.encode(unanswered))
+    store_game(tab, json.encode(unanswered))
     tab.reload()
   }
 
@@ -253,7 +254,7 @@ test "whatever is done in two tabs, and whenever, the game last changed is the o
     }
 
     if games[front] != before and deed is :move | :undo { kept = games[front] }
-    expect tabs[front].stored(:local, "contest") == json.encode(kept)
+    expect stored_game(tabs[front]) == json.encode(kept)
   }
 }
 
@@ -275,7 +276,11 @@ test "whichever tab's rival answers, and whenever, what's kept is the game a per
   set_time_limit(120s)
   var rng = random.new(each(0..4))
   tabs = [open_saved(none), open_saved(none)]
-  for tab in tabs { tab.hide() }
+  for tab in tabs {
+    tab.resize(667, 375)
+    tab.hide()
+  }
+
   var kept = kept_screen()
 
   // Whether each tab has the kept game, as it's kept.
@@ -332,7 +337,7 @@ test "a game that's left for a puzzle before its answer comes waits, and is answ
   set_time_limit(120s)
   tab = open_page(Contest { rival: :cunning })
   pull(tab, "2", "up")
-  left = tab.stored(:local, "contest")
+  left = stored_game(tab)
 
   // That's in mid-heave, and then while Cunning is thinking.
   wait(each(400ms, 1800ms))
@@ -341,14 +346,14 @@ test "a game that's left for a puzzle before its answer comes waits, and is answ
   expect tab.is_visible("Move 1 of 1") and tab.count(css(".story li")) == 0
   pull(tab, "1", "left")
   settle()
-  expect tab.is_visible("Puzzle solved!") and tab.stored(:local, "contest") == left
+  expect tab.is_visible("Puzzle solved!") and stored_game(tab) == left
 
   if each(false, true) { tab.reload() } else { tab.click("Back to game") }
   expect gets_your_turn_in(tab, 2)
   wait(4s)
   expect tab.texts(css(".matchup")) == ["Picnic Lawn, against Cunning"]
   expect tab.texts(css(".story li"))[1] == "Wren pulls up. The crumb slides toward Poppy."
-  expect json.decode<Contest>(tab.stored(:local, "contest") else "").moves.size == 2
+  expect json.decode<Contest>(stored_game(tab) else "").moves.size == 2
 }
 
 test "no move, answer or hint of a puzzle lands in the game" {
@@ -389,7 +394,7 @@ test "whatever is done in puzzles, another tab's saved game and the ribbons are 
   tab = open_page(Contest { rival: :dozy })
   tab.resize(667, 375)
   others = json.encode(Contest { meadow: :gate, moves: [aim(:pip, :north)] })
-  tab.store(:local, "contest", others)
+  store_game(tab, others)
   pick_puzzle(tab, "On the Doorstep")
   pull(tab, "1", "left")
   for _ in 0..20 {
@@ -408,5 +413,5 @@ test "whatever is done in puzzles, another tab's saved game and the ribbons are 
 
   tab.click("Back to game")
   expect tab.texts(css(".matchup")) == ["Picnic Lawn, against Dozy"]
-  expect tab.stored(:local, "contest") == others and tab.stored(:local, "ribbons") is none
+  expect stored_game(tab) == others and tab.stored(:local, "ribbons") is none
 }
