@@ -1,0 +1,105 @@
+import random
+import test_tabs { BrowserTab, TabStorageArea, becomes_true, css, open_tab, wait }
+import ./playing { aim, open_page, pick_puzzle, pull, settle }
+import ./rules/game { Move }
+
+with test_tabs
+
+// What the browser has in each area that lasts, by key.
+type Disk = Map<(TabStorageArea, Text), Text>
+
+fn disk_of(tab: BrowserTab) -> Disk {
+  var disk = Disk()
+  for place in [TabStorageArea.local, TabStorageArea.unsent] {
+    for key in tab.stored_keys(place) { disk[(place, key)] = tab.stored(place, key) else continue }
+  }
+
+  disk
+}
+
+// A crash takes the browser back to what it had written a while before.
+fn reopen_from(tab: BrowserTab, written: Disk) {
+  for (place, key), _ in disk_of(tab) { tab.store(place, key, none, is_heard: false) }
+  for (place, key), text in written { tab.store(place, key, text, is_heard: false) }
+  tab.reload()
+}
+
+// A moment later, the texts in :unsent come back, over any that have the same keys by then.
+fn put_back(tab: BrowserTab, latest: Disk) {
+  for (place, key), text in latest {
+    if place == :unsent { tab.store(place, key, text) }
+  }
+}
+
+fn come_to_rest(tab: BrowserTab) {
+  expect becomes_true(10s, () => tab.count(css(".ending")) == 1 or tab.is_enabled("Hint"))
+}
+
+fn prizes(tab: BrowserTab) -> List<Text> {
+  tab.click("New game")
+  ribbons = tab.texts(css(".choice:has(.ribbon) :is(b, .ribbon)"))
+  for label in ["Cancel", "Puzzles"] { tab.click(label) }
+  stars = tab.texts(css(".puzzles li:has(.star) b"))
+  tab.click("Close")
+  ribbons + stars
+}
+
+// One hint from here beats Dozy.
+const nearly_won: List<Move> = [
+  aim(:wren, :south), aim(:marge, :south), aim(:pip, :south), aim(:otto, :east),
+]
+
+type Deed = move | undo | start | star
+
+fn carry_out(tab: BrowserTab, deed: Deed) {
+  match deed {
+    :move => if tab.count(css(".ending")) == 0 {
+      tab.press("h")
+      expect becomes_true(5s, () => tab.is_visible("Heave to confirm"))
+      tab.press("enter")
+    }
+    :undo => tab.press("u")
+    :start => for label in ["New game", "Garden Path", "Start"] { tab.click(label) }
+    :star => {
+      pick_puzzle(tab, "On the Doorstep")
+      pull(tab, "1", "left")
+      tab.click("Back to game")
+    }
+  }
+}
+
+test "wherever a crash takes the browser back to, everything returns and nothing since is lost" {
+  set_time_limit(120s)
+  since = each<Deed?>(none, :move, :undo, :start, :star)
+  var rng = random.new(each(0..2) * 10 + (since.map(deed => Int(deed) + 1) else 0))
+  tab = open_page(Contest { meadow: :puddle, rival: :dozy, moves: nearly_won })
+  var earlier = [disk_of(tab)].list()
+  for deed in [Deed.move] + List.filled_by(3, _ => Deed.all[rng.below(Deed.all.size)]) {
+    carry_out(tab, deed)
+    earlier.push(disk_of(tab))
+    come_to_rest(tab)
+  }
+
+  (latest, earned) = (disk_of(tab), prizes(tab))
+  var shown = tab.screen()
+  expect earned.has("Beat Dozy")
+
+  // The rival may answer in the earlier game before the later one is back.
+  reopen_from(tab, earlier[rng.below(earlier.size)])
+  come_to_rest(tab)
+  if since is some(deed) {
+    before = tab.screen()
+    carry_out(tab, deed)
+    come_to_rest(tab)
+    if deed == :start or tab.screen() != before { shown = tab.screen() }
+  }
+
+  put_back(tab, latest)
+  settle()
+  for reopened in [tab, open_tab("/")] {
+    expect reopened.screen() == shown
+    found = prizes(reopened)
+    expect earned.all(prize => found.has(prize))
+    if since == Deed.star { expect found.has("On the Doorstep") }
+  }
+}
