@@ -5,7 +5,7 @@ A crumb the size of a barn has landed between two tiny villages, and each has th
 It's a web page, written in Stet and drawn on a canvas. Stet's pages are experimental, and this one has been tried only in Chromium.
 
     stet run --watch    # serves it at http://127.0.0.1:8080, with Node 22.15 or later
-    stet test           # the page's tests need Chromium
+    stet test --scripts # the page's tests need Chromium, and so do the scripts in test/
     stet prove
     stet release        # writes the site to site/dist
 
@@ -22,6 +22,8 @@ The preview gives the score that the move would leave, with Bluebell's first. It
 **New game** has five meadows, four rivals, and a game for two people at one screen. There's **Undo**, and a **Hint**, which is dropped if you choose for yourself before it comes. Each meadow shows a ribbon for the hardest rival that you've beaten there, with hints and Undo or without.
 
 **The browser keeps one game,** the one in which you last moved, took a move back or pressed Start. A rival's answer is kept with its game only while that's still the kept one. Any other tab goes on with its own game, which still earns its ribbon, and becomes the kept one if you move there. If two tabs have the kept game and both rivals answer, the first answer is kept.
+
+**After a crash,** the kept game, the ribbons and the marks are as they were three seconds before it, or later. They may take a moment to appear. The game that comes back drops a move that you're only choosing, and waits behind a puzzle, but gives way if you've moved, taken a move back or pressed Start meanwhile.
 
 ## The rules
 
@@ -100,7 +102,7 @@ The proofs rely on how the crumb lands: clear of the stones, in one piece, insid
 - **The opponent's play.** Dozy takes the best of five moves, and Crafty beats Dozy on every meadow. Crafty picks a handhold whose twist turns your strength toward its barn. On ice, Hint and every rival but Dozy find a skid that wins at once.
 - **The twelve puzzles.** A real game reaches each, long before sunset. The proved search shows that each takes just its number of moves, and has one or two solutions. Following the hints solves each against every answer, and Poppy stops every wrong first move. A search that skips nothing agrees on those of one and two moves. Replaying a try from its puzzle's start is only tested, too.
 - **The page.** Tests play it by mouse, finger and keyboard, and read back the score, the sums, the sentences and the canvas's pixels. They check that it plays as the rival that was chosen, and gives Cunning's move as a hint. They also interrupt it with Undo, a new game, a reload, a second tab and a damaged save. They play puzzles in the same ways, and open and leave them in mid-heave and while Poppy is thinking.
-- **Saving.** Whatever is done in two tabs, and whenever their rivals answer, the game that a person last changed is the one that's kept. Marks outlast a reload, a worse try and another tab's saves. If the browser refuses to save one, the page says so.
+- **Saving.** Whatever is done in two tabs, and whenever their rivals answer, the game that a person last changed is the one that's kept. Marks outlast a reload, a worse try and another tab's saves. If the browser refuses to save one, the page says so. A script kills Chromium three seconds after a move, and finds the game, its ribbon and a star on reopening. In crashes that a test acts out, nothing that comes back replaces what was done since. What earlier versions saved still opens.
 - **The picture.** No piece hides another, every hauler's arrow ends on the canvas, and the page fits windows from 280 pixels across. In one preview of a turn, the outline, the arrows and the haulers' numbers all show, and in random games no turned pull's number lands on another. The longest preview that a random search found fits a window of 320 by 568. A skid is one glide with the haulers riding along, and its preview is outlined where it ends. By day, the cells and the chalk line stand out on ice as much as on grass.
 
 Nothing tests how it sounds, or the search that the page falls back on if its worker can't be loaded. A puzzle's hints and answers were timed by hand, in Chromium on a desktop, where the slowest took 0.6 seconds.

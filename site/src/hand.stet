@@ -1,4 +1,6 @@
 // The move that a person is in the middle of choosing.
+import storage
+import ./kept
 import ./picture/picture { Offer }
 import ./picture/targets { Marker, Target, markers_of }
 import ./rules/crew { Hauler }
@@ -26,6 +28,9 @@ pub live markers = @chosen.map(hauler => markers_of(session.game, hauler)) else 
 live considered: Move? = if @pointed is some(:move(move)) { move } else { @planned }
 pub live preview = if @considered is some(move) { Turn.of(session.game, move) } else { none }
 pub live offer = Offer { haulers: @usable, chosen: @chosen, markers: @markers, preview: @preview }
+
+// A move that was being chosen in one game can't be made in the one that takes its place.
+live saves = storage.watch(kept.prefix, on.outside_change: if session.recover() { clear() })
 
 pub fn choose(hauler: Hauler) {
   if not @usable.has(hauler) { return }

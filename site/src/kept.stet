@@ -2,14 +2,16 @@
 //
 // Each of a person's changes is saved under a key of its own, which says when it was made, and the
 // newest counts. A rival's answer goes under the key of the move that it answers, so it can never
-// take the place of a later game.
+// take the place of a later game. Nor can a save that comes back after a crash.
 import json
 import page
 import storage
 import ./rules/contest { Contest }
 
-const prefix = "game/"
-const area = page.StorageArea.local
+pub const prefix = "game/"
+
+// What a crash takes from here is put back a moment after the page opens.
+const area = page.StorageArea.unsent
 
 // `changed_at` is in milliseconds.
 data Save { changed_at: Int, contest: Contest }
@@ -18,7 +20,10 @@ data Save { changed_at: Int, contest: Contest }
 live plain_copy = storage.slot("contest", Contest { rival: :dozy })
 
 // The game as this tab last read or saved it.
-var ours = newest()
+var ours = current()
+
+var opened_at = Clock.now().ms()
+var is_changed_here = false
 
 pub live contest = @ours.contest
 
@@ -30,9 +35,12 @@ fn read(key: Str) -> Save? {
   Save { changed_at, contest: try json.try_decode<Contest>(try Storage.get(area, key)) }
 }
 
-fn newest() -> Save {
+fn newest() -> Save? {
   keys().filter_map(key => read(key)).max_by(save => save.changed_at)
-    else Save { changed_at: 0, contest: @plain_copy.value }
+}
+
+fn current() -> Save {
+  newest() else Save { changed_at: 0, contest: @plain_copy.value }
 }
 
 fn write(save: Save) {
@@ -43,11 +51,22 @@ fn write(save: Save) {
 
 // A person has moved, taken a move back or started a game.
 pub fn replace_with(contest: Contest) {
+  @is_changed_here = true
   write(Save { changed_at: Clock.now().ms(), contest })
   for key in keys().filter(key => key != key_of(@ours)) { _ = Storage.set(area, key, none) }
 }
 
 // The rival has answered, in a game that may no longer be the kept one.
 pub fn add_answer(answered: Contest) {
-  if newest() == @ours { write(Save { ..@ours, contest: answered }) }
+  if current() == @ours { write(Save { ..@ours, contest: answered }) }
+}
+
+// The game that this tab should have opened with, if that has only just turned up. One that a
+// person has changed since then is another tab's own.
+pub fn take_recovered() -> Contest? {
+  save = try newest()
+  is_changed_since = @opened_at <= save.changed_at <= Clock.now().ms()
+  if @is_changed_here or is_changed_since or save == @ours { return none }
+  @ours = save
+  save.contest
 }

@@ -1,5 +1,6 @@
 import random
 import test_tabs { BrowserTab, TabStorageArea, becomes_true, css, open_tab, wait }
+import time
 import ./playing { aim, open_page, pick_puzzle, pull, settle }
 import ./rules/game { Move }
 
@@ -21,6 +22,7 @@ fn disk_of(tab: BrowserTab) -> Disk {
 fn reopen_from(tab: BrowserTab, written: Disk) {
   for (place, key), _ in disk_of(tab) { tab.store(place, key, none, is_heard: false) }
   for (place, key), text in written { tab.store(place, key, text, is_heard: false) }
+  wait(1s)
   tab.reload()
 }
 
@@ -102,4 +104,77 @@ test "wherever a crash takes the browser back to, everything returns and nothing
     expect earned.all(prize => found.has(prize))
     if since == Deed.star { expect found.has("On the Doorstep") }
   }
+}
+
+const puddle_game = Contest {
+  meadow: :puddle,
+  moves: [aim(:wren, :south), aim(:marge, :south), aim(:pip, :south)],
+}
+
+fn score(tab: BrowserTab) -> Text { tab.texts(css(".share b")).join(" to ") }
+
+// The puddle game comes back, from this long before the page's clock starts.
+fn bring_back_the_puddle_game(tab: BrowserTab, age: Duration = 1m) {
+  changed_at = (time.parse("2027-03-01T09:00:00Z") else panic("that's a time")) - age
+  tab.store(:unsent, "game/{changed_at.ms()}", json.encode(puddle_game))
+}
+
+test "a game that comes back drops a move that's being chosen, or the rival's" {
+  set_time_limit(120s)
+  is_rivals = each(false, true)
+  tab = open_page(Contest {
+    rival: :dozy,
+    moves: if is_rivals { [aim(:wren, :north)] } else { [] },
+  })
+
+  if is_rivals { wait(each(0ms, 600ms)) } else { tab.press(each("n", "h")) }
+  bring_back_the_puddle_game(tab)
+  expect score(tab) == "21 to 2"
+  wait(4s)
+  expect score(tab) == "21 to 2" and tab.texts(css(".prompt h2")) == ["Poppy's turn"]
+  expect tab.count(css(".crew [aria-pressed=true]")) == 0
+}
+
+test "a game that comes back waits behind a puzzle, and leaves its heave alone" {
+  tab = open_page()
+  pick_puzzle(tab, "On the Doorstep")
+  pull(tab, "1", "left")
+  bring_back_the_puddle_game(tab)
+  expect not tab.is_visible("Puzzle solved!")
+  settle()
+  expect tab.is_visible("Puzzle solved!")
+  tab.click("Back to game")
+  expect score(tab) == "21 to 2"
+}
+
+test "a game comes back to every tab, but not over a move that couldn't be saved" {
+  (idle, busy) = (open_page(), open_tab("/"))
+  busy.set_storage_full(true)
+  pull(busy, "2", "up")
+  expect busy.has_text(css("body"), "couldn't be saved")
+  busy.set_storage_full(false)
+  for tab in [idle, busy] { bring_back_the_puddle_game(tab) }
+  settle()
+  expect (score(idle), score(busy)) == ("21 to 2", "4 to 19")
+}
+
+test "a game that was saved before the clock was set back returns, and gives way to the next" {
+  tab = open_page()
+  bring_back_the_puddle_game(tab, age: -24h)
+  expect score(tab) == "21 to 2"
+  tab.click("Undo")
+  tab.reload()
+  expect score(tab) == "5 to 18"
+}
+
+test "a game, a ribbon and a star that an earlier version saved all open, and play goes on" {
+  tab = open_page(puddle_game)
+  tab.store(:local, "ribbons", `[{"meadow":"path","level":"crafty"}]`)
+  tab.store(:unsent, "mark/doorstep/star", "earned")
+  tab.reload()
+  expect score(tab) == "21 to 2" and tab.is_visible("Poppy's turn")
+  tab.click("Undo")
+  tab.reload()
+  expect score(tab) == "5 to 18" and tab.is_visible("Bluebell's turn")
+  expect prizes(tab) == ["Garden Path", "Beat Crafty", "On the Doorstep"]
 }

@@ -13,7 +13,7 @@ pub fn open_page(contest: Contest = Contest {}) -> BrowserTab { open_saved(json.
 
 pub fn open_saved(text: Str?) -> BrowserTab {
   tab = open_blank_tab()
-  store_game(tab, text)
+  tab.store(:local, "contest", text)
   tab.visit("/")
   tab.set_frame_rate(5)
   wait(400ms)
@@ -21,19 +21,19 @@ pub fn open_saved(text: Str?) -> BrowserTab {
 }
 
 fn game_keys(tab: BrowserTab) -> List<Text> {
-  tab.stored_keys(:local).filter(key => key.starts_with("game/"))
+  tab.stored_keys(:unsent).filter(key => key.starts_with("game/"))
 }
 
 // Leaves this as the only saved game, in the way that earlier versions of the page saved one.
 pub fn store_game(tab: BrowserTab, text: Str?) {
-  for key in game_keys(tab) { tab.store(:local, key, none) }
+  for key in game_keys(tab) { tab.store(:unsent, key, none) }
   tab.store(:local, "contest", text)
 }
 
 // The saved game, of which every copy has to be the same.
 pub fn stored_game(tab: BrowserTab) -> Text? {
   text = tab.stored(:local, "contest")
-  expect game_keys(tab).size <= 1 and game_keys(tab).all(key => tab.stored(:local, key) == text)
+  expect game_keys(tab).size <= 1 and game_keys(tab).all(key => tab.stored(:unsent, key) == text)
   text
 }
 

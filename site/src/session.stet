@@ -127,6 +127,17 @@ pub fn undo() {
   if @trial is some(trial) { show_trial(trial.undone()) } else { go_to(@contest.undone()) }
 }
 
+// Takes up the game that has come back after a crash, if there is one. Returns whether that
+// changes what's on the meadow, since it waits behind any puzzle.
+pub fn recover() -> Bool {
+  recovered = kept.take_recovered() else return false
+  @contest = recovered.mended()
+  if @trial is not none { return false }
+  play.stop()
+  @playing = none
+  true
+}
+
 fn show_trial(trial: Trial?) {
   @playing = none
   @trial = trial

@@ -414,4 +414,5 @@ test "whatever is done in puzzles, another tab's saved game and the ribbons are 
   tab.click("Back to game")
   expect tab.texts(css(".matchup")) == ["Picnic Lawn, against Dozy"]
   expect stored_game(tab) == others and tab.stored(:local, "ribbons") is none
+  expect not tab.stored_keys(:unsent).any(key => key.starts_with("ribbon/"))
 }
