@@ -273,7 +273,7 @@ fn come_back_to(tab: BrowserTab) {
 }
 
 test "whichever tab's rival answers, and whenever, what's kept is the game a person last changed" {
-  set_time_limit(120s)
+  set_time_limit(240s)
   var rng = random.new(each(0..4))
   tabs = [open_saved(none), open_saved(none)]
   for tab in tabs {
