@@ -25,12 +25,13 @@ async function expectPicture(tab, expected) {
   assert.equal(wrong.length, 0, `${wrong.length} of the picture's ${expected.length} values are wrong`)
 }
 
-async function resetGraphics(browser, tab) {
+async function resetGraphics(browser, tab, meanwhile = () => {}) {
   await tab.run(() => {
     globalThis.isRestored = false
     document.querySelector("canvas").oncontextrestored = () => { globalThis.isRestored = true }
   })
   await browser.send("Browser.crashGpuProcess")
+  await meanwhile()
   await becomes(() => tab.run(() => globalThis.isRestored), true)
   await sleep(1000)
 }
@@ -50,3 +51,35 @@ await check("the puddle game looks the same with a reset after its first move", 
   await play(() => resetGraphics(browser, tab))
   await expectPicture(tab, expected)
 }, withGraphics)
+
+// Each of these gets the page ready, and then does something while the graphics are away.
+const situations = [
+  ["in a puzzle", async tab => { for (const label of ["Puzzles", "Snap!"]) await tab.click(label) }],
+  ["in a tall window, with a move in view", async tab => {
+    await tab.resize(360, 640)
+    await tab.click("Next move")
+  }],
+  ["while the window changes its shape and back", () => {}, async tab => {
+    await tab.resize(360, 640)
+    await sleep(100)
+    await tab.resize(1000, 700)
+  }],
+  ["while the tab has no frames", () => {}, async tab => {
+    await tab.send("Page.setWebLifecycleState", { state: "frozen" })
+    await sleep(1500)
+    await tab.send("Page.setWebLifecycleState", { state: "active" })
+    await tab.send("Emulation.setFocusEmulationEnabled", { enabled: true })
+  }],
+]
+
+for (const [title, prepare, meanwhile] of situations) {
+  await check(`one reset after another leaves the picture as it was, ${title}`, async browser => {
+    const tab = await openStill(browser)
+    await prepare(tab)
+    const expected = await picture(tab)
+    for (let reset = 0; reset < 2; reset++) {
+      await resetGraphics(browser, tab, () => meanwhile?.(tab))
+      await expectPicture(tab, expected)
+    }
+  }, withGraphics)
+}
