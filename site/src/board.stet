@@ -24,18 +24,23 @@ task follow_window {
   }
 }
 
-// The scenery has thousands of shapes, so it's painted aside, and again only when it changes.
+// When the browser restarts its graphics, it gives each canvas back blank, in its own time.
+var wipes = 0
+
+// The scenery has thousands of shapes, so it's painted aside, and again only when it changes or
+// has been wiped.
 fn paint_frames(canvas: HTMLCanvasElement) {
   pen = canvas.get_context("2d") else return
   backdrop = document.create_element("canvas")
   backdrop_pen = backdrop.get_context("2d") else return
-  var painted: (Int, Layout, Meadow)? = none
+  for surface in [canvas, backdrop] { surface.on_contextrestored(_ => @wipes += 1) }
+  var painted: (Int, Layout, Meadow, Int)? = none
   loop {
     now = await Window.next_frame()
     width = (F64(canvas.client_width) * window.device_pixel_ratio).to_int_clamped(1, 4096)
     scale = F64(width) / @layout.width
-    if painted != (width, @layout, session.meadow) {
-      painted = (width, @layout, session.meadow)
+    if painted != (width, @layout, session.meadow, @wipes) {
+      painted = (width, @layout, session.meadow, @wipes)
       canvas.width = width
       canvas.height = (@layout.height * scale).to_int_clamped(1, 8192)
       backdrop.width = canvas.width
