@@ -1,5 +1,10 @@
 import test_tabs { BrowserTab, TestColor, css, wait }
-import ./playing { color_of, open_page, pixel_of }
+import ./picture/layout { angle_of }
+import ./playing { aim, color_of, open_page, pixel_of }
+import ./rules/contest { Contest }
+import ./rules/crew { Hauler }
+import ./rules/game { Move }
+import ./rules/grid { Direction, Vector }
 
 with test_tabs
 
@@ -77,4 +82,81 @@ test "a turn's arrows show over the markers, each in its village's color with it
 
 fn differences(one: [Bool], other: [Bool]) -> Int {
   List.filled_by(one.size, i => one[i] != other[i]).count(it => it)
+}
+
+// Gives the window that shape and a sharp screen, and returns the picture's scale in pixels.
+fn show_still(tab: BrowserTab, shape: Layout) -> F64 {
+  tab.set_reduced_motion(true)
+  match shape {
+    :wide => tab.resize(1000, 640, pixel_ratio: 2.5)
+    :tall => tab.resize(360, 640, pixel_ratio: 4.0)
+  }
+
+  wait(400ms)
+  tab.bounding_box(css("canvas")).width / shape.width
+}
+
+fn is_shirt(color: TestColor, hauler: Hauler) -> Bool {
+  (color.r, color.g, color.b)
+    == if hauler.village == :bluebell { (0x3f, 0x6f, 0xe0) } else { (0xe2, 0x46, 0x2f) }
+}
+
+// Whether a wedge of the hauler's color, edged with cream, comes to its point here.
+fn shows_head(tab: BrowserTab, scale: F64, hauler: Hauler, tip: Point, angle: F64) -> Bool {
+  spots = [(9.0, 0.0), (15.0, -7.0), (15.0, 7.0), (10.0, -8.0), (10.0, 8.0)]
+  colors = spots.map(((back, across)) => {
+    at = (tip + Point { x: -back, y: across }.rotated(angle)) * scale
+    tab.color_at(css("canvas"), at.x, at.y)
+  })
+
+  colors[..3].all(color => is_shirt(color, hauler)) and colors[3..].all(is_cream)
+}
+
+// Whether the middle of the hauler's shirt has a cream figure on it.
+fn shows_number(tab: BrowserTab, scale: F64, hauler: Hauler, standing: Point) -> Bool {
+  colors = List.filled_by(15, i => {
+    at = standing.shifted(F64(i % 3 - 1) * 5.0, 13.0 + F64(i / 3 - 2) * 4.0) * scale
+    tab.color_at(css("canvas"), at.x, at.y)
+  })
+
+  colors.any(is_cream) and colors.any(color => is_shirt(color, hauler))
+}
+
+// A hauler's cell, the way that they pull on the screen, and how far from them their arrow ends.
+data Pull { hauler: Hauler, cell: (Int, Int), way: Direction, tip: (F64, F64) }
+
+fn expect_pulls(moves: List<Move>, score: Str, shape: Layout, pulls: [Pull]) {
+  tab = open_page(Contest { moves })
+  scale = show_still(tab, shape)
+  expect tab.texts(css(".share b")).join(" to ") == score
+  for pull in pulls {
+    standing = shape.place_cell(Vector { x: pull.cell.0, y: pull.cell.1 })
+    tip = standing.shifted(pull.tip.0, pull.tip.1)
+    expect shows_head(tab, scale, pull.hauler, tip, angle_of(pull.way))
+    expect shows_number(tab, scale, pull.hauler, standing)
+  }
+}
+
+test "a hauler who pulls toward a neighbor shows an arrow, in a wide window and a tall one" {
+  set_time_limit(120s)
+  expect_pulls([aim(:wren, :south)], "4 to 19", :wide, [
+    Pull { hauler: :bruno, cell: (4, 4), way: :west, tip: (-102.0, 0.0) },
+    Pull { hauler: :wren, cell: (4, 3), way: :south, tip: (32.0, 46.0) },
+  ])
+  expect_pulls([aim(:wren, :south)], "4 to 19", :tall, [
+    Pull { hauler: :bruno, cell: (4, 4), way: :south, tip: (0.0, 102.0) },
+    Pull { hauler: :wren, cell: (4, 3), way: :east, tip: (46.0, 37.0) },
+  ])
+}
+
+test "two who pull at each other both show their arrows, and so does everyone else" {
+  set_time_limit(120s)
+  expect_pulls([aim(:wren, :south), aim(:dot, :north), aim(:bruno, :north)], "0 to 23", :wide, [
+    Pull { hauler: :pip, cell: (6, 5), way: :west, tip: (-78.0, 0.0) },
+    Pull { hauler: :otto, cell: (9, 3), way: :east, tip: (86.0, 0.0) },
+    Pull { hauler: :marge, cell: (10, 4), way: :east, tip: (102.0, 0.0) },
+    Pull { hauler: :wren, cell: (5, 3), way: :south, tip: (32.0, 46.0) },
+    Pull { hauler: :bruno, cell: (5, 4), way: :north, tip: (-36.0, -46.0) },
+    Pull { hauler: :dot, cell: (10, 5), way: :north, tip: (-29.5, -46.0) },
+  ])
 }
