@@ -1,9 +1,11 @@
+import random
 import test_tabs { BrowserTab, TestColor, css, wait }
+import ./picture/folk { arrows_of }
 import ./picture/layout { angle_of }
 import ./playing { aim, color_of, open_page, pixel_of }
 import ./rules/contest { Contest }
 import ./rules/crew { Hauler }
-import ./rules/game { Move }
+import ./rules/game { Game, Move }
 import ./rules/grid { Direction, Vector }
 
 with test_tabs
@@ -159,4 +161,47 @@ test "two who pull at each other both show their arrows, and so does everyone el
     Pull { hauler: :bruno, cell: (5, 4), way: :north, tip: (-36.0, -46.0) },
     Pull { hauler: :dot, cell: (10, 5), way: :north, tip: (-29.5, -46.0) },
   ])
+}
+
+// Whatever might come between an arrow's head and the eye.
+type Hazard = neighbor | hat_on_a_stone | confetti
+
+fn has(shown: Scene, shape: Layout, hazard: Hazard) -> Bool {
+  if hazard == :confetti { return shown.winner is not none }
+  shown.figures.any(figure => {
+    hold = figure.hold else return false
+    ahead = shape.place(figure.at + Point.polar(hold.angle, 1.0))
+    shown.figures.filter(other => other.hauler != figure.hauler).any(other => {
+      place = shape.place(other.at)
+      if hazard == :neighbor { return (place - ahead).length() < 1.0 }
+      shown.ground_height(other.at) > 0.1 and (place.shifted(0.0, -100.0) - ahead).length() < 1.0
+    })
+  })
+}
+
+fn random_game_with(hazard: Hazard, shape: Layout, seed: Int) -> (Contest, Scene) {
+  var rng = random.new(seed)
+  loop {
+    var contest = Contest { meadow: Meadow.all[rng.below(Meadow.all.size)] }
+    var game = Game(contest.meadow)
+    while not game.is_over() {
+      moves = game.moves()
+      move = moves[rng.below(moves.size)]
+      contest.moves.push(move)
+      _ = game.play(move)
+      if has(scene_of(game), shape, hazard) { return (contest, scene_of(game)) }
+    }
+  }
+}
+
+test "in random games, nothing is painted over the head of anyone's arrow" {
+  set_time_limit(120s)
+  (hazard, shape) = (each(Hazard.all), each(Layout.all))
+  (contest, shown) = random_game_with(hazard, shape, each(0..3))
+  tab = open_page(contest)
+  scale = show_still(tab, shape)
+  for arrow in arrows_of(shape, shown.figures) {
+    tip = arrow.tail + Point.polar(arrow.angle, arrow.length)
+    expect shows_head(tab, scale, arrow.hauler, tip, arrow.angle)
+  }
 }

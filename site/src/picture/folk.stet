@@ -19,15 +19,29 @@ fn arrow_length(hauler: Hauler, angle: F64) -> F64 {
   62.0 + 8.0 * F64(hauler.strength) + 22.0 * max(0.0, -angle.sin())
 }
 
-pub fn paint_pull(pen: Pen, layout: Layout, figure: Figure) {
-  hold = figure.hold else return
-  colors = brush.colors_of(figure.hauler.village)
-  at = layout.place(figure.at)
-  strength = F64(figure.hauler.strength)
-  angle = layout.angle() + hold.angle
-  length = arrow_length(figure.hauler, angle)
-  placed(pen, at, angle: angle, paint: () => {
-    brush.arrow(pen, 0.0, length, 3.5 + 1.5 * strength, 10.0, colors.main)
+// An arrow as it lies in the picture.
+pub data Arrow { hauler: Hauler, tail: Point, angle: F64, length: F64, half_width: F64 }
+
+const barb = 10.0
+
+pub fn arrows_of(layout: Layout, figures: [Figure]) -> List<Arrow> {
+  figures.filter_map(figure => {
+    (hauler, hold) = (figure.hauler, try figure.hold)
+    angle = layout.angle() + hold.angle
+    Arrow {
+      hauler,
+      tail: layout.place(figure.at),
+      angle,
+      length: arrow_length(hauler, angle),
+      half_width: 3.5 + 1.5 * F64(hauler.strength),
+    }
+  })
+}
+
+pub fn paint_arrow(pen: Pen, arrow: Arrow) {
+  color = brush.colors_of(arrow.hauler.village).main
+  placed(pen, arrow.tail, angle: arrow.angle, paint: () => {
+    brush.arrow(pen, 0.0, arrow.length, arrow.half_width, barb, color)
     stroke(pen, cream, 3.5)
   })
 }

@@ -4,7 +4,7 @@ import ../rules/crew { Hauler }
 import ../rules/turn { Turn }
 import ./bread { paint_buried_piece, paint_burst, paint_crumb, paint_piece }
 import ./brush { Pen }
-import ./folk { paint_hauler, paint_number, paint_peg, paint_pull }
+import ./folk { arrows_of, paint_arrow, paint_hauler, paint_number, paint_peg }
 import ./forecast { paint_forecast, paint_landing, paint_outline, paint_turned_pulls }
 import ./layout { Layout }
 import ./markers { paint_marker, paint_ring }
@@ -70,7 +70,7 @@ fn figures_of(scene: Scene, preview: Turn?, seconds: F64) -> List<Figure> {
 
 fn paint_figures(pen: Pen, layout: Layout, figures: [Figure], seconds: F64) {
   for figure in figures { paint_peg(pen, layout, figure) }
-  for figure in figures { paint_pull(pen, layout, figure) }
+  for arrow in arrows_of(layout, figures) { paint_arrow(pen, arrow) }
   for figure in figures.sorted_by(figure => layout.place(figure.at).y) {
     paint_hauler(pen, layout, figure, seconds)
   }
