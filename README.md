@@ -17,6 +17,8 @@ It's a web page, written in Stet and drawn on a canvas. Stet's pages are experim
 
 Click a hauler, and then an arrow beside them or a handhold on the crumb. Pointing at one first shows just what it would do, and the gold ones turn the crumb. On a touch screen, tap once to look and again to heave. With a keyboard, 1, 2 and 3 pick a hauler, the arrows, N and P try moves, and Enter heaves.
 
+Each hauler who has a hold shows an arrow, whose head is always in view while the crumb is at rest and nobody is picked. It reaches into the next cell. If someone else stands there or points there, it stays in the hauler's own cell, along their side or across their feet.
+
 The preview gives the score that the move would leave, with Bluebell's first. It outlines where the crumb would land, and for a turn it shows each hauler's new pull as a pale arrow with their color and number. If someone stands in that cell now, the arrow starts from its corner. Nothing covers a hauler's number.
 
 **New game** has five meadows, four rivals, and a game for two people at one screen. There's **Undo**, and a **Hint**, which is dropped if you choose for yourself before it comes. Each meadow shows a ribbon for the hardest rival that you've beaten there, with hints and Undo or without.
@@ -103,7 +105,7 @@ The proofs rely on how the crumb lands: clear of the stones, in one piece, insid
 - **The twelve puzzles.** A real game reaches each, long before sunset. The proved search shows that each takes just its number of moves, and has one or two solutions. Following the hints solves each against every answer, and Poppy stops every wrong first move. A search that skips nothing agrees on those of one and two moves. Replaying a try from its puzzle's start is only tested, too.
 - **The page.** Tests play it by mouse, finger and keyboard, and read back the score, the sums, the sentences and the canvas's pixels. They check that it plays as the rival that was chosen, and gives Cunning's move as a hint. They also interrupt it with Undo, a new game, a reload, a second tab and a damaged save. They play puzzles in the same ways, and open and leave them in mid-heave and while Poppy is thinking.
 - **Saving.** Whatever is done in two tabs, and whenever their rivals answer, the game that a person last changed is the one that's kept. Marks outlast a reload, a worse try and another tab's saves. If the browser refuses to save one, the page says so. A script kills Chromium three seconds after a move, and finds the game, its ribbon and a star on reopening. In crashes that a test acts out, nothing that comes back replaces what was done since. What earlier versions saved still opens.
-- **The picture.** No piece hides another, every hauler's arrow ends on the canvas, and the page fits windows from 280 pixels across. In one preview of a turn, the outline, the arrows and the haulers' numbers all show, and in random games no turned pull's number lands on another. The longest preview that a random search found fits a window of 320 by 568. A skid is one glide with the haulers riding along, and its preview is outlined where it ends. By day, the cells and the chalk line stand out on ice as much as on grass. A script restarts Chromium's graphics, in a game and a puzzle, and finds the same picture a second after the canvas is given back.
+- **The picture.** No piece hides another, and the page fits windows from 280 pixels across. For any two haulers, and all through random games, each arrow touches its own hauler, and its head is on the canvas and clear of the other arrows and the numbers. In some of those games, the pixels show that nothing is painted over a head. In one preview of a turn, the outline, the arrows and the haulers' numbers all show, and in random games no turned pull's number lands on another. The longest preview that a random search found fits a window of 320 by 568. A skid is one glide with the haulers riding along, and its preview is outlined where it ends. By day, the cells and the chalk line stand out on ice as much as on grass. A script restarts Chromium's graphics, in a game and a puzzle, and finds the same picture a second after the canvas is given back.
 
 Nothing tests how it sounds, or the search that the page falls back on if its worker can't be loaded. A puzzle's hints and answers were timed by hand, in Chromium on a desktop, where the slowest took 0.6 seconds.
 

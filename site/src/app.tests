@@ -159,9 +159,9 @@ test "pieces that broke off in the same cell all show their chips" {
 
 test "after a turn, the arrows on the meadow point the new ways" {
   // Marge was three cells east of the raisin and pulling east, and Bruno two west and pulling
-  // north.
+  // north. Now he pulls toward Wren, so his arrow is at his feet.
   tab = open_page(Contest { moves: [aim(:bruno, :north)] })
-  (below_marge, right_of_bruno) = (color_of(tab, 5.0, 7.7), color_of(tab, 5.7, 2.0))
+  (below_marge, right_of_bruno) = (color_of(tab, 5.0, 7.7), color_of(tab, 5.33, 2.37))
   expect (below_marge.r, below_marge.g, below_marge.b) == (0xe2, 0x46, 0x2f)
   expect (right_of_bruno.r, right_of_bruno.g, right_of_bruno.b) == (0x3f, 0x6f, 0xe0)
 }

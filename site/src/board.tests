@@ -143,7 +143,7 @@ test "a hauler who pulls toward a neighbor shows an arrow, in a wide window and 
   set_time_limit(120s)
   expect_pulls([aim(:wren, :south)], "4 to 19", :wide, [
     Pull { hauler: :bruno, cell: (4, 4), way: :west, tip: (-102.0, 0.0) },
-    Pull { hauler: :wren, cell: (4, 3), way: :south, tip: (32.0, 46.0) },
+    Pull { hauler: :wren, cell: (4, 3), way: :south, tip: (30.7, 46.0) },
   ])
   expect_pulls([aim(:wren, :south)], "4 to 19", :tall, [
     Pull { hauler: :bruno, cell: (4, 4), way: :south, tip: (0.0, 102.0) },
@@ -157,9 +157,9 @@ test "two who pull at each other both show their arrows, and so does everyone el
     Pull { hauler: :pip, cell: (6, 5), way: :west, tip: (-78.0, 0.0) },
     Pull { hauler: :otto, cell: (9, 3), way: :east, tip: (86.0, 0.0) },
     Pull { hauler: :marge, cell: (10, 4), way: :east, tip: (102.0, 0.0) },
-    Pull { hauler: :wren, cell: (5, 3), way: :south, tip: (32.0, 46.0) },
-    Pull { hauler: :bruno, cell: (5, 4), way: :north, tip: (-36.0, -46.0) },
-    Pull { hauler: :dot, cell: (10, 5), way: :north, tip: (-29.5, -46.0) },
+    Pull { hauler: :wren, cell: (5, 3), way: :south, tip: (30.7, 46.0) },
+    Pull { hauler: :bruno, cell: (5, 4), way: :north, tip: (-35.0, -46.0) },
+    Pull { hauler: :dot, cell: (10, 5), way: :north, tip: (-28.5, -46.0) },
   ])
 }
 

@@ -103,9 +103,11 @@ pub fn line(pen: Pen, from: Point, to: Point, color: Str, width: F64) {
   stroke(pen, color, width)
 }
 
+pub fn head_length(half_width: F64, barb: F64) -> F64 { (half_width + barb) * 1.25 }
+
 // An arrow along the x axis. Its barbs stick out that far from its shaft.
 pub fn arrow(pen: Pen, from: F64, to: F64, half_width: F64, barb: F64, color: Str) {
-  neck = to - (half_width + barb) * 1.25
+  neck = to - head_length(half_width, barb)
   edge = [(from, half_width), (neck, half_width), (neck, half_width + barb), (to, 0.0)]
   polygon(pen, edge[..] + edge.reversed().map(((x, y)) => (x, -y)), color)
 }

@@ -19,28 +19,60 @@ fn arrow_length(hauler: Hauler, angle: F64) -> F64 {
   62.0 + 8.0 * F64(hauler.strength) + 22.0 * max(0.0, -angle.sin())
 }
 
-// An arrow as it lies in the picture.
-pub data Arrow { hauler: Hauler, tail: Point, angle: F64, length: F64, half_width: F64 }
+// An arrow as it lies in the picture. As far as `tucked` from its tail, it's behind the haulers.
+pub data Arrow {
+  hauler: Hauler,
+  tail: Point,
+  angle: F64,
+  length: F64,
+  half_width: F64,
+  tucked: F64,
+}
 
 const barb = 10.0
 
+fn cell_ahead(figure: Figure) -> Point {
+  figure.at + (figure.hold.map(hold => Point.polar(hold.angle, 1.0)) else Point {})
+}
+
+// This is 1 if someone else stands in the cell ahead or points into it, and 0 if nobody does. It
+// changes smoothly as they move.
+fn crowding(figure: Figure, figures: [Figure]) -> F64 {
+  others = figures.filter(other => other.hauler != figure.hauler)
+  taken = others.flat_map(other => [other.at, cell_ahead(other)])
+  nearest = taken.map(place => (place - cell_ahead(figure)).length()).min() else 1.0
+  max(0.0, 1.0 - nearest)
+}
+
+// An arrow reaches from its hauler into the cell ahead. If that's crowded, it stays in their own
+// cell, where it runs along their side or across their feet.
 pub fn arrows_of(layout: Layout, figures: [Figure]) -> List<Arrow> {
   figures.filter_map(figure => {
     (hauler, hold) = (figure.hauler, try figure.hold)
     angle = layout.angle() + hold.angle
+    way = Point.polar(angle, 1.0)
+    beside = Point { x: way.y * 31.0 * scale_of(hauler), y: way.x.abs() * 37.0 } - way * 32.0
+    aside = crowding(figure, figures)
+    reach = arrow_length(hauler, angle)
+    half_width = 3.5 + (1.5 - 0.6 * aside) * F64(hauler.strength)
     Arrow {
       hauler,
-      tail: layout.place(figure.at),
+      tail: layout.place(figure.at) + beside * aside,
       angle,
-      length: arrow_length(hauler, angle),
-      half_width: 3.5 + 1.5 * F64(hauler.strength),
+      length: reach + (78.0 - reach) * aside,
+      half_width,
+      tucked: (reach - brush.head_length(half_width, barb)) * (1.0 - aside),
     }
   })
 }
 
-pub fn paint_arrow(pen: Pen, arrow: Arrow) {
+// Paints the part of the arrow that's `from` or more from its tail.
+pub fn paint_arrow(pen: Pen, arrow: Arrow, from: F64 = 0.0) {
   color = brush.colors_of(arrow.hauler.village).main
   placed(pen, arrow.tail, angle: arrow.angle, paint: () => {
+    pen.begin_path()
+    pen.rect(from - 2.0, -50.0, 200.0, 100.0)
+    pen.clip()
     brush.arrow(pen, 0.0, arrow.length, arrow.half_width, barb, color)
     stroke(pen, cream, 3.5)
   })

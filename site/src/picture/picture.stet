@@ -4,7 +4,7 @@ import ../rules/crew { Hauler }
 import ../rules/turn { Turn }
 import ./bread { paint_buried_piece, paint_burst, paint_crumb, paint_piece }
 import ./brush { Pen }
-import ./folk { arrows_of, paint_arrow, paint_hauler, paint_number, paint_peg }
+import ./folk { Arrow, arrows_of, paint_arrow, paint_hauler, paint_number, paint_peg }
 import ./forecast { paint_forecast, paint_landing, paint_outline, paint_turned_pulls }
 import ./layout { Layout }
 import ./markers { paint_marker, paint_ring }
@@ -35,7 +35,10 @@ pub fn paint_scene(pen: Pen, layout: Layout, scene: Scene, offer: Offer, seconds
   }
 
   figures = figures_of(scene, offer.preview, seconds)
-  paint_figures(pen, layout, figures, seconds)
+  arrows = arrows_of(layout, figures)
+  paint_figures(pen, layout, figures, arrows, seconds)
+  if scene.winner is some(winner) { paint_confetti(pen, layout, winner, seconds) }
+  for arrow in arrows { paint_arrow(pen, arrow, from: arrow.tucked) }
   for burst in scene.bursts { paint_burst(pen, layout, burst) }
   if offer.preview is some(turn) { paint_forecast(pen, layout, turn) }
   for marker in offer.markers {
@@ -47,7 +50,6 @@ pub fn paint_scene(pen: Pen, layout: Layout, scene: Scene, offer: Offer, seconds
     paint_turned_pulls(pen, layout, turn, figures)
   }
 
-  if scene.winner is some(winner) { paint_confetti(pen, layout, winner, seconds) }
   for figure in figures { paint_number(pen, layout, figure, seconds) }
 }
 
@@ -68,9 +70,9 @@ fn figures_of(scene: Scene, preview: Turn?, seconds: F64) -> List<Figure> {
   figures
 }
 
-fn paint_figures(pen: Pen, layout: Layout, figures: [Figure], seconds: F64) {
+fn paint_figures(pen: Pen, layout: Layout, figures: [Figure], arrows: [Arrow], seconds: F64) {
   for figure in figures { paint_peg(pen, layout, figure) }
-  for arrow in arrows_of(layout, figures) { paint_arrow(pen, arrow) }
+  for arrow in arrows { paint_arrow(pen, arrow) }
   for figure in figures.sorted_by(figure => layout.place(figure.at).y) {
     paint_hauler(pen, layout, figure, seconds)
   }
