@@ -35,6 +35,8 @@ async function readControls(png) {
     const parts = [...control.querySelectorAll("b, small, span, button > svg")]
     return {
       name: (control.querySelector("input") ?? control).ariaLabel,
+      x: box.x + box.width / 2,
+      y: box.y + box.height / 2,
       isOn: control.matches("[aria-pressed=true], :has(:checked)"),
       standsOut: contrast(ground, page) >= 3,
       faint: parts.filter(isFaint).map(part => part.textContent || "its icon"),
@@ -42,15 +44,35 @@ async function readControls(png) {
   })
 }
 
-async function expectChosen(tab, names) {
+async function lookAt(tab) {
   await tab.run(() => Promise.all(document.getAnimations().map(it => it.finished)))
   const { data } = await tab.send("Page.captureScreenshot")
-  const controls = await tab.run(readControls, data)
+  return tab.run(readControls, data)
+}
+
+function expectChosen(controls, names) {
   assert.deepEqual({
     on: controls.filter(it => it.isOn).map(it => it.name),
     standingOut: controls.filter(it => it.standsOut).map(it => it.name),
     faint: controls.flatMap(it => it.faint.map(part => `${it.name}: ${part}`)),
   }, { on: names, standingOut: names, faint: [] })
+}
+
+// Clicks each control on the screen in turn, and looks while the pointer is still on it.
+async function tryEachControl(tab) {
+  const controls = await lookAt(tab)
+  for (const { name, x, y } of controls) {
+    for (const type of ["mouseMoved", "mousePressed", "mouseReleased"]) {
+      await tab.send("Input.dispatchMouseEvent", { type, x, y, button: "left", clickCount: 1 })
+    }
+
+    const now = await lookAt(tab)
+    const names = now.filter(it => it.isOn).map(it => it.name)
+    assert(names.includes(name) || name === "Sound", `${name} wasn't chosen`)
+    expectChosen(now, names)
+  }
+
+  return controls.length
 }
 
 for (const theme of ["dark", "light"]) {
@@ -59,16 +81,29 @@ for (const theme of ["dark", "light"]) {
   await check(`in a ${theme} theme, New game shows what Start will start`, async browser => {
     const tab = await browser.open({ media })
     for (const label of ["New game", "Narrow Gate", "Cunning"]) await tab.click(label)
-    await expectChosen(tab, ["Narrow Gate", "Cunning"])
+    expectChosen(await lookAt(tab), ["Narrow Gate", "Cunning"])
     await tab.run(() => document.querySelector("dialog .primary").focus())
-    await expectChosen(tab, ["Narrow Gate", "Cunning"])
+    expectChosen(await lookAt(tab), ["Narrow Gate", "Cunning"])
   })
 
   await check(`in a ${theme} theme, the picked hauler and the sound can be seen`, async browser => {
     const tab = await browser.open({ media })
     await tab.click("Bruno")
-    await expectChosen(tab, ["Sound", "Bruno"])
+    expectChosen(await lookAt(tab), ["Sound", "Bruno"])
     await tab.click("Sound")
-    await expectChosen(tab, ["Bruno"])
+    expectChosen(await lookAt(tab), ["Bruno"])
+  })
+
+  await check(`in a ${theme} theme, every control stands out just while it's on, and can be read`, async browser => {
+    const blank = await browser.open({ path: "/icon.svg" })
+    await blank.run(() => { localStorage.ribbons = JSON.stringify([{ meadow: "path", level: "crafty" }]) })
+    const tab = await browser.open({ media })
+    await tab.click("New game")
+    assert.equal(await tryEachControl(tab), 10)
+    await tab.click("Start")
+    assert.equal(await tryEachControl(tab), 4)
+    await tab.pull("Wren", "Down")
+    await tab.click("Marge")
+    assert.equal(await tryEachControl(tab), 4)
   })
 }
