@@ -106,6 +106,7 @@ The proofs rely on how the crumb lands: clear of the stones, in one piece, insid
 - **The page.** Tests play it by mouse, finger and keyboard, and read back the score, the sums, the sentences and the canvas's pixels. They check that it plays as the rival that was chosen, and gives Cunning's move as a hint. They also interrupt it with Undo, a new game, a reload, a second tab and a damaged save. They play puzzles in the same ways, and open and leave them in mid-heave and while Poppy is thinking.
 - **Saving.** Whatever is done in two tabs, and whenever their rivals answer, the game that a person last changed is the one that's kept. Marks outlast a reload, a worse try and another tab's saves. If the browser refuses to save one, the page says so. A script kills Chromium three seconds after a move, and finds the game, its ribbon and a star on reopening. In crashes that a test acts out, nothing that comes back replaces what was done since. What earlier versions saved still opens.
 - **The picture.** No piece hides another, and the page fits windows from 280 pixels across. For any two haulers, and all through random games, each arrow touches its own hauler, and its head is on the canvas and clear of the other arrows and the numbers. In some of those games, the pixels show that nothing is painted over a head. In one preview of a turn, the outline, the arrows and the haulers' numbers all show, and in random games no turned pull's number lands on another. The longest preview that a random search found fits a window of 320 by 568. A skid is one glide with the haulers riding along, and its preview is outlined where it ends. By day, the cells and the chalk line stand out on ice as much as on grass. A script restarts Chromium's graphics, in a game and a puzzle, and finds the same picture a second after the canvas is given back.
+- **High contrast.** A script turns on Chromium's forced colors, dark and light, and clicks each card of New game, each hauler's button and Sound. Just what's chosen or switched on stands out, and all of them can be read.
 
 Nothing tests how it sounds, or the search that the page falls back on if its worker can't be loaded. A puzzle's hints and answers were timed by hand, in Chromium on a desktop, where the slowest took 0.6 seconds.
 

@@ -74,6 +74,11 @@ h1 { margin: 0 auto 0 0; font-size: clamp(1.15rem, 4.6vw, 1.9rem) }
 /* A long preview has room, so the buttons don't jump about under the pointer. */
 .prompt [role="status"] p { min-height: 5lh; margin: 0.15rem 0 0; line-height: 1.3 }
 
+/* High contrast leaves a pressed button's colors to the page, so it has to ask for the theme's. */
+@media (forced-colors: active) {
+  .game > header button[aria-pressed="true"] { background: Highlight; color: HighlightText; box-shadow: none }
+}
+
 /* A phone on its side has no height to spare, so the meadow stays in view as the panel scrolls. */
 @media (orientation: landscape) and (min-width: 35rem) and (max-height: 32rem) {
   .game { grid-template-columns: minmax(0, 1fr) 18.5rem; gap: 0.4rem 0.75rem; padding: 0.4rem 0.75rem }

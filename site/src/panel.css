@@ -21,3 +21,8 @@ h2 small { font-size: 0.75rem; font-weight: 400; color: var(--faded-ink) }
 @media (orientation: portrait) {
   .crew button { height: 2.25rem }
 }
+
+@media (forced-colors: active) {
+  .crew button[aria-pressed="true"] { background: Highlight; border-color: Highlight; color: HighlightText }
+  .crew button[aria-pressed="true"] b { background: none; color: inherit }
+}

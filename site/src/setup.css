@@ -14,3 +14,9 @@ fieldset { display: grid; gap: 0.5rem; margin: 0; padding: 0; border: 0 }
 .choice > svg { width: 100%; height: auto; margin-bottom: 0.2rem; border-radius: 6px }
 .choice small { line-height: 1.25 }
 .ribbon { position: absolute; top: 0.2rem; right: 0.2rem; display: flex; align-items: center; gap: 0.15rem; padding: 0.1rem 0.45rem; border-radius: 1rem; background: #ffc93c; font-size: 0.75rem; font-weight: 700; pointer-events: none }
+
+@media (forced-colors: active) {
+  .choice:has(:checked) { forced-color-adjust: none; border-color: Highlight; background: Highlight; color: HighlightText; outline-color: CanvasText }
+  .choice:has(:checked) small { color: inherit }
+  .ribbon { background: Canvas; color: CanvasText }
+}
