@@ -9,10 +9,6 @@ It's a web page, written in Stet and drawn on a canvas. Stet's pages are experim
     stet prove
     stet release        # writes the site to site/dist
 
-## A question for the owner
-
-- **What should a skid do when there's room for one cell, but not for two?** The ticket doesn't say. It slides the one cell and nothing breaks, so a harder pull never moves it less than a weaker one, and can still reach a barnyard that's one cell away. The preview says "A stone leaves it no room to skid." The alternative is to let it snap corners off against the stone that stops it.
-
 ## Playing
 
 Click a hauler, and then an arrow beside them or a handhold on the crumb. Pointing at one first shows just what it would do, and the gold ones turn the crumb. On a touch screen, tap once to look and again to heave. With a keyboard, 1, 2 and 3 pick a hauler, the arrows, N and P try moves, and Enter heaves.
@@ -35,7 +31,7 @@ The preview gives the score that the move would leave, with Bluebell's first. It
 - **The skid.** Frozen Puddle is Picnic Lawn in winter. When the crumb slides there, and the total pull that way is a third of its present weight or more, it skids two cells in one heave. If a pebble or the wall is in the way of the second cell, it slides just one, and nothing breaks. If one is in the way of the first, it jams, snags or breaks as on any meadow. The sums say what pull makes it skid.
 - **Stones.** Pebbles and the wall stop the crumb, at the end of a motion or anywhere along a turn. Haulers climb over them.
 - **Corners.** If only corners strike, and the effort to spare is at least their weight, they break off, with anything that they alone held on. That takes the turn, and whoever held them lets go. The raisin and the squares beside it never break. Pieces stay where they broke, even in a cell that already has one, and aren't obstacles.
-- **The end** comes when the crumb touches a barnyard, or at sunset after 15 rounds. The village with more weight on its side of the line wins, counting the pieces. Every crumb's weight is odd, so there are no draws.
+- **The end** comes when a heave leaves the crumb touching a barnyard, or at sunset after 15 rounds. The village with more weight on its side of the line wins, counting the pieces. Every crumb's weight is odd, so there are no draws.
 
 The brief leaves the numbers, the ending and the resting to the builder. Resting is there because in trial games without it, nearly every move was simply cancelled by the next.
 
