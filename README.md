@@ -19,7 +19,7 @@ The preview gives the score that the move would leave, with Bluebell's first. It
 
 **New game** has five meadows, four rivals, and a game for two people at one screen. There's **Undo**, and a **Hint**, which is dropped if you choose for yourself before it comes. Each meadow shows a ribbon for the hardest rival that you've beaten there, with hints and Undo or without.
 
-**The browser keeps one game,** the one in which you last moved, took a move back or pressed Start. A rival's answer is kept with its game only while that's still the kept one. Any other tab goes on with its own game, which still earns its ribbon, and becomes the kept one if you move there. If two tabs have the kept game and both rivals answer, the first answer is kept.
+**The browser keeps one game,** the one in which you last moved, took a move back or pressed Start. A rival's answer is kept with its game only while that's still the kept one. Any other tab goes on with its own game, which still earns its ribbon, and becomes the kept one if you move there. If two tabs have the kept game and both rivals answer, the first answer is kept, and a tab that you haven't played in takes it up. A game from an earlier version of the page opens only until this one has saved a game, so reload any tab that was open before an update.
 
 **After a crash,** the kept game, the ribbons and the marks are as they were three seconds before it, or later. They may take a moment to appear. The game that comes back drops a move that you're only choosing, and waits behind a puzzle, but gives way if you've moved, taken a move back or pressed Start meanwhile.
 
