@@ -66,6 +66,9 @@ class Browser {
       stdio: ["ignore", "ignore", "ignore", "pipe", "pipe"],
     })
     this.exit = once(this.process, "exit")
+
+    // Killing the browser may reset its pipes. Any other break leaves a command with no reply.
+    for (const pipe of this.process.stdio.slice(3)) pipe.on("error", () => {})
     let unread = ""
     this.process.stdio[4].setEncoding("utf8").on("data", text => {
       const messages = (unread + text).split("\0")
