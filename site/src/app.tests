@@ -1,7 +1,7 @@
 import test_tabs { BrowserTab, becomes_true, css, open_tab, wait }
-import ./playing { aim, color_of, crumb_map, grab, open_page, open_saved, pick_puzzle, pixel_of }
+import ./playing { color_of, crumb_map, open_page, open_saved, pick_puzzle, pixel_of }
 import ./rules/contest { Contest }
-import ./rules/game { Move }
+import ./rules/game { Move, aim, grab }
 
 with test_tabs
 

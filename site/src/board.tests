@@ -2,10 +2,10 @@ import random
 import test_tabs { BrowserTab, TestColor, css, wait }
 import ./picture/folk { arrows_of }
 import ./picture/layout { angle_of }
-import ./playing { aim, color_of, open_page, pixel_of }
+import ./playing { color_of, open_page, pixel_of }
 import ./rules/contest { Contest }
 import ./rules/crew { Hauler }
-import ./rules/game { Game, Move }
+import ./rules/game { Game, Move, aim }
 import ./rules/grid { Direction, Vector }
 
 with test_tabs

@@ -1,8 +1,8 @@
 import random
 import test_tabs { BrowserTab, becomes_true, css, open_tab, wait }
-import ./playing { aim, click, open_page, pick_puzzle, settle }
+import ./playing { click, open_page, pick_puzzle, settle }
 import ./rules/contest { Contest }
-import ./rules/game { Game, Move }
+import ./rules/game { Game, Move, aim }
 import ./rules/opponent { after, choose_move }
 
 with test_tabs

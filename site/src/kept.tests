@@ -1,8 +1,8 @@
 import random
 import test_tabs { BrowserTab, TabStorageArea, becomes_true, css, open_tab, wait }
 import time
-import ./playing { aim, open_page, pick_puzzle, pull, settle }
-import ./rules/game { Move }
+import ./playing { open_page, pick_puzzle, pull, settle }
+import ./rules/game { Move, aim }
 
 with test_tabs
 

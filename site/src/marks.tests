@@ -1,7 +1,8 @@
 import json
 import test_tabs { BrowserTab, becomes_true, css, open_tab }
-import ./playing { aim, open_page, pick_puzzle, pull, settle, stored_game }
+import ./playing { open_page, pick_puzzle, pull, settle, stored_game }
 import ./rules/contest { Contest }
+import ./rules/game { aim }
 
 with test_tabs
 

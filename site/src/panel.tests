@@ -1,6 +1,7 @@
 import test_tabs { BrowserTab, css, wait }
-import ./playing { aim, click, open_page, point, settle, tap }
+import ./playing { click, open_page, point, settle, tap }
 import ./rules/contest { Contest }
+import ./rules/game { aim }
 
 with test_tabs
 

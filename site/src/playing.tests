@@ -3,10 +3,6 @@
 import json
 import test_tabs { BrowserTab, TestColor, css, open_blank_tab, wait }
 import ./rules/contest { Contest }
-import ./rules/crew { Hauler }
-import ./rules/crumb { Handhold }
-import ./rules/game { Move }
-import ./rules/grid { Direction, Vector }
 
 // Opens the page as if this had been saved. By default it's a new game between two people.
 pub fn open_page(contest: Contest = Contest {}) -> BrowserTab { open_saved(json.encode(contest)) }
@@ -85,14 +81,6 @@ pub fn tap(tab: BrowserTab, x: F64, y: F64) {
   (across, down) = pixel_of(tab, x, y)
   tab.finger_down(css("canvas"), across, down)
   tab.finger_up()
-}
-
-pub fn aim(hauler: Hauler, direction: Direction) -> Move {
-  Move { hauler, change: :aim(direction) }
-}
-
-pub fn grab(hauler: Hauler, x: Int, y: Int, side: Direction) -> Move {
-  Move { hauler, change: :grab(Handhold { offset: Vector { x, y }, side }) }
 }
 
 pub fn pick_puzzle(tab: BrowserTab, title: Str) {

@@ -1,8 +1,8 @@
 // Frozen Puddle, played on the page.
 import test_tabs { BrowserTab, TestColor, becomes_true, css, wait }
-import ./playing { aim, color_of, crumb_map, open_page, pick_puzzle, pull, settle }
+import ./playing { color_of, crumb_map, open_page, pick_puzzle, pull, settle }
 import ./rules/contest { Contest }
-import ./rules/game { Move }
+import ./rules/game { Move, aim }
 import ./rules/opponent { Level }
 
 with test_tabs

@@ -1,8 +1,10 @@
 import json
 import random
 import test_tabs { BrowserTab, becomes_true, css, open_tab, wait }
-import ./playing { aim, click, crumb_map, grab, open_page, pick_puzzle, open_saved, pull, settle }
-import ./playing { store_game, stored_game }
+import ./playing {
+  click, crumb_map, open_page, open_saved, pick_puzzle, pull, settle, store_game, stored_game,
+}
+import ./rules/game { aim, grab }
 
 with test_tabs
 

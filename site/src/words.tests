@@ -1,12 +1,9 @@
 import ./rules/contest { Contest }
-import ./rules/crew { Hauler }
 import ./rules/crumb { Handhold, Morsel }
-import ./rules/game { Move }
+import ./rules/game { Move, aim }
 import ./rules/grid { Vector }
 import ./rules/heave { Snag }
 import ./rules/meadow { Meadow }
-
-fn aim(hauler: Hauler, direction: Direction) -> Move { Move { hauler, change: :aim(direction) } }
 
 fn told(moves: List<Move>, layout: Layout, meadow: Meadow = :picnic) -> List<Text> {
   turns = (Contest { meadow, moves }).turns()

@@ -1,18 +1,11 @@
 import random
 import ../rules/contest { Contest }
-import ../rules/game { Game, Move }
+import ../rules/game { Game, aim }
 import ../rules/meadow { Meadow }
+import ../rules/sample_games { picked_moves }
 
 fn some_turns(meadow: Meadow, choices: [u8]) -> List<Turn> {
-  var contest = Contest { meadow }, game = Game(meadow)
-  for choice in choices {
-    moves = game.moves()
-    if moves.is_empty() { break }
-    contest.moves.push(moves[Int(choice) % moves.size])
-    _ = game.play(moves[Int(choice) % moves.size])
-  }
-
-  contest.turns()
+  (Contest { meadow, moves: picked_moves(meadow, choices) }).turns()
 }
 
 fn squares_of(scene: Scene) -> List<Point> {
@@ -46,7 +39,7 @@ test "the crumb is never shown sinking into a stone" {
 }
 
 test "a skid is one glide that doesn't slacken in the middle, and the haulers ride along" {
-  turn = Turn.of(Game(:puddle), Move { hauler: :bruno, change: :aim(:east) }) else panic("refused")
+  turn = Turn.of(Game(:puddle), aim(:bruno, :east)) else panic("refused")
   scenes = List.filled_by(11, i => scene_during(turn, heave_begins + 0.06 * F64(i)))
   gone = scenes.map(scene => scene.stance.raisin.x - 5.0)
   expect gone[0] == 0.0 and (gone[10] - 2.0).abs() < 0.001

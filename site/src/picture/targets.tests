@@ -1,15 +1,12 @@
+import ../rules/game { aim }
 import ../rules/meadow { Meadow }
+import ../rules/sample_games { after_choices, game_after }
 
 test "every marker has room, and pointing at it finds its own move" (
   meadow: Meadow,
   choices: List<u8>,
 ) {
-  var game = Game(meadow)
-  for choice in choices {
-    moves = game.moves()
-    if not moves.is_empty() { _ = game.play(moves[Int(choice) % moves.size]) }
-  }
-
+  game = after_choices(meadow, choices)
   for hauler in Hauler.all {
     markers = markers_of(game, hauler)
     expect markers.size == game.moves_of(hauler).size
@@ -30,8 +27,7 @@ test "only the moves that would turn the crumb are marked so" {
 }
 
 test "a turn that a pebble would stop isn't marked as one" {
-  var game = Game(:rockery)
-  _ = game.play(Move { hauler: :wren, change: :aim(:east) })
+  game = game_after(:rockery, [aim(:wren, :east)])
   markers = markers_of(game, :marge)
   turns = markers.map(marker => Turn.of(game, marker.move) else panic("the move isn't allowed"))
   expect turns.any(turn => turn.outcome.snag()?.motion is some(:turn(_)))

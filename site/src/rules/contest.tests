@@ -1,7 +1,4 @@
-import ./crew { Hauler }
-import ./grid { Direction }
-
-fn aim(hauler: Hauler, direction: Direction) -> Move { Move { hauler, change: :aim(direction) } }
+import ./game { aim }
 
 test "a contest is played on its own meadow, from its first move" {
   meadow = each(Meadow.all)

@@ -22,6 +22,15 @@ pub data Move { hauler: Hauler, change: Change }
 pub Change is Json
 pub Move is Json
 
+// Short ways to write out a move.
+pub fn aim(hauler: Hauler, direction: Direction) -> Move {
+  Move { hauler, change: :aim(direction) }
+}
+
+pub fn grab(hauler: Hauler, x: Int, y: Int, side: Direction) -> Move {
+  Move { hauler, change: :grab(Handhold { offset: Vector { x, y }, side }) }
+}
+
 pub data IllegalMove {}
 
 pub type Game {

@@ -1,17 +1,6 @@
 import random
 import ./motion { Pose }
-
-fn aim(hauler: Hauler, direction: Direction) -> Move { Move { hauler, change: :aim(direction) } }
-
-fn grab(hauler: Hauler, x: Int, y: Int, side: Direction) -> Move {
-  Move { hauler, change: :grab(Handhold { offset: Vector { x, y }, side }) }
-}
-
-fn picnic_after(moves: [Move]) -> Game {
-  var game = Game(:picnic)
-  for move in moves { _ = game.play(move) }
-  game
-}
+import ./sample_games { game_after }
 
 test "every meadow starts in balance, with Bluebell to move and just ahead" {
   game = Game(each(Meadow.all))
@@ -38,9 +27,9 @@ test "moves that aren't allowed" {
 }
 
 test "a hauler rests for one of their village's turns" {
-  game = picnic_after([aim(:pip, :north), aim(:dot, :south)])
+  game = game_after(:picnic, [aim(:pip, :north), aim(:dot, :south)])
   expect not game.can_use(:pip) and game.can_use(:wren)
-  expect picnic_after([
+  expect game_after(:picnic, [
     aim(:pip, :north), aim(:dot, :south), aim(:wren, :south), aim(:otto, :north),
   ]).can_use(:pip)
 }
@@ -52,7 +41,7 @@ test "a hauler who stops pulling for home lets the rivals take the crumb" {
 }
 
 test "a turn swings everyone's pull round, and an aim is still by the compass" {
-  var game = picnic_after([aim(:pip, :north)])
+  var game = game_after(:picnic, [aim(:pip, :north)])
   expect game.play(aim(:marge, :south)) == :moved(:turn(:clockwise))
   expect game.effort() == Effort { pull: Vector { x: -3, y: -3 }, twist: 15 }
   expect game.grip_after(aim(:bruno, :north)) is none
@@ -60,7 +49,7 @@ test "a turn swings everyone's pull round, and an aim is still by the compass" {
 }
 
 test "reaching a barnyard ends the game" {
-  var game = picnic_after([aim(:pip, :east), aim(:dot, :north), aim(:wren, :east)])
+  var game = game_after(:picnic, [aim(:pip, :east), aim(:dot, :north), aim(:wren, :east)])
   expect not game.is_over()
   _ = game.play(aim(:otto, :south))
   expect game.delivered_to() == Village.poppy and game.winner() == Village.poppy
@@ -69,7 +58,7 @@ test "reaching a barnyard ends the game" {
 
 // Pip takes the scone's northern tip, which is then dragged west into a pebble.
 fn after_a_break() -> Game {
-  picnic_after([
+  game_after(:picnic, [
     grab(:pip, 1, -2, :west),
     aim(:marge, :west),
     aim(:wren, :north),
@@ -159,14 +148,8 @@ test "Frozen Puddle starts just as Picnic Lawn does, apart from its ground" {
   expect Meadow.all.filter(meadow => meadow.ground == :ice) == [Meadow.puddle]
 }
 
-fn puddle_after(moves: [Move]) -> Game {
-  var game = Game(:puddle)
-  for move in moves { _ = game.play(move) }
-  game
-}
-
 test "a pull that could skid still brings the crumb to a barnyard that's one cell away" {
-  var game = puddle_after([aim(:bruno, :east), aim(:dot, :west)])
+  var game = game_after(:puddle, [aim(:bruno, :east), aim(:dot, :west)])
   expect game.play(aim(:pip, :south)) == :moved(:slide(:east))
   expect game.effort().pull.x == 8 and game.delivered_to() == Village.poppy
 }

@@ -1,19 +1,8 @@
 import ./crew { Hauler }
-import ./crumb { Handhold }
 import ./effort { total_effort }
-import ./grid { Direction, Vector }
+import ./game { aim, grab }
 import ./meadow { Meadow }
-
-fn after_choices(meadow: Meadow, choices: [u8]) -> Game {
-  var game = Game(meadow)
-  for choice in choices {
-    moves = game.moves()
-    if moves.is_empty() { break }
-    _ = game.play(moves[Int(choice) % moves.size])
-  }
-
-  game
-}
+import ./sample_games { after_choices, game_after }
 
 // The search with nothing skipped.
 fn plain_value(game: Game, depth: Int) -> Int {
@@ -45,11 +34,8 @@ test "every level has a legal move until the game is over" (meadow: Meadow, choi
   }
 }
 
-fn aim(hauler: Hauler, direction: Direction) -> Move { Move { hauler, change: :aim(direction) } }
-
 test "it takes the crumb home when it can" {
-  var game = Game(:picnic)
-  for move in [aim(:pip, :east), aim(:dot, :north), aim(:wren, :east)] { _ = game.play(move) }
+  game = game_after(:picnic, [aim(:pip, :east), aim(:dot, :north), aim(:wren, :east)])
   move = choose_move(game, each(Level.hasty, Level.crafty, Level.cunning), 1) else panic("no move")
   expect after(game, move).delivered_to() == Village.poppy
 }
@@ -80,8 +66,7 @@ fn bluebell_pull_eastward(game: Game) -> Int {
 }
 
 test "it picks a handhold for its twist, to turn Bluebell's strength toward its own barn" {
-  var game = Game(:picnic)
-  for move in [aim(:pip, :east), aim(:dot, :south), aim(:bruno, :north)] { _ = game.play(move) }
+  game = game_after(:picnic, [aim(:pip, :east), aim(:dot, :south), aim(:bruno, :north)])
   move = choose_move(game, :crafty, 1) else panic("no move")
   expect turns_the_crumb(game, move)
   expect bluebell_pull_eastward(game) < 0 < bluebell_pull_eastward(after(game, move))
@@ -109,16 +94,10 @@ test "a narrow win is better than a wide one that comes a turn later" {
   expect appraise(sooner, winner.rival()) < appraise(later, winner.rival())
 }
 
-fn grab(hauler: Hauler, x: Int, y: Int, side: Direction) -> Move {
-  Move { hauler, change: :grab(Handhold { offset: Vector { x, y }, side }) }
-}
-
 // Poppy has just one best move here for each depth from 1 to 4, and they all differ. Looking five
 // turns ahead brings back the second.
 fn crossroads() -> Game {
-  var game = Game(:picnic)
-  for move in [aim(:wren, :south), aim(:marge, :west), aim(:bruno, :north)] { _ = game.play(move) }
-  game
+  game_after(:picnic, [aim(:wren, :south), aim(:marge, :west), aim(:bruno, :north)])
 }
 
 test "Hasty looks one turn ahead, Crafty two and Cunning four" {

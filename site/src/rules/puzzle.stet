@@ -1,8 +1,5 @@
 // The puzzles, shortest first. Each is the position after some moves of a real game.
-import ./crew { Hauler }
-import ./crumb { Handhold }
-import ./game { Game, Move }
-import ./grid { Direction, Vector }
+import ./game { Game, Move, aim, grab }
 import ./meadow { Meadow }
 import ./opponent { after }
 
@@ -21,12 +18,6 @@ pub table Puzzle | title: Str           | meadow: Meadow | length: Int | clue: S
   squeeze        | "A Tight Squeeze"    | :gate          | 3           | "Lose a little now, and the rest will fit through."
   whirl          | "Whirligig"          | :picnic        | 3           | "Marge is hard to beat head on, so don't meet her head on."
   scraps         | "The Last Scraps"    | :rockery       | 3           | "Half the haulers have let go. Line it up before they're back."
-}
-
-fn aim(hauler: Hauler, direction: Direction) -> Move { Move { hauler, change: :aim(direction) } }
-
-fn grab(hauler: Hauler, x: Int, y: Int, side: Direction) -> Move {
-  Move { hauler, change: :grab(Handhold { offset: Vector { x, y }, side }) }
 }
 
 // The moves that lead to the puzzle from its meadow's start.

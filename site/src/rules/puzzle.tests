@@ -1,6 +1,7 @@
 import ./contest { Contest }
 import ./game { rounds }
 import ./heave { Outcome }
+import ./sample_games { found }
 import ./solver { is_home, quickest_move, solves_within, toughest_answer, turns_by }
 import ./turn { Turn }
 
@@ -12,8 +13,6 @@ fn solutions(puzzle: Puzzle) -> List<Move> {
 fn outcome_of(game: Game, move: Move) -> Outcome {
   Turn.of(game, move)?.outcome else panic("the move isn't allowed")
 }
-
-fn found(move: Move?) -> Move { move else panic("there's no move") }
 
 test "there are twelve, shortest first, on every grassy meadow, and no two are alike" {
   expect Puzzle.all.map(it => it.length) == [1, 1, 1, 2, 2, 2, 2, 2, 3, 3, 3, 3]

@@ -1,15 +1,7 @@
 import random
 import ./crew { Hauler }
-import ./grid { Direction, Vector }
-import ./meadow { Meadow }
-
-fn aim(hauler: Hauler, direction: Direction) -> Move { Move { hauler, change: :aim(direction) } }
-
-fn game_after(meadow: Meadow, moves: [Move]) -> Game {
-  var game = Game(meadow)
-  for move in moves { _ = game.play(move) }
-  game
-}
+import ./game { aim }
+import ./sample_games { game_after }
 
 fn at_the_door() -> Game {
   game_after(:path, [aim(:pip, :south), aim(:marge, :west), aim(:wren, :south), aim(:otto, :north)])

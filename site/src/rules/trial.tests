@@ -1,11 +1,8 @@
 import random
 import ./crew { Hauler, Village }
-import ./grid { Direction }
+import ./game { aim }
 import ./opponent { after }
-
-fn aim(hauler: Hauler, direction: Direction) -> Move { Move { hauler, change: :aim(direction) } }
-
-fn found(move: Move?) -> Move { move else panic("there's no move") }
+import ./sample_games { found }
 
 test "hints and answers take each puzzle through all of its moves to the barn" {
   var trial = Trial { puzzle: each(Puzzle.all) }
