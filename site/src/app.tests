@@ -1,5 +1,5 @@
 import test_tabs { BrowserTab, becomes_true, css, open_tab, wait }
-import ./playing { color_of, crumb_map, open_page, open_saved, pick_puzzle, pixel_of }
+import ./playing { color_of, come_to_rest, crumb_map, open_page, open_saved, pick_puzzle, pixel_of }
 import ./rules/contest { Contest }
 import ./rules/game { Move, aim, grab }
 
@@ -186,7 +186,7 @@ test "a whole game can be played against the page" {
     tab.click("Hint")
     expect becomes_true(5s, () => tab.is_visible("Heave to confirm"))
     tab.click("Heave!")
-    expect becomes_true(10s, () => tab.count(css(".ending")) == 1 or tab.is_enabled("Hint"))
+    come_to_rest(tab)
   }
 
   expect tab.is_visible("You win!")

@@ -2,7 +2,7 @@ import random
 import test_tabs { BrowserTab, TestColor, css, wait }
 import ./picture/folk { arrows_of }
 import ./picture/layout { angle_of }
-import ./playing { color_of, open_page, pixel_of }
+import ./playing { color_of, open_page, pixel_of, score }
 import ./rules/contest { Contest }
 import ./rules/crew { Hauler }
 import ./rules/game { Game, Move, aim }
@@ -127,10 +127,10 @@ fn shows_number(tab: BrowserTab, scale: F64, hauler: Hauler, standing: Point) ->
 // A hauler's cell, the way that they pull on the screen, and how far from them their arrow ends.
 data Pull { hauler: Hauler, cell: (Int, Int), way: Direction, tip: (F64, F64) }
 
-fn expect_pulls(moves: List<Move>, score: Str, shape: Layout, pulls: [Pull]) {
+fn expect_pulls(moves: List<Move>, leaves: Str, shape: Layout, pulls: [Pull]) {
   tab = open_page(Contest { moves })
   scale = show_still(tab, shape)
-  expect tab.texts(css(".share b")).join(" to ") == score
+  expect score(tab) == leaves
   for pull in pulls {
     standing = shape.place_cell(Vector { x: pull.cell.0, y: pull.cell.1 })
     tip = standing.shifted(pull.tip.0, pull.tip.1)

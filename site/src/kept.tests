@@ -1,7 +1,7 @@
 import random
 import test_tabs { BrowserTab, TabStorageArea, becomes_true, css, open_tab, wait }
 import time
-import ./playing { open_page, pick_puzzle, pull, settle }
+import ./playing { come_to_rest, open_page, pick_puzzle, pull, score, settle }
 import ./rules/game { Move, aim }
 
 with test_tabs
@@ -31,10 +31,6 @@ fn put_back(tab: BrowserTab, latest: Disk) {
   for (place, key), text in latest {
     if place == :unsent { tab.store(place, key, text) }
   }
-}
-
-fn come_to_rest(tab: BrowserTab) {
-  expect becomes_true(10s, () => tab.count(css(".ending")) == 1 or tab.is_enabled("Hint"))
 }
 
 fn prizes(tab: BrowserTab) -> List<Text> {
@@ -110,8 +106,6 @@ const puddle_game = Contest {
   meadow: :puddle,
   moves: [aim(:wren, :south), aim(:marge, :south), aim(:pip, :south)],
 }
-
-fn score(tab: BrowserTab) -> Text { tab.texts(css(".share b")).join(" to ") }
 
 // The puddle game comes back, from this long before the page's clock starts.
 fn bring_back_the_puddle_game(tab: BrowserTab, age: Duration = 1m) {

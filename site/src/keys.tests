@@ -1,13 +1,7 @@
 import test_tabs { BrowserTab, css, wait }
-import ./playing { open_page, settle }
+import ./playing { advice, open_page, settle, type_keys }
 
 with test_tabs
-
-fn advice(tab: BrowserTab) -> Text { tab.texts(css(".prompt [role=status] p"))[0] }
-
-fn type_keys(tab: BrowserTab, names: [Str]) {
-  for name in names { tab.press(name) }
-}
 
 test "a round can be played from the keyboard" {
   tab = open_page()

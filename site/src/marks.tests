@@ -1,6 +1,6 @@
 import json
 import test_tabs { BrowserTab, becomes_true, css, open_tab }
-import ./playing { open_page, pick_puzzle, pull, settle, stored_game }
+import ./playing { follow_hints, open_page, pick_puzzle, pull, settle, stored_game }
 import ./rules/contest { Contest }
 import ./rules/game { aim }
 
@@ -70,15 +70,6 @@ test "asking for a hint makes it a tick, but a key that did nothing doesn't" {
   tab.press(key)
   solve(tab)
   expect listed(tab) == ["{mark} On the Doorstep"]
-}
-
-fn follow_hints(tab: BrowserTab, moves: Int) {
-  for number in 1..=moves {
-    expect becomes_true(10s, () => tab.is_visible("Move {number} of {moves}"))
-    tab.press("h")
-    expect becomes_true(10s, () => tab.is_visible("Heave to confirm"))
-    tab.press("enter")
-  }
 }
 
 test "two tabs' marks are all kept, with the game and the ribbons from before puzzles" {

@@ -1,16 +1,13 @@
 import test_tabs { BrowserTab, css, wait }
-import ./playing { click, open_page, point, settle, tap }
+import ./playing { advice, click, open_page, point, score, settle, tap }
 import ./rules/contest { Contest }
 import ./rules/game { aim }
 
 with test_tabs
 
-fn advice(tab: BrowserTab) -> Text { tab.texts(css(".prompt [role=status] p"))[0] }
-
 // The story, with the score that's now on the scoreboard.
 fn told_as_a_preview(tab: BrowserTab) -> List<Text> {
-  score = tab.texts(css(".share b")).join(" to ")
-  tab.texts(css(".story li")).map(turn => "{turn} The score would be {score}.")
+  tab.texts(css(".story li")).map(turn => "{turn} The score would be {score(tab)}.")
 }
 
 test "the preview gives the score that a turn would leave, and the scoreboard stays as it is" {

@@ -1,7 +1,7 @@
 // Steps and questions that the page tests share. They find cells by their own arithmetic, so they
 // check the picture's too.
 import json
-import test_tabs { BrowserTab, TestColor, css, open_blank_tab, wait }
+import test_tabs { BrowserTab, TestColor, becomes_true, css, open_blank_tab, wait }
 import ./rules/contest { Contest }
 
 // Opens the page as if this had been saved. By default it's a new game between two people.
@@ -88,10 +88,49 @@ pub fn pick_puzzle(tab: BrowserTab, title: Str) {
   tab.click(css(".puzzles button", showing: title))
 }
 
-// Picks a hauler and a way to pull by their keys, and heaves.
-pub fn pull(tab: BrowserTab, hauler: Str, way: Str) {
-  for key in [hauler, way, "enter"] { tab.press(key) }
+pub fn type_keys(tab: BrowserTab, names: [Str]) {
+  for name in names { tab.press(name) }
+}
+
+// Picks a hauler and a way to pull by their keys, which only shows the move.
+pub fn try_move(tab: BrowserTab, hauler: Str, way: Str) { type_keys(tab, [hauler, way]) }
+
+// The same, and then heaves.
+pub fn pull(tab: BrowserTab, hauler: Str, way: Str) { type_keys(tab, [hauler, way, "enter"]) }
+
+// Makes each move of a puzzle of this length as Hint shows it.
+pub fn follow_hints(tab: BrowserTab, moves: Int) {
+  for number in 1..=moves {
+    expect comes_to(tab, "Move {number} of {moves}")
+    tab.press("h")
+    expect comes_to(tab, "Heave to confirm")
+    tab.press("enter")
+  }
 }
 
 // Long enough for one heave to play out.
 pub fn settle() { wait(2s) }
+
+// Waits until the game is over, or is waiting for a person's move.
+pub fn come_to_rest(tab: BrowserTab) {
+  expect becomes_true(10s, () => tab.count(css(".ending")) == 1 or tab.is_enabled("Hint"))
+}
+
+pub fn comes_to(tab: BrowserTab, text: Str) -> Bool {
+  becomes_true(10s, () => tab.is_visible(text))
+}
+
+pub fn gets_your_turn_in(tab: BrowserTab, round: Int) -> Bool {
+  becomes_true(
+    10s,
+    () => tab.is_visible("Round {round} of 15") and tab.is_visible("Your turn, Bluebell"),
+  )
+}
+
+// The sentence under the panel's heading, which is where a preview is told.
+pub fn advice(tab: BrowserTab) -> Text { tab.texts(css(".prompt [role=status] p"))[0] }
+
+pub fn score(tab: BrowserTab) -> Text { tab.texts(css(".share b")).join(" to ") }
+
+// The total pull across, the total pull up or down, and the total twist.
+pub fn totals(tab: BrowserTab) -> List<Text> { tab.texts(css(".amount")) }

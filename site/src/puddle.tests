@@ -1,6 +1,8 @@
 // Frozen Puddle, played on the page.
 import test_tabs { BrowserTab, TestColor, becomes_true, css, wait }
-import ./playing { color_of, crumb_map, open_page, pick_puzzle, pull, settle }
+import ./playing {
+  advice, color_of, crumb_map, open_page, pick_puzzle, pull, score, settle, totals, try_move,
+}
 import ./rules/contest { Contest }
 import ./rules/game { Move, aim }
 import ./rules/opponent { Level }
@@ -9,14 +11,6 @@ with test_tabs
 
 fn open_puddle(moves: List<Move> = [], rival: Level? = none) -> BrowserTab {
   open_page(Contest { meadow: :puddle, rival, moves })
-}
-
-fn advice(tab: BrowserTab) -> Text { tab.texts(css(".prompt [role=status] p"))[0] }
-fn score(tab: BrowserTab) -> Text { tab.texts(css(".share b")).join(" to ") }
-fn totals(tab: BrowserTab) -> List<Text> { tab.texts(css(".amount")) }
-
-fn try_move(tab: BrowserTab, hauler: Str, way: Str) {
-  for key in [hauler, way] { tab.press(key) }
 }
 
 // Makes a move, and expects the same sums, story and score of its preview and of the heave.

@@ -1,11 +1,9 @@
 import test_tabs { BrowserTab, becomes_true, css, wait }
-import ./playing { click, crumb_map, open_page, pick_puzzle, pull, settle, tap }
+import ./playing {
+  advice, click, comes_to, crumb_map, follow_hints, open_page, pick_puzzle, pull, settle, tap,
+}
 
 with test_tabs
-
-fn advice(tab: BrowserTab) -> Text { tab.texts(css(".prompt [role=status] p"))[0] }
-
-fn comes_to(tab: BrowserTab, text: Str) -> Bool { becomes_true(10s, () => tab.is_visible(text)) }
 
 fn page_at(title: Str) -> BrowserTab {
   tab = open_page()
@@ -117,13 +115,7 @@ test "following three hints solves a puzzle of three, and only the last has no n
   )
 
   tab = page_at(title)
-  for number in 1..=3 {
-    expect comes_to(tab, "Move {number} of 3")
-    tab.press("h")
-    expect comes_to(tab, "Heave to confirm")
-    tab.press("enter")
-  }
-
+  follow_hints(tab, 3)
   expect comes_to(tab, "Puzzle solved!") and tab.texts(css(".ending button")) == buttons
 }
 

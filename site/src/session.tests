@@ -2,7 +2,8 @@ import json
 import random
 import test_tabs { BrowserTab, becomes_true, css, open_tab, wait }
 import ./playing {
-  click, crumb_map, open_page, open_saved, pick_puzzle, pull, settle, store_game, stored_game,
+  click, come_to_rest, crumb_map, gets_your_turn_in, open_page, open_saved, pick_puzzle, pull,
+  settle, store_game, stored_game,
 }
 import ./rules/game { aim, grab }
 
@@ -11,13 +12,6 @@ with test_tabs
 fn pull_up_with_wren(tab: BrowserTab) {
   tab.click("Wren")
   click(tab, 3.0, 2.4)
-}
-
-fn gets_your_turn_in(tab: BrowserTab, round: Int) -> Bool {
-  becomes_true(
-    10s,
-    () => tab.is_visible("Round {round} of 15") and tab.is_visible("Your turn, Bluebell"),
-  )
 }
 
 test "on a first visit the page plays Poppy, and its haulers can't be borrowed" {
@@ -271,7 +265,7 @@ fn kept_screen() -> Text {
 fn come_back_to(tab: BrowserTab) {
   tab.show()
   if tab.count(css(".goal")) == 1 { tab.click("Back to game") }
-  expect becomes_true(10s, () => tab.count(css(".ending")) == 1 or tab.is_enabled("Hint"))
+  come_to_rest(tab)
 }
 
 test "whichever tab's rival answers, and whenever, what's kept is the game a person last changed" {

@@ -1,9 +1,8 @@
 import test_tabs { BrowserTab, css, wait }
-import ./playing { click, color_of, open_page, point, settle }
+import ./playing { click, color_of, open_page, point, settle, totals }
 
 with test_tabs
 
-fn totals(tab: BrowserTab) -> List<Text> { tab.texts(css(".amount")) }
 fn rows(tab: BrowserTab) -> List<Text> { tab.texts(css(".shares tbody tr")) }
 
 test "at the start everything cancels" {
