@@ -1,6 +1,6 @@
 import random
 import test_tabs { BrowserTab, becomes_true, css, open_tab, wait }
-import ./playing { click, open_page, pick_puzzle, settle }
+import ./playing { click, open_page, pick_puzzle, settle, start_game }
 import ./rules/contest { Contest }
 import ./rules/game { Game, Move, aim }
 import ./rules/opponent { after, choose_move }
@@ -162,7 +162,7 @@ test "a game that's no longer the kept one still earns its ribbon at the rival's
   first = open_page(lost_for_poppy())
   pick_puzzle(first, "On the Doorstep")
   second = open_tab("/")
-  for label in ["New game", "Narrow Gate", "Start"] { second.click(label) }
+  start_game(second, "Narrow Gate")
   second.close()
   first.click("Back to game")
   expect becomes_true(5s, () => first.is_visible("You win!"))

@@ -1,10 +1,22 @@
+// Which game the browser keeps, through crashes and among several tabs.
 import random
 import test_tabs { BrowserTab, TabStorageArea, becomes_true, css, open_tab, wait }
 import time
-import ./playing { come_to_rest, open_page, pick_puzzle, pull, score, settle }
-import ./rules/game { Move, aim }
+import ./playing {
+  come_to_rest, gets_your_turn_in, open_page, open_saved, pick_puzzle, pull, pull_up_with_wren,
+  score, settle, start_game, stored_game, type_keys,
+}
+import ./rules/game { Game, Move, aim }
+import ./rules/meadow { Meadow }
 
 with test_tabs
+
+const puddle_game = Contest {
+  meadow: :puddle,
+  moves: [aim(:wren, :south), aim(:marge, :south), aim(:pip, :south)],
+}
+
+// These first tests are of crashes, and of what earlier versions of the page saved.
 
 // What the browser has in each area that lasts, by key.
 type Disk = Map<(TabStorageArea, Text), Text>
@@ -47,9 +59,10 @@ const nearly_won: List<Move> = [
   aim(:wren, :south), aim(:marge, :south), aim(:pip, :south), aim(:otto, :east),
 ]
 
-type Deed = move | undo | start | star
+// Whatever a person can do that saves something.
+type SavingDeed = move | undo | start | star
 
-fn carry_out(tab: BrowserTab, deed: Deed) {
+fn carry_out(tab: BrowserTab, deed: SavingDeed) {
   match deed {
     :move => if tab.count(css(".ending")) == 0 {
       tab.press("h")
@@ -57,7 +70,7 @@ fn carry_out(tab: BrowserTab, deed: Deed) {
       tab.press("enter")
     }
     :undo => tab.press("u")
-    :start => for label in ["New game", "Garden Path", "Start"] { tab.click(label) }
+    :start => start_game(tab, "Garden Path")
     :star => {
       pick_puzzle(tab, "On the Doorstep")
       pull(tab, "1", "left")
@@ -68,11 +81,12 @@ fn carry_out(tab: BrowserTab, deed: Deed) {
 
 test "wherever a crash takes the browser back to, everything returns and nothing since is lost" {
   set_time_limit(120s)
-  since = each<Deed?>(none, :move, :undo, :start, :star)
+  since = each<SavingDeed?>(none, :move, :undo, :start, :star)
   var rng = random.new(each(0..2) * 10 + (since.map(deed => Int(deed) + 1) else 0))
   tab = open_page(Contest { meadow: :puddle, rival: :dozy, moves: nearly_won })
   var earlier = [disk_of(tab)].list()
-  for deed in [Deed.move] + List.filled_by(3, _ => Deed.all[rng.below(Deed.all.size)]) {
+  drawn = List.filled_by(3, _ => SavingDeed.all[rng.below(SavingDeed.all.size)])
+  for deed in [SavingDeed.move] + drawn {
     carry_out(tab, deed)
     earlier.push(disk_of(tab))
     come_to_rest(tab)
@@ -98,13 +112,8 @@ test "wherever a crash takes the browser back to, everything returns and nothing
     expect reopened.screen() == shown
     found = prizes(reopened)
     expect earned.all(prize => found.has(prize))
-    if since == Deed.star { expect found.has("On the Doorstep") }
+    if since == SavingDeed.star { expect found.has("On the Doorstep") }
   }
-}
-
-const puddle_game = Contest {
-  meadow: :puddle,
-  moves: [aim(:wren, :south), aim(:marge, :south), aim(:pip, :south)],
 }
 
 // The puddle game comes back, from this long before the page's clock starts.
@@ -171,4 +180,200 @@ test "a game, a ribbon and a star that an earlier version saved all open, and pl
   tab.reload()
   expect score(tab) == "5 to 18" and tab.is_visible("Bluebell's turn")
   expect prizes(tab) == ["Garden Path", "Beat Crafty", "On the Doorstep"]
+}
+
+// The rest are of several tabs.
+
+test "the Undo key, in a tab with nothing to undo, leaves another tab's game saved" {
+  idle = open_page()
+  busy = open_page()
+  pull_up_with_wren(busy)
+  settle()
+  idle.press("u")
+  busy.reload()
+  expect busy.texts(css(".story li")) == ["Wren pulls up. The crumb slides toward Poppy."]
+}
+
+// Makes the moves of `puddle_game` by hand.
+fn play_the_puddle_game(tab: BrowserTab) {
+  for label in ["New game", "Frozen Puddle", "A friend", "Start"] { tab.click(label) }
+  for hauler in ["2", "1", "3"] {
+    pull(tab, hauler, "down")
+    settle()
+  }
+}
+
+fn standing(tab: BrowserTab) -> List<Text> {
+  tab.texts(css(".matchup, .share b, .round, .prompt h2"))
+}
+
+// How the page shows `puddle_game`.
+const puddle_standing: List<Text> = [
+  "Frozen Puddle, against a friend",
+  "21",
+  "2",
+  "Round 2 of 15",
+  "Poppy's turn",
+]
+
+test "looking at an old tab, whose rival then answers, leaves the newer game kept" {
+  set_time_limit(120s)
+  (first, second) = (open_saved(none), open_saved(none))
+  pull(first, "2", "up")
+  wait(400ms)
+  first.hide()
+  play_the_puddle_game(second)
+  is_closed = each(false, true)
+  if is_closed { second.close() } else { second.hide() }
+
+  first.show()
+  expect gets_your_turn_in(first, 2)
+  if not is_closed { second.reload() }
+  expect standing(if is_closed { open_tab("/") } else { second }) == puddle_standing
+}
+
+test "a game that's come back to from a puzzle is kept only once a person moves in it" {
+  set_time_limit(120s)
+  (first, second) = (open_saved(none), open_saved(none))
+  pull(first, "2", "up")
+  pick_puzzle(first, "On the Doorstep")
+  play_the_puddle_game(second)
+  second.close()
+  first.click("Back to game")
+  expect gets_your_turn_in(first, 2)
+  third = open_tab("/")
+  expect standing(third) == puddle_standing
+  third.close()
+
+  pull(first, "3", "down")
+  expect gets_your_turn_in(first, 3)
+  expect open_tab("/").screen() == first.screen()
+}
+
+// What a person can do with two tabs that each have a game between friends.
+type FriendlyDeed = move | undo | reload | change_tabs | pause
+
+// Makes some move by the keyboard, once the tab is ready for one.
+fn make_a_move(tab: BrowserTab, edit model: Contest) {
+  position = model.turns().last()?.after else Game(model.meadow)
+  move = position.moves().last_where(it => it.change is :aim(:north | :south)) else return
+  settle()
+  tab.press("{Int(move.hauler) % 3 + 1}")
+  tab.press(if move.change is :aim(:north) { "up" } else { "down" })
+  tab.press("enter")
+  model.moves.push(move)
+}
+
+test "whatever is done in two tabs, and whenever, the game last changed is the one that's kept" {
+  set_time_limit(120s)
+  var rng = random.new(each(0..6))
+  tabs = [open_page(), open_page()]
+  var games = [Contest {}, Contest {}], kept = Contest {}, front = 0
+
+  // A small window is quicker to paint.
+  for tab in tabs { tab.resize(667, 375) }
+  tabs[1].hide()
+  for _ in 0..20 {
+    before = copy games[front]
+    deed = FriendlyDeed.all[rng.below(FriendlyDeed.all.size)]
+    match deed {
+      :move => make_a_move(tabs[front], edit games[front])
+      :undo => {
+        tabs[front].press("u")
+        _ = games[front].moves.pop()
+      }
+      :reload => {
+        tabs[front].reload()
+        games[front] = kept
+      }
+      :change_tabs => {
+        tabs[front].hide()
+        front = 1 - front
+        tabs[front].show()
+      }
+      :pause => wait(Duration.from_ms(rng.below(2000)))
+    }
+
+    if games[front] != before and deed is :move | :undo { kept = games[front] }
+    expect stored_game(tabs[front]) == json.encode(kept)
+  }
+}
+
+// The tab is closed before any time passes, so its own rival never moves.
+fn kept_screen() -> Text {
+  tab = open_tab("/")
+  screen = tab.screen()
+  tab.close()
+  screen
+}
+
+fn come_back_to(tab: BrowserTab) {
+  tab.show()
+  if tab.count(css(".goal")) == 1 { tab.click("Back to game") }
+  come_to_rest(tab)
+}
+
+// What a person can do in a tab that has a rival. Most of the draws are moves.
+type RivalDeed = reload | start | undo | move
+const rival_deeds: List<RivalDeed> = [:reload, :start, :undo, :move, :move, :move, :move]
+
+test "whichever tab's rival answers, and whenever, what's kept is the game a person last changed" {
+  set_time_limit(240s)
+  var rng = random.new(each(0..4))
+  tabs = [open_saved(none), open_saved(none)]
+  for tab in tabs {
+    tab.resize(667, 375)
+    tab.hide()
+  }
+
+  var kept = kept_screen()
+
+  // Whether each tab has the kept game, as it's kept.
+  var has_kept = [true, true]
+  for _ in 0..10 {
+    front = rng.below(2)
+    tab = tabs[front]
+    come_back_to(tab)
+    if has_kept[front] and tab.screen() != kept {
+      kept = tab.screen()
+      has_kept[1 - front] = false
+    }
+
+    expect kept_screen() == kept
+    deed = rival_deeds[rng.below(rival_deeds.size)]
+    before = tab.screen()
+    match deed {
+      :reload => tab.reload()
+      :start => start_game(tab, Meadow.all[rng.below(2)].title)
+      :undo => tab.press("u")
+      :move => type_keys(tab, ["n", "enter"])
+    }
+
+    if deed == :reload {
+      has_kept[front] = true
+    } else if deed == :start or tab.screen() != before {
+      has_kept = [front == 0, front == 1]
+      kept = kept_screen()
+    }
+
+    // Either way, the rival can't answer until the person comes back.
+    if deed == :reload or rng.below(2) == 0 { pick_puzzle(tab, "On the Doorstep") }
+    tab.hide()
+  }
+}
+
+test "an old tab's rival doesn't answer for a newer game that has gone the same way" {
+  set_time_limit(120s)
+  tabs = [open_saved(none), open_saved(none)]
+  for tab in tabs {
+    pull(tab, "2", "up")
+    wait(400ms)
+    tab.hide()
+  }
+
+  unanswered = kept_screen()
+  come_back_to(tabs[0])
+  expect kept_screen() == unanswered
+  come_back_to(tabs[1])
+  expect kept_screen() == tabs[1].screen()
 }

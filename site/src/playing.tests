@@ -83,6 +83,11 @@ pub fn tap(tab: BrowserTab, x: F64, y: F64) {
   tab.finger_up()
 }
 
+// Starts a game on the meadow of this title, against the same rival as the last.
+pub fn start_game(tab: BrowserTab, title: Str) {
+  for label in ["New game", title, "Start"] { tab.click(label) }
+}
+
 pub fn pick_puzzle(tab: BrowserTab, title: Str) {
   tab.click("Puzzles")
   tab.click(css(".puzzles button", showing: title))
@@ -134,3 +139,9 @@ pub fn score(tab: BrowserTab) -> Text { tab.texts(css(".share b")).join(" to ") 
 
 // The total pull across, the total pull up or down, and the total twist.
 pub fn totals(tab: BrowserTab) -> List<Text> { tab.texts(css(".amount")) }
+
+// The first move of a game on Picnic Lawn, made by mouse.
+pub fn pull_up_with_wren(tab: BrowserTab) {
+  tab.click("Wren")
+  click(tab, 3.0, 2.4)
+}

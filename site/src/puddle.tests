@@ -1,7 +1,8 @@
 // Frozen Puddle, played on the page.
 import test_tabs { BrowserTab, TestColor, becomes_true, css, wait }
 import ./playing {
-  advice, color_of, crumb_map, open_page, pick_puzzle, pull, score, settle, totals, try_move,
+  advice, color_of, crumb_map, open_page, pick_puzzle, pull, score, settle, start_game, totals,
+  try_move,
 }
 import ./rules/contest { Contest }
 import ./rules/game { Move, aim }
@@ -25,7 +26,7 @@ fn expect_heave(tab: BrowserTab, hauler: Str, way: Str, sums: [Text], story: Str
 test "a skid is one heave, which outlasts a reload and is taken back by one Undo" {
   set_time_limit(120s)
   tab = open_page()
-  for label in ["New game", "Frozen Puddle", "Start"] { tab.click(label) }
+  start_game(tab, "Frozen Puddle")
   expect score(tab) == "12 to 11"
   expect_heave(
     tab,

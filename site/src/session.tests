@@ -2,17 +2,12 @@ import json
 import random
 import test_tabs { BrowserTab, becomes_true, css, open_tab, wait }
 import ./playing {
-  click, come_to_rest, crumb_map, gets_your_turn_in, open_page, open_saved, pick_puzzle, pull,
-  settle, store_game, stored_game,
+  click, crumb_map, gets_your_turn_in, open_page, open_saved, pick_puzzle, pull, pull_up_with_wren,
+  settle, store_game, stored_game, type_keys,
 }
 import ./rules/game { aim, grab }
 
 with test_tabs
-
-fn pull_up_with_wren(tab: BrowserTab) {
-  tab.click("Wren")
-  click(tab, 3.0, 2.4)
-}
 
 test "on a first visit the page plays Poppy, and its haulers can't be borrowed" {
   tab = open_saved(none)
@@ -89,16 +84,6 @@ test "a move is kept if the page is left while its heave plays out" {
   expect later.texts(css(".story li")) == ["Wren pulls up. The crumb slides toward Poppy."]
 }
 
-test "the Undo key, in a tab with nothing to undo, leaves another tab's game saved" {
-  idle = open_page()
-  busy = open_page()
-  pull_up_with_wren(busy)
-  settle()
-  idle.press("u")
-  busy.reload()
-  expect busy.texts(css(".story li")) == ["Wren pulls up. The crumb slides toward Poppy."]
-}
-
 test "a saved game is kept up to its first impossible move" {
   wren = `{"hauler":"wren","change":{"aim":"north"}}`
   tab = open_saved("\{\"moves\":[{wren},{wren}]}")
@@ -150,183 +135,6 @@ test "between friends, Undo takes back one move" {
   settle()
   tab.click("Undo")
   expect tab.is_visible("Poppy's turn") and tab.count(css(".story li")) == 1
-}
-
-fn play_the_puddle_game(tab: BrowserTab) {
-  for label in ["New game", "Frozen Puddle", "A friend", "Start"] { tab.click(label) }
-  for hauler in ["2", "1", "3"] {
-    pull(tab, hauler, "down")
-    settle()
-  }
-}
-
-fn standing(tab: BrowserTab) -> List<Text> {
-  tab.texts(css(".matchup, .share b, .round, .prompt h2"))
-}
-
-const puddle_game: List<Text> = [
-  "Frozen Puddle, against a friend",
-  "21",
-  "2",
-  "Round 2 of 15",
-  "Poppy's turn",
-]
-
-test "looking at an old tab, whose rival then answers, leaves the newer game kept" {
-  set_time_limit(120s)
-  (first, second) = (open_saved(none), open_saved(none))
-  pull(first, "2", "up")
-  wait(400ms)
-  first.hide()
-  play_the_puddle_game(second)
-  is_closed = each(false, true)
-  if is_closed { second.close() } else { second.hide() }
-
-  first.show()
-  expect gets_your_turn_in(first, 2)
-  if not is_closed { second.reload() }
-  expect standing(if is_closed { open_tab("/") } else { second }) == puddle_game
-}
-
-test "a game that's come back to from a puzzle is kept only once a person moves in it" {
-  set_time_limit(120s)
-  (first, second) = (open_saved(none), open_saved(none))
-  pull(first, "2", "up")
-  pick_puzzle(first, "On the Doorstep")
-  play_the_puddle_game(second)
-  second.close()
-  first.click("Back to game")
-  expect gets_your_turn_in(first, 2)
-  third = open_tab("/")
-  expect standing(third) == puddle_game
-  third.close()
-
-  pull(first, "3", "down")
-  expect gets_your_turn_in(first, 3)
-  expect open_tab("/").screen() == first.screen()
-}
-
-type Deed = move | undo | reload | change_tabs | pause
-
-// Makes some move by the keyboard, once the tab is ready for one.
-fn make_a_move(tab: BrowserTab, edit model: Contest) {
-  position = model.turns().last()?.after else Game(model.meadow)
-  move = position.moves().last_where(it => it.change is :aim(:north | :south)) else return
-  settle()
-  tab.press("{Int(move.hauler) % 3 + 1}")
-  tab.press(if move.change is :aim(:north) { "up" } else { "down" })
-  tab.press("enter")
-  model.moves.push(move)
-}
-
-test "whatever is done in two tabs, and whenever, the game last changed is the one that's kept" {
-  set_time_limit(120s)
-  var rng = random.new(each(0..6))
-  tabs = [open_page(), open_page()]
-  var games = [Contest {}, Contest {}], kept = Contest {}, front = 0
-
-  // A small window is quicker to paint.
-  for tab in tabs { tab.resize(667, 375) }
-  tabs[1].hide()
-  for _ in 0..20 {
-    before = copy games[front]
-    deed = Deed.all[rng.below(Deed.all.size)]
-    match deed {
-      :move => make_a_move(tabs[front], edit games[front])
-      :undo => {
-        tabs[front].press("u")
-        _ = games[front].moves.pop()
-      }
-      :reload => {
-        tabs[front].reload()
-        games[front] = kept
-      }
-      :change_tabs => {
-        tabs[front].hide()
-        front = 1 - front
-        tabs[front].show()
-      }
-      :pause => wait(Duration.from_ms(rng.below(2000)))
-    }
-
-    if games[front] != before and deed is :move | :undo { kept = games[front] }
-    expect stored_game(tabs[front]) == json.encode(kept)
-  }
-}
-
-// The tab is closed before any time passes, so its own rival never moves.
-fn kept_screen() -> Text {
-  tab = open_tab("/")
-  screen = tab.screen()
-  tab.close()
-  screen
-}
-
-fn come_back_to(tab: BrowserTab) {
-  tab.show()
-  if tab.count(css(".goal")) == 1 { tab.click("Back to game") }
-  come_to_rest(tab)
-}
-
-test "whichever tab's rival answers, and whenever, what's kept is the game a person last changed" {
-  set_time_limit(240s)
-  var rng = random.new(each(0..4))
-  tabs = [open_saved(none), open_saved(none)]
-  for tab in tabs {
-    tab.resize(667, 375)
-    tab.hide()
-  }
-
-  var kept = kept_screen()
-
-  // Whether each tab has the kept game, as it's kept.
-  var has_kept = [true, true]
-  for _ in 0..10 {
-    front = rng.below(2)
-    tab = tabs[front]
-    come_back_to(tab)
-    if has_kept[front] and tab.screen() != kept {
-      kept = tab.screen()
-      has_kept[1 - front] = false
-    }
-
-    expect kept_screen() == kept
-    deed = rng.below(7)
-    before = tab.screen()
-    match deed {
-      0 => tab.reload()
-      1 => for label in ["New game", Meadow.all[rng.below(2)].title, "Start"] { tab.click(label) }
-      2 => tab.press("u")
-      else => for key in ["n", "enter"] { tab.press(key) }
-    }
-
-    if deed == 0 {
-      has_kept[front] = true
-    } else if deed == 1 or tab.screen() != before {
-      has_kept = [front == 0, front == 1]
-      kept = kept_screen()
-    }
-
-    // Either way, the rival can't answer until the person comes back.
-    if deed == 0 or rng.below(2) == 0 { pick_puzzle(tab, "On the Doorstep") }
-    tab.hide()
-  }
-}
-
-test "an old tab's rival doesn't answer for a newer game that has gone the same way" {
-  set_time_limit(120s)
-  tabs = [open_saved(none), open_saved(none)]
-  for tab in tabs {
-    pull(tab, "2", "up")
-    wait(400ms)
-    tab.hide()
-  }
-
-  unanswered = kept_screen()
-  come_back_to(tabs[0])
-  expect kept_screen() == unanswered
-  come_back_to(tabs[1])
-  expect kept_screen() == tabs[1].screen()
 }
 
 test "a game that's left for a puzzle before its answer comes waits, and is answered once" {
@@ -384,6 +192,8 @@ test "a new game leaves the puzzle, and Cancel doesn't" {
   expect tab.is_visible("Round 1 of 15") and tab.count(css(".story li")) == 0
 }
 
+type PuzzleDeed = pick | undo | move | follow_hint | pause
+
 test "whatever is done in puzzles, another tab's saved game and the ribbons are left alone" {
   set_time_limit(120s)
   var rng = random.new(each(0..3))
@@ -394,16 +204,16 @@ test "whatever is done in puzzles, another tab's saved game and the ribbons are 
   pick_puzzle(tab, "On the Doorstep")
   pull(tab, "1", "left")
   for _ in 0..20 {
-    match rng.below(5) {
-      0 => pick_puzzle(tab, Puzzle.all[rng.below(8)].title)
-      1 => tab.press("u")
-      2 => for key in ["n", "enter"] { tab.press(key) }
-      3 => {
+    match PuzzleDeed.all[rng.below(PuzzleDeed.all.size)] {
+      :pick => pick_puzzle(tab, Puzzle.all[rng.below(8)].title)
+      :undo => tab.press("u")
+      :move => type_keys(tab, ["n", "enter"])
+      :follow_hint => {
         tab.press("h")
         wait(400ms)
         if tab.is_visible("Heave to confirm") { tab.press("enter") }
       }
-      else => settle()
+      :pause => settle()
     }
   }
 
