@@ -1,5 +1,5 @@
 import test_tabs { BrowserTab, becomes_true, css, open_tab, wait }
-import ./playing { color_of, come_to_rest, crumb_map, open_page, open_saved, pick_puzzle, pixel_of }
+import ./playing { come_to_rest, open_page, open_saved, pick_puzzle }
 import ./rules/contest { Contest }
 import ./rules/game { Move, aim, grab }
 
@@ -13,23 +13,6 @@ test "the meadow stands on end in a tall window" {
   wait(100ms)
   tall = tab.bounding_box(css("canvas"))
   expect tall.width < tall.height and not tab.overflows_horizontally(css("html"))
-}
-
-test "the crumb, the pebbles and the haulers are drawn where the map has them" {
-  tab = open_page()
-  expect crumb_map(tab, 1, 6) == [
-    "..........",
-    ".....#....",
-    "...###....",
-    "...####...",
-    "....###...",
-    "..........",
-  ]
-
-  (pebble, bruno, marge) =
-    (color_of(tab, 9.0, 6.0), color_of(tab, 2.3, 4.0), color_of(tab, 8.7, 4.0))
-  expect (pebble.r, pebble.g, pebble.b) == (0x8c, 0x94, 0xa1)
-  expect bruno.b > 200 > bruno.r and marge.r > 200 > marge.b
 }
 
 test "on a phone, the whole meadow and the Heave button are in view together" {
@@ -98,83 +81,6 @@ test "the sound stays off once it's turned off" {
   tab.click("Sound")
   tab.reload()
   expect tab.attribute("Sound", "aria-pressed") == "false"
-}
-
-test "a broken piece is drawn where it fell, and is gone from the crumb" {
-  moves = [
-    aim(:pip, :north),
-    aim(:marge, :west),
-    aim(:wren, :south),
-    aim(:otto, :west),
-    aim(:pip, :west),
-    aim(:dot, :west),
-  ]
-
-  tab = open_page(Contest { moves: moves[..] })
-  expect crumb_map(tab, 3, 5) == ["###.......", "####......", ".###......"]
-
-  // A piece is a round lump, so grass shows in the corner of its cell.
-  (middle, corner) = (color_of(tab, 3.0, 2.0), color_of(tab, 2.63, 1.61))
-  expect middle.r > 0xe0 and corner.g > corner.r
-  expect tab.has_text(css(".needs"), "At a weight of 21, a twist of 9 turns it.")
-}
-
-// Counts the separate patches of chocolate in a cell, looking at points a 25th of a cell apart.
-fn chips_in(tab: BrowserTab, x: F64, y: F64) -> Int {
-  (left, top) = pixel_of(tab, x - 0.5, y - 0.5)
-  step = (pixel_of(tab, x + 0.5, y).0 - left) / 25.0
-  var patches = List<List<(Int, Int)>>()
-  for row in 0..25 {
-    for column in 0..25 {
-      color = tab.color_at(css("canvas"), left + F64(column) * step, top + F64(row) * step)
-      if color.r >= 0x70 or color.g >= 0x50 { continue }
-      var joined: List<(Int, Int)> = [(row, column)], others = List<List<(Int, Int)>>()
-      for patch in patches {
-        touches = patch.any(((r, c)) => (r - row).abs() <= 1 and (c - column).abs() <= 1)
-        if touches { joined.extend(patch) } else { others.push(patch) }
-      }
-
-      patches = others + [joined]
-    }
-  }
-
-  patches.size
-}
-
-test "pieces that broke off in the same cell all show their chips" {
-  set_time_limit(120s)
-
-  // Two corners break off, and then two more in the very same cells. Each weighs 1.
-  moves: List<Move> = [
-    grab(:wren, 1, -2, :east),
-    grab(:dot, 1, -2, :south),
-    aim(:bruno, :east),
-    grab(:marge, 1, 1, :west),
-  ]
-
-  tab = open_page(Contest { meadow: :rockery, moves })
-  expect tab.has_text(css(".needs"), "At a weight of 17,")
-  expect (chips_in(tab, 3.0, 5.0), chips_in(tab, 4.0, 6.0)) == (2, 2)
-}
-
-test "after a turn, the arrows on the meadow point the new ways" {
-  // Marge was three cells east of the raisin and pulling east, and Bruno two west and pulling
-  // north. Now he pulls toward Wren, so his arrow is at his feet.
-  tab = open_page(Contest { moves: [aim(:bruno, :north)] })
-  (below_marge, right_of_bruno) = (color_of(tab, 5.0, 7.7), color_of(tab, 5.33, 2.37))
-  expect (below_marge.r, below_marge.g, below_marge.b) == (0xe2, 0x46, 0x2f)
-  expect (right_of_bruno.r, right_of_bruno.g, right_of_bruno.b) == (0x3f, 0x6f, 0xe0)
-}
-
-test "a hauler who stands on the wall and pulls outward has an arrow that can be seen" {
-  // The flake has slid up to the wall, where Marge now stands.
-  moves: List<Move> = [
-    grab(:bruno, 1, 2, :east), grab(:dot, 1, -2, :south), grab(:wren, 1, 2, :south),
-  ]
-  tab = open_page(Contest { meadow: :rockery, moves })
-  expect pixel_of(tab, 5.0, -2.1).1 > 0.0
-  head = color_of(tab, 5.0, -2.1)
-  expect (head.r, head.g, head.b) == (0xe2, 0x46, 0x2f)
 }
 
 test "a whole game can be played against the page" {

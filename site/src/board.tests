@@ -1,14 +1,154 @@
+// What's painted on the canvas, read back from its pixels. The tests in picture/ check the
+// geometry, without a canvas.
 import random
 import test_tabs { BrowserTab, TestColor, css, wait }
 import ./picture/folk { arrows_of }
 import ./picture/layout { angle_of }
-import ./playing { color_of, open_page, pixel_of, score }
+import ./playing { color_of, crumb_map, open_page, pixel_of, point, score, try_move }
 import ./rules/contest { Contest }
 import ./rules/crew { Hauler }
-import ./rules/game { Game, Move, aim }
+import ./rules/game { Game, Move, aim, grab }
 import ./rules/grid { Direction, Vector }
 
 with test_tabs
+
+// The crumb and its pieces.
+
+test "the crumb, the pebbles and the haulers are drawn where the map has them" {
+  tab = open_page()
+  expect crumb_map(tab, 1, 6) == [
+    "..........",
+    ".....#....",
+    "...###....",
+    "...####...",
+    "....###...",
+    "..........",
+  ]
+
+  (pebble, bruno, marge) =
+    (color_of(tab, 9.0, 6.0), color_of(tab, 2.3, 4.0), color_of(tab, 8.7, 4.0))
+  expect (pebble.r, pebble.g, pebble.b) == (0x8c, 0x94, 0xa1)
+  expect bruno.b > 200 > bruno.r and marge.r > 200 > marge.b
+}
+
+test "a broken piece is drawn where it fell, and is gone from the crumb" {
+  moves = [
+    aim(:pip, :north),
+    aim(:marge, :west),
+    aim(:wren, :south),
+    aim(:otto, :west),
+    aim(:pip, :west),
+    aim(:dot, :west),
+  ]
+
+  tab = open_page(Contest { moves: moves[..] })
+  expect crumb_map(tab, 3, 5) == ["###.......", "####......", ".###......"]
+
+  // A piece is a round lump, so grass shows in the corner of its cell.
+  (middle, corner) = (color_of(tab, 3.0, 2.0), color_of(tab, 2.63, 1.61))
+  expect middle.r > 0xe0 and corner.g > corner.r
+  expect tab.has_text(css(".needs"), "At a weight of 21, a twist of 9 turns it.")
+}
+
+// Counts the separate patches of chocolate in a cell, looking at points a 25th of a cell apart.
+fn chips_in(tab: BrowserTab, x: F64, y: F64) -> Int {
+  (left, top) = pixel_of(tab, x - 0.5, y - 0.5)
+  step = (pixel_of(tab, x + 0.5, y).0 - left) / 25.0
+  var patches = List<List<(Int, Int)>>()
+  for row in 0..25 {
+    for column in 0..25 {
+      color = tab.color_at(css("canvas"), left + F64(column) * step, top + F64(row) * step)
+      if color.r >= 0x70 or color.g >= 0x50 { continue }
+      var joined: List<(Int, Int)> = [(row, column)], others = List<List<(Int, Int)>>()
+      for patch in patches {
+        touches = patch.any(((r, c)) => (r - row).abs() <= 1 and (c - column).abs() <= 1)
+        if touches { joined.extend(patch) } else { others.push(patch) }
+      }
+
+      patches = others + [joined]
+    }
+  }
+
+  patches.size
+}
+
+test "pieces that broke off in the same cell all show their chips" {
+  set_time_limit(120s)
+
+  // Two corners break off, and then two more in the very same cells. Each weighs 1.
+  moves: List<Move> = [
+    grab(:wren, 1, -2, :east),
+    grab(:dot, 1, -2, :south),
+    aim(:bruno, :east),
+    grab(:marge, 1, 1, :west),
+  ]
+
+  tab = open_page(Contest { meadow: :rockery, moves })
+  expect tab.has_text(css(".needs"), "At a weight of 17,")
+  expect (chips_in(tab, 3.0, 5.0), chips_in(tab, 4.0, 6.0)) == (2, 2)
+}
+
+// The ground.
+
+fn brightness(color: TestColor) -> Int { (3 * Int(color.r) + 6 * Int(color.g) + Int(color.b)) / 10 }
+
+// How much a light cell outshines the dark one beside it, and the chalk line outshines both.
+fn contrasts(tab: BrowserTab) -> (Int, Int) {
+  light = brightness(color_of(tab, 6.42, 8.42))
+  dark = brightness(color_of(tab, 7.42, 8.42))
+  chalk = brightness(color_of(tab, 5.5, 8.0))
+  (light - dark, chalk - light)
+}
+
+test "the ground is ice, whose cells and chalk line stand out as much as the lawn's do" {
+  tab = open_page()
+  on_grass = contrasts(tab)
+  expect on_grass.0 > 5 and on_grass.1 > 50
+  tab.click("New game")
+  expect tab.count(css(".meadows [fill='#8ac7df']")) == 1
+  expect tab.count(css(".choice:last-child [fill='#8ac7df']")) == 1
+  for label in ["Frozen Puddle", "Start"] { tab.click(label) }
+  wait(400ms)
+  (ice, on_ice) = (color_of(tab, 6.42, 8.42), contrasts(tab))
+  expect ice.b > ice.g > ice.r
+  expect on_ice.0 >= on_grass.0 and on_ice.1 >= on_grass.1
+}
+
+// Previews.
+
+test "a preview shows where the crumb would land" {
+  tab = open_page()
+  tab.click("Wren")
+  grass = color_of(tab, 7.0, 2.0)
+  point(tab, 3.0, 2.4)
+  wait(400ms)
+  landing = color_of(tab, 7.0, 2.0)
+  expect grass.b < 0x80 and (landing.r, landing.g, landing.b) == (0xdc, 0xeb, 0xb4)
+}
+
+test "a skid's preview is outlined two cells away" {
+  tab = open_page(Contest { meadow: :puddle })
+  try_move(tab, "1", "right")
+  wait(400ms)
+
+  // The tip would go from column 6 to column 8, and the front edge from 7.5 to 9.5.
+  landing = TestColor { r: 0xd3, g: 0xed, b: 0xf6, a: 0xff }
+  expect [7.2, 8.0, 9.0].map(x => color_of(tab, x, 2.0) == landing) == [false, true, false]
+  expect [9.5, 10.5].map(x => brightness(color_of(tab, x, 4.5)) < 0x70) == [true, false]
+}
+
+test "the curved arrow round the raisin goes the way of the turn" {
+  tab = open_page()
+  tab.click("Bruno")
+
+  // Only a clockwise arrow has its tail at the lower left.
+  point(tab, 3.0, 3.4)
+  wait(400ms)
+  expect color_of(tab, 4.56, 4.44).r < 0x40 and color_of(tab, 5.44, 4.44).r > 0x40
+  point(tab, 3.0, 4.6)
+  wait(400ms)
+  expect color_of(tab, 4.56, 4.44).r > 0x40 and color_of(tab, 5.44, 4.44).r < 0x40
+}
 
 // With less motion, everyone stands still, so two frames can be compared.
 fn still_page() -> BrowserTab {
@@ -84,6 +224,28 @@ test "a turn's arrows show over the markers, each in its village's color with it
 
 fn differences(one: [Bool], other: [Bool]) -> Int {
   List.filled_by(one.size, i => one[i] != other[i]).count(it => it)
+}
+
+// The haulers' arrows.
+
+test "after a turn, the arrows on the meadow point the new ways" {
+  // Marge was three cells east of the raisin and pulling east, and Bruno two west and pulling
+  // north. Now he pulls toward Wren, so his arrow is at his feet.
+  tab = open_page(Contest { moves: [aim(:bruno, :north)] })
+  (below_marge, right_of_bruno) = (color_of(tab, 5.0, 7.7), color_of(tab, 5.33, 2.37))
+  expect (below_marge.r, below_marge.g, below_marge.b) == (0xe2, 0x46, 0x2f)
+  expect (right_of_bruno.r, right_of_bruno.g, right_of_bruno.b) == (0x3f, 0x6f, 0xe0)
+}
+
+test "a hauler who stands on the wall and pulls outward has an arrow that can be seen" {
+  // The flake has slid up to the wall, where Marge now stands.
+  moves: List<Move> = [
+    grab(:bruno, 1, 2, :east), grab(:dot, 1, -2, :south), grab(:wren, 1, 2, :south),
+  ]
+  tab = open_page(Contest { meadow: :rockery, moves })
+  expect pixel_of(tab, 5.0, -2.1).1 > 0.0
+  head = color_of(tab, 5.0, -2.1)
+  expect (head.r, head.g, head.b) == (0xe2, 0x46, 0x2f)
 }
 
 // Gives the window that shape and a sharp screen, and returns the picture's scale in pixels.

@@ -2,10 +2,7 @@
 import random
 import test_tabs { BrowserTab, TabStorageArea, becomes_true, css, open_tab, wait }
 import time
-import ./playing {
-  come_to_rest, gets_your_turn_in, open_page, open_saved, pick_puzzle, pull, pull_up_with_wren,
-  score, settle, start_game, stored_game, type_keys,
-}
+import ./playing { come_to_rest, gets_your_turn_in, open_page, open_saved, pick_puzzle, pull, pull_up_with_wren, score, settle, start_game, stored_game, type_keys }
 import ./rules/game { Game, Move, aim }
 import ./rules/meadow { Meadow }
 

@@ -1,8 +1,7 @@
 // Frozen Puddle, played on the page.
 import test_tabs { BrowserTab, TestColor, becomes_true, css, wait }
 import ./playing {
-  advice, color_of, crumb_map, open_page, pick_puzzle, pull, score, settle, start_game, totals,
-  try_move,
+  advice, crumb_map, open_page, pick_puzzle, pull, score, settle, start_game, totals, try_move,
 }
 import ./rules/contest { Contest }
 import ./rules/game { Move, aim }
@@ -187,39 +186,4 @@ test "on Picnic Lawn, the same pull still slides it one cell" {
     "4 to 19",
   )
   expect not tab.has_text(css(".sums"), "skid")
-}
-
-fn brightness(color: TestColor) -> Int { (3 * Int(color.r) + 6 * Int(color.g) + Int(color.b)) / 10 }
-
-// How much a light cell outshines the dark one beside it, and the chalk line outshines both.
-fn contrasts(tab: BrowserTab) -> (Int, Int) {
-  light = brightness(color_of(tab, 6.42, 8.42))
-  dark = brightness(color_of(tab, 7.42, 8.42))
-  chalk = brightness(color_of(tab, 5.5, 8.0))
-  (light - dark, chalk - light)
-}
-
-test "the ground is ice, whose cells and chalk line stand out as much as the lawn's do" {
-  tab = open_page()
-  on_grass = contrasts(tab)
-  expect on_grass.0 > 5 and on_grass.1 > 50
-  tab.click("New game")
-  expect tab.count(css(".meadows [fill='#8ac7df']")) == 1
-  expect tab.count(css(".choice:last-child [fill='#8ac7df']")) == 1
-  for label in ["Frozen Puddle", "Start"] { tab.click(label) }
-  wait(400ms)
-  (ice, on_ice) = (color_of(tab, 6.42, 8.42), contrasts(tab))
-  expect ice.b > ice.g > ice.r
-  expect on_ice.0 >= on_grass.0 and on_ice.1 >= on_grass.1
-}
-
-test "a skid's preview is outlined two cells away" {
-  tab = open_puddle()
-  try_move(tab, "1", "right")
-  wait(400ms)
-
-  // The tip would go from column 6 to column 8, and the front edge from 7.5 to 9.5.
-  landing = TestColor { r: 0xd3, g: 0xed, b: 0xf6, a: 0xff }
-  expect [7.2, 8.0, 9.0].map(x => color_of(tab, x, 2.0) == landing) == [false, true, false]
-  expect [9.5, 10.5].map(x => brightness(color_of(tab, x, 4.5)) < 0x70) == [true, false]
 }

@@ -1,5 +1,5 @@
 import test_tabs { BrowserTab, css, wait }
-import ./playing { click, color_of, open_page, point, settle, totals }
+import ./playing { click, open_page, point, settle, totals }
 
 with test_tabs
 
@@ -32,16 +32,6 @@ test "the sums follow a preview, and then turn with the crumb" {
   expect rows(tab)[0] == "Bruno 5 right 10 ↻" and rows(tab)[3] == "Marge 5 down 0"
 }
 
-test "a preview shows where the crumb would land" {
-  tab = open_page()
-  tab.click("Wren")
-  grass = color_of(tab, 7.0, 2.0)
-  point(tab, 3.0, 2.4)
-  wait(400ms)
-  landing = color_of(tab, 7.0, 2.0)
-  expect grass.b < 0x80 and (landing.r, landing.g, landing.b) == (0xdc, 0xeb, 0xb4)
-}
-
 test "the table fits its card" {
   expect not open_page().overflows_horizontally(css(".shares"))
 }
@@ -71,17 +61,4 @@ test "a needle leaves the shaded band, on the right side, just when the need is 
   point(tab, 3.0, 2.4)
   expect totals(tab)[2] == "9 ↻" and 60.0 < needle(tab, 3) < 67.0
   expect not tab.texts(css(".enough dt")).has("Twist")
-}
-
-test "the curved arrow round the raisin goes the way of the turn" {
-  tab = open_page()
-  tab.click("Bruno")
-
-  // Only a clockwise arrow has its tail at the lower left.
-  point(tab, 3.0, 3.4)
-  wait(400ms)
-  expect color_of(tab, 4.56, 4.44).r < 0x40 and color_of(tab, 5.44, 4.44).r > 0x40
-  point(tab, 3.0, 4.6)
-  wait(400ms)
-  expect color_of(tab, 4.56, 4.44).r > 0x40 and color_of(tab, 5.44, 4.44).r < 0x40
 }
