@@ -25,12 +25,8 @@ await check("the last move outlasts a crash", async browser => {
 })
 
 await check("a win, its ribbon and a star outlast a crash", async browser => {
-  const moves = [["wren", "south"], ["marge", "south"], ["pip", "south"], ["otto", "east"]]
-    .map(([hauler, aim]) => ({ hauler, change: { aim } }))
-  const blank = await browser.open({ path: "/icon.svg" })
-  await blank.run(game => { localStorage.contest = JSON.stringify(game) }, { meadow: "puddle", rival: "dozy", moves })
-
-  const before = await browser.open()
+  const moves = ["wren south", "marge south", "pip south", "otto east"]
+  const before = await browser.openSaved({ meadow: "puddle", rival: "dozy", moves })
   for (const label of ["Puzzles", "On the Doorstep"]) await before.click(label)
   await before.pull("Bruno", "Left")
   for (const label of ["Back to game", "Hint"]) await before.click(label)

@@ -12,6 +12,8 @@ import ./rules/grid { Direction, Vector }
 
 with test_tabs
 
+fn rgb(color: TestColor) -> (Int, Int, Int) { (color.r, color.g, color.b) }
+
 // The crumb and its pieces.
 
 test "the crumb, the pebbles and the haulers are drawn where the map has them" {
@@ -27,7 +29,7 @@ test "the crumb, the pebbles and the haulers are drawn where the map has them" {
 
   (pebble, bruno, marge) =
     (color_of(tab, 9.0, 6.0), color_of(tab, 2.3, 4.0), color_of(tab, 8.7, 4.0))
-  expect (pebble.r, pebble.g, pebble.b) == (0x8c, 0x94, 0xa1)
+  expect rgb(pebble) == (0x8c, 0x94, 0xa1)
   expect bruno.b > 200 > bruno.r and marge.r > 200 > marge.b
 }
 
@@ -114,6 +116,34 @@ test "the ground is ice, whose cells and chalk line stand out as much as the law
   expect on_ice.0 >= on_grass.0 and on_ice.1 >= on_grass.1
 }
 
+// The colors at 680 points in the strip beyond the top of the wall.
+fn verge_colors(tab: BrowserTab) -> List<(Int, Int, Int)> {
+  (left, top) = pixel_of(tab, -2.9, -2.1)
+  step = (pixel_of(tab, -1.9, -2.1).0 - left) / 10.0
+  List.filled_by(680, i => {
+    rgb(tab.color_at(css("canvas"), left + F64(i % 168) * step, top + F64(i / 168) * step))
+  })
+}
+
+test "outside the wall there's snow or else daisies, and the same stones have a patch of either" {
+  set_time_limit(120s)
+  (meadow, verge, on_stones) = each(
+    (Meadow.picnic, (0x6a, 0x9c, 0x48), (0x74, 0xa0, 0x4e)),
+    (Meadow.puddle, (0xdd, 0xe9, 0xf1), (0xf7, 0xfb, 0xfe)),
+  )
+
+  tab = open_page(Contest { meadow })
+  colors = verge_colors(tab)
+  expect colors.count(color => color == verge) > colors.size / 2
+  petal = (0xf4, 0xf7, 0xe8)
+  expect colors.has(petal) == (meadow == :picnic)
+
+  columns = List.filled_by(12, x => x)
+  expect columns.filter(x => rgb(color_of(tab, F64(x) + 0.12, -0.86)) == on_stones) == [2, 5, 8, 11]
+  stone = color_of(tab, 0.0, -1.0)
+  expect if meadow == :puddle { stone.b > stone.g > stone.r } else { stone.g > stone.r > stone.b }
+}
+
 // Previews.
 
 test "a preview shows where the crumb would land" {
@@ -123,7 +153,7 @@ test "a preview shows where the crumb would land" {
   point(tab, 3.0, 2.4)
   wait(400ms)
   landing = color_of(tab, 7.0, 2.0)
-  expect grass.b < 0x80 and (landing.r, landing.g, landing.b) == (0xdc, 0xeb, 0xb4)
+  expect grass.b < 0x80 and rgb(landing) == (0xdc, 0xeb, 0xb4)
 }
 
 test "a skid's preview is outlined two cells away" {
@@ -233,8 +263,8 @@ test "after a turn, the arrows on the meadow point the new ways" {
   // north. Now he pulls toward Wren, so his arrow is at his feet.
   tab = open_page(Contest { moves: [aim(:bruno, :north)] })
   (below_marge, right_of_bruno) = (color_of(tab, 5.0, 7.7), color_of(tab, 5.33, 2.37))
-  expect (below_marge.r, below_marge.g, below_marge.b) == (0xe2, 0x46, 0x2f)
-  expect (right_of_bruno.r, right_of_bruno.g, right_of_bruno.b) == (0x3f, 0x6f, 0xe0)
+  expect rgb(below_marge) == (0xe2, 0x46, 0x2f)
+  expect rgb(right_of_bruno) == (0x3f, 0x6f, 0xe0)
 }
 
 test "a hauler who stands on the wall and pulls outward has an arrow that can be seen" {
@@ -245,7 +275,7 @@ test "a hauler who stands on the wall and pulls outward has an arrow that can be
   tab = open_page(Contest { meadow: :rockery, moves })
   expect pixel_of(tab, 5.0, -2.1).1 > 0.0
   head = color_of(tab, 5.0, -2.1)
-  expect (head.r, head.g, head.b) == (0xe2, 0x46, 0x2f)
+  expect rgb(head) == (0xe2, 0x46, 0x2f)
 }
 
 // Gives the window that shape and a sharp screen, and returns the picture's scale in pixels.
@@ -261,8 +291,7 @@ fn show_still(tab: BrowserTab, shape: Layout) -> F64 {
 }
 
 fn is_shirt(color: TestColor, hauler: Hauler) -> Bool {
-  (color.r, color.g, color.b)
-    == if hauler.village == :bluebell { (0x3f, 0x6f, 0xe0) } else { (0xe2, 0x46, 0x2f) }
+  rgb(color) == if hauler.village == :bluebell { (0x3f, 0x6f, 0xe0) } else { (0xe2, 0x46, 0x2f) }
 }
 
 // Whether a wedge of the hauler's color, edged with cream, comes to its point here.

@@ -1,6 +1,10 @@
 import random
 import test_tabs { BrowserTab, becomes_true, css, open_tab, wait }
-import ./playing { click, open_page, pick_puzzle, settle, start_game }
+import ./picture/layout { Point }
+import ./picture/playback { scene_during }
+import ./playing {
+  click, comes_to, open_page, pick_puzzle, pull, ribbons_shown, score, settle, start_game,
+}
 import ./rules/contest { Contest }
 import ./rules/game { Game, Move, aim }
 import ./rules/opponent { after, choose_move }
@@ -169,10 +173,61 @@ test "a game that's no longer the kept one still earns its ribbon at the rival's
   first.reload()
   expect first.texts(css(".matchup")) == ["Narrow Gate, against Dozy"]
   first.click("New game")
-  expect first.texts(css(".choice:has(.ribbon) :is(b, .ribbon)")) == ["Picnic Lawn", "Beat Dozy"]
+  expect ribbons_shown(first) == ["Picnic Lawn", "Beat Dozy"]
 }
 
 test "a village that's outweighed by the pieces is told why it lost" {
   expect verdict(:poppy, :bluebell, "12 to 9")
     == "Bluebell has the crumb, but Poppy's pieces outweigh it, 12 to 9."
+}
+
+test "a tip that swings over a barnyard in a turn doesn't end the game" {
+  set_time_limit(120s)
+  tab = open_page(Contest { meadow: :path })
+  for (hauler, way) in [("2", "right"), ("2", "up"), ("3", "right"), ("1", "up")] {
+    pull(tab, hauler, way)
+    settle()
+  }
+
+  expect tab.texts(css(".story li"))[0] == "Marge pulls up. The crumb turns counterclockwise."
+  expect score(tab) == "0 to 25"
+  expect tab.texts(css(".round, .prompt h2")) == ["Round 3 of 15", "Bluebell's turn"]
+
+  // A square's middle does pass over the straw, which begins at 10.5.
+  moves: List<Move> = [aim(:wren, :east), aim(:otto, :north), aim(:pip, :east), aim(:marge, :north)]
+  turn = (Contest { meadow: :path, moves }).turns()[3]
+  expect List.filled_by(20, step => scene_during(turn, F64(step) / 20.0)).any(scene => {
+    scene.crumb.morsels.any(morsel => scene.stance.point_of(Point.of(morsel.offset)).x > 10.5)
+  })
+}
+
+test "a win outranks an earlier version's ribbon, and leaves the other meadow's alone" {
+  set_time_limit(120s)
+  tab = open_page(nearly_home(:cunning))
+  old_ribbons = `[{"meadow":"picnic","level":"hasty"},{"meadow":"path","level":"crafty"}]`
+  tab.store(:local, "ribbons", old_ribbons)
+  tab.reload()
+  pull(tab, "2", "left")
+  settle()
+  expect tab.is_visible("You win!") and score(tab) == "23 to 0"
+  expect tab.texts(css(".ending button")) == ["Play again"]
+  for _ in 0..2 {
+    tab.click("New game")
+    expect ribbons_shown(tab) == ["Picnic Lawn", "Beat Cunning", "Garden Path", "Beat Crafty"]
+    tab.reload()
+  }
+}
+
+test "Undo after a loss takes back the rival's winning move and yours, for good" {
+  set_time_limit(120s)
+  tab = open_page(Contest { rival: :hasty, moves: [aim(:pip, :east), aim(:dot, :north)] })
+  pull(tab, "2", "right")
+  expect comes_to(tab, "Poppy wins!")
+  tab.click(css(".ending button", text: "Undo"))
+  for _ in 0..2 {
+    wait(4s)
+    expect tab.texts(css(".round, .prompt h2")) == ["Round 2 of 15", "Your turn, Bluebell"]
+    expect score(tab) == "0 to 23" and tab.has_text("Pip", "resting") and tab.is_enabled("Wren")
+    tab.reload()
+  }
 }

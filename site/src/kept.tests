@@ -2,7 +2,7 @@
 import random
 import test_tabs { BrowserTab, TabStorageArea, becomes_true, css, open_tab, wait }
 import time
-import ./playing { come_to_rest, gets_your_turn_in, open_page, open_saved, pick_puzzle, pull, pull_up_with_wren, score, settle, start_game, stored_game, type_keys }
+import ./playing { come_to_rest, gets_your_turn_in, open_page, open_saved, pick_puzzle, pull, pull_up_with_wren, ribbons_shown, score, settle, start_game, stored_game, type_keys }
 import ./rules/game { Game, Move, aim }
 import ./rules/meadow { Meadow }
 
@@ -44,7 +44,7 @@ fn put_back(tab: BrowserTab, latest: Disk) {
 
 fn prizes(tab: BrowserTab) -> List<Text> {
   tab.click("New game")
-  ribbons = tab.texts(css(".choice:has(.ribbon) :is(b, .ribbon)"))
+  ribbons = ribbons_shown(tab)
   for label in ["Cancel", "Puzzles"] { tab.click(label) }
   stars = tab.texts(css(".puzzles li:has(.star) b"))
   tab.click("Close")

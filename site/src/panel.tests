@@ -1,7 +1,10 @@
 import test_tabs { BrowserTab, css, wait }
-import ./playing { advice, click, open_page, point, score, settle, tap }
+import ./playing {
+  advice, click, open_page, point, pull, rows, score, settle, tap, totals, try_move,
+}
 import ./rules/contest { Contest }
 import ./rules/game { aim }
+import ./rules/meadow { Meadow }
 
 with test_tabs
 
@@ -129,4 +132,47 @@ test "Heave does nothing until a move is shown" {
   tab.press_in("Heave!", "enter")
   settle()
   expect tab.is_visible("Bluebell's turn")
+}
+
+test "a preview tells a snag from a jam" {
+  set_time_limit(120s)
+  (meadow, obstacle) = each(
+    (Meadow.picnic, "it snags. 1 more twist would snap the corner off."),
+    (Meadow.puddle, "it's jammed against a stone."),
+  )
+
+  tab = open_page(Contest { meadow })
+  for (hauler, way) in [("1", "right"), ("2", "down")] {
+    pull(tab, hauler, way)
+    settle()
+  }
+
+  try_move(tab, "2", "up")
+  expect totals(tab)[2] == "12 ↻"
+  expect advice(tab)
+    == "Wren pulls up. The crumb tries to turn clockwise, but {obstacle} The score would be 0 to 23."
+}
+
+test "a hauler who has lost hold adds nothing to the sums, and has no way to pull" {
+  set_time_limit(120s)
+  tab = open_page(Contest { meadow: :rockery })
+  for (hauler, way) in [("1", "right"), ("1", "down")] {
+    pull(tab, hauler, way)
+    settle()
+  }
+
+  expect score(tab) == "5 to 16" and rows(tab)[4] == "Otto no hold 0"
+  expect tab.texts(css(".story li"))[0].ends_with("2 of its weight breaks off. Otto loses hold.")
+
+  pull(tab, "2", "right")
+  settle()
+  expect score(tab) == "6 to 15"
+  tab.click("Otto")
+  picked = tab.screen()
+  expect advice(tab) == "Pick a handhold for Otto. The gold ones turn the crumb."
+  for key in ["left", "right", "up", "down", "enter"] {
+    tab.press(key)
+    settle()
+    expect tab.screen() == picked
+  }
 }

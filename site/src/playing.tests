@@ -145,3 +145,11 @@ pub fn pull_up_with_wren(tab: BrowserTab) {
   tab.click("Wren")
   click(tab, 3.0, 2.4)
 }
+
+// While New game is open, this is each meadow that has a ribbon, followed by what that says.
+pub fn ribbons_shown(tab: BrowserTab) -> List<Text> {
+  tab.texts(css(".choice:has(.ribbon) :is(b, .ribbon)"))
+}
+
+// Each hauler's row in the sums.
+pub fn rows(tab: BrowserTab) -> List<Text> { tab.texts(css(".shares tbody tr")) }

@@ -1,9 +1,7 @@
 import test_tabs { BrowserTab, css, wait }
-import ./playing { click, open_page, point, settle, totals }
+import ./playing { click, open_page, point, rows, settle, totals }
 
 with test_tabs
-
-fn rows(tab: BrowserTab) -> List<Text> { tab.texts(css(".shares tbody tr")) }
 
 test "at the start everything cancels" {
   tab = open_page()

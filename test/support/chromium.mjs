@@ -13,8 +13,14 @@ export { sleep }
 
 const types = { ".html": "text/html", ".js": "text/javascript", ".css": "text/css", ".svg": "image/svg+xml" }
 
+let isWithheld = () => false
+
+// From now on, the site answers "not found" for each path that passes this test.
+export function withhold(test) { isWithheld = test }
+
 const server = createServer((request, response) => {
   const path = request.url === "/" ? "/index.html" : request.url
+  if (isWithheld(path)) return response.writeHead(404).end()
   try {
     const body = readFileSync(join(process.env.SITE, path))
     response.writeHead(200, { "content-type": types[extname(path)] ?? "text/plain" }).end(body)
@@ -103,6 +109,14 @@ class Browser {
     await tab.send("Page.navigate", { url: `http://127.0.0.1:${server.address().port}${path}` })
     await becomes(() => tab.run(() => document.querySelector("canvas, svg") !== null), true)
     return tab
+  }
+
+  // Opens the page as if an earlier version had saved this game. Each move is such as "wren south".
+  async openSaved({ moves, ...setup }) {
+    const aims = moves.map(move => move.split(" ")).map(([hauler, aim]) => ({ hauler, change: { aim } }))
+    const blank = await this.open({ path: "/icon.svg" })
+    await blank.run(game => { localStorage.contest = JSON.stringify(game) }, { ...setup, moves: aims })
+    return this.open()
   }
 }
 
