@@ -2,7 +2,10 @@
 import random
 import test_tabs { BrowserTab, TabStorageArea, becomes_true, css, open_tab, wait }
 import time
-import ./playing { come_to_rest, gets_your_turn_in, open_page, open_saved, pick_puzzle, pull, pull_up_with_wren, ribbons_shown, score, settle, start_game, stored_game, type_keys }
+import ./playing {
+  come_to_rest, gets_your_turn_in, open_page, open_saved, pick_puzzle, pull, pull_up_with_wren,
+  ribbons_shown, score, settle, start_game, stored_game, type_keys,
+}
 import ./rules/game { Game, Move, aim }
 import ./rules/meadow { Meadow }
 
@@ -113,9 +116,13 @@ test "wherever a crash takes the browser back to, everything returns and nothing
   }
 }
 
+fn clock_start() -> Moment {
+  time.parse("2027-03-01T09:00:00Z") else panic("that's a time")
+}
+
 // The puddle game comes back, from this long before the page's clock starts.
 fn bring_back_the_puddle_game(tab: BrowserTab, age: Duration = 1m) {
-  changed_at = (time.parse("2027-03-01T09:00:00Z") else panic("that's a time")) - age
+  changed_at = clock_start() - age
   tab.store(:unsent, "game/{changed_at.ms()}", json.encode(puddle_game))
 }
 
@@ -177,6 +184,30 @@ test "a game, a ribbon and a star that an earlier version saved all open, and pl
   tab.reload()
   expect score(tab) == "5 to 18" and tab.is_visible("Bluebell's turn")
   expect prizes(tab) == ["Garden Path", "Beat Crafty", "On the Doorstep"]
+}
+
+// Other versions of the page read these, so the keys and the texts can't change.
+test "a game and a ribbon are each stored in two forms, and a mark in one" {
+  set_time_limit(120s)
+  tab = open_page(Contest { meadow: :puddle, rival: :dozy, moves: nearly_won })
+  for deed in [SavingDeed.move, SavingDeed.star] { carry_out(tab, deed) }
+  game = stored_game(tab) else panic("nothing was saved")
+  expect game.starts_with(`{"meadow":"puddle","rival":"dozy","moves":[{"hauler":"wren","change":`)
+  expect tab.stored_keys(:local).sorted() == ["contest", "ribbons"]
+  expect tab.stored(:local, "ribbons") == `[{"meadow":"puddle","level":"dozy"}]`
+
+  [game_key, mark_key, ribbon_key] = tab.stored_keys(:unsent).sorted() else panic("not three keys")
+  changed_at = game_key.strip_prefix("game/")?.to_int() else panic("the key is {game_key}")
+  expect 0 <= changed_at - clock_start().ms() < 60_000
+  expect mark_key == "mark/doorstep/star" and tab.stored(:unsent, mark_key) == "earned"
+  expect ribbon_key == "ribbon/puddle/dozy" and tab.stored(:unsent, ribbon_key) == "won"
+}
+
+test "a rival's answer in an earlier version's game is dated before every other save" {
+  tab = open_page(Contest { rival: :dozy, moves: [aim(:wren, :north)] })
+  expect gets_your_turn_in(tab, 2)
+  expect tab.stored_keys(:unsent) == ["game/0"]
+  expect json.decode<Contest>(stored_game(tab) else "").moves.size == 2
 }
 
 // The rest are of several tabs.
