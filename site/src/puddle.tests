@@ -1,6 +1,8 @@
 // Frozen Puddle, played on the page.
 import test_tabs { BrowserTab, TestColor, becomes_true, css, wait }
-import ./playing { advice, crumb_map, open_page, pick_puzzle, pull, score, settle, start_game, totals, try_move }
+import ./playing {
+  advice, crumb_map, open_page, pick_puzzle, pull, score, settle, start_game, totals, try_move,
+}
 import ./rules/contest { Contest }
 import ./rules/game { Move, aim }
 import ./rules/opponent { Level }

@@ -1,5 +1,7 @@
 import test_tabs { BrowserTab, becomes_true, css, wait }
-import ./playing { advice, click, comes_to, crumb_map, follow_hints, open_page, pick_puzzle, pull, settle, tap }
+import ./playing {
+  advice, click, comes_to, crumb_map, follow_hints, open_page, pick_puzzle, pull, settle, tap,
+}
 
 with test_tabs
 

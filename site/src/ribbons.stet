@@ -1,34 +1,30 @@
 // The rivals that the player has beaten on each meadow.
 import json { Json }
-import page
 import storage
+import ./lasting
 import ./rules/meadow { Meadow }
 import ./rules/opponent { Level }
 
 data Ribbon { meadow: Meadow, level: Level }
 Ribbon is Json
 
-live won = storage.slot("ribbons", List<Ribbon>())
+live saved = lasting.prizes("ribbon/", "won")
 
-// A crash can take back that list, so each ribbon also has a key of its own, as a mark does.
-const prefix = "ribbon/"
-const area = page.StorageArea.unsent
+// Earlier versions of the page keep their ribbons in this list alone, and a crash can take it back.
+// It's read for the ribbons that were won there. It's still written so that those versions see the
+// new ones, and since a slot tells the player if the browser refuses a save.
+live old_style = storage.slot("ribbons", List<Ribbon>())
 
-var keys = Storage.keys(area)
-live other_tabs = storage.watch(prefix, on.outside_change: @keys = Storage.keys(area))
+fn Ribbon.name(self) -> Text { "{@meadow.name}/{@level.name}" }
 
-fn Ribbon.key(self) -> Text { "{prefix}{@meadow.name}/{@level.name}" }
+fn is_won(ribbon: Ribbon) -> Bool { @saved.has(ribbon.name()) or @old_style.value.has(ribbon) }
 
 pub fn award(meadow: Meadow, level: Level) {
   ribbon = Ribbon { meadow, level }
-  @won.change(ribbons => if not ribbons.has(ribbon) { ribbons.push(ribbon) })
-  _ = Storage.set(area, ribbon.key(), "won")
-  @keys = Storage.keys(area)
+  @old_style.change(ribbons => if not ribbons.has(ribbon) { ribbons.push(ribbon) })
+  _ = @saved.add(ribbon.name())
 }
 
 pub fn best_on(meadow: Meadow) -> Level? {
-  Level.all.last_where(level => {
-    ribbon = Ribbon { meadow, level }
-    @won.value.has(ribbon) or @keys.has(ribbon.key())
-  })
+  Level.all.last_where(level => is_won(Ribbon { meadow, level }))
 }

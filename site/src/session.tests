@@ -1,7 +1,10 @@
 import json
 import random
 import test_tabs { BrowserTab, becomes_true, css, open_tab, wait }
-import ./playing { click, crumb_map, gets_your_turn_in, open_page, open_saved, pick_puzzle, pull, pull_up_with_wren, settle, store_game, stored_game, type_keys }
+import ./playing {
+  click, crumb_map, gets_your_turn_in, open_page, open_saved, pick_puzzle, pull, pull_up_with_wren,
+  settle, store_game, stored_game, type_keys,
+}
 import ./rules/game { aim, grab }
 
 with test_tabs
