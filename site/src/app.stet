@@ -5,6 +5,7 @@ import ./hand
 import ./help { Help }
 import ./keys
 import ./marks
+import ./navigation
 import ./panel { Prompt, Story }
 import ./puzzles { Goal, Puzzles }
 import ./scoreboard { Scoreboard }
@@ -15,6 +16,12 @@ import ./sums { Sums }
 
 // Nothing else saves anything, and the first two can't be called in a puzzle.
 claim never uses Storage.set except [session.go_to, session.add_to_game, marks.award, sound.toggle]
+
+// No view can change the position and leave a move half chosen.
+claim never uses session.start_game except [navigation.start_game]
+claim never uses session.undo except [navigation.undo]
+claim never uses session.open_puzzle except [navigation.open_puzzle]
+claim never uses session.leave_puzzle except [navigation.leave_puzzle, navigation.start_game]
 
 type Overlay = setup | help | puzzles
 

@@ -1,12 +1,17 @@
 // Who won and why, and what to play next.
-import ./hand
 import ./marks
+import ./navigation
 import ./rules/crew { Village }
+import ./rules/game { Game }
 import ./rules/opponent { Level }
 import ./rules/trial { Trial, Verdict }
 import ./session
 
-fn verdict(winner: Village, delivered_to: Village?, score: Str) -> Text {
+fn score_for(winner: Village, game: Game) -> Text {
+  "{game.share_of(winner)} to {game.share_of(winner.rival())}"
+}
+
+fn describe_ending(winner: Village, delivered_to: Village?, score: Str) -> Text {
   match delivered_to {
     none => "The sun sets, and {winner.title} has more on its side of the line: {score}."
     some(village) if village == winner =>
@@ -18,36 +23,33 @@ fn verdict(winner: Village, delivered_to: Village?, score: Str) -> Text {
 
 pub view Ending(winner: Village) {
   live contest = session.contest
-  live score = "{session.game.share_of(winner)} to {session.game.share_of(winner.rival())}"
+  live score = score_for(winner, session.game)
   live is_yours = @contest.rival is not none and winner == :bluebell
   live harder = @contest.rival.map(level => Level.all.get(Int(level) + 1)) else none
 
-  fn start(rival: Level?) {
-    hand.clear()
-    session.start(@contest.meadow, rival)
-  }
+  fn start(rival: Level?) { navigation.start_game(@contest.meadow, rival) }
 
   <section class="prompt ending {winner.name}">
     <div role="status">
       <h2>
         if @is_yours { "You win!" } else { "{winner.title} wins!" }
       </h2>
-      <p>{verdict(winner, session.game.delivered_to(), @score)}</p>
+      <p>{describe_ending(winner, session.game.delivered_to(), @score)}</p>
     </div>
     <div class="row">
       if @is_yours and @harder is some(level) {
         <button class="primary" on.click={start(level)}>"Take on {level.title}"</button>
       }
       <button on.click={start(@contest.rival)}>"Play again"</button>
-      if not @is_yours { <button on.click={hand.undo()}>"Undo"</button> }
+      if not @is_yours { <button on.click={navigation.undo()}>"Undo"</button> }
     </div>
   </section>
 }
 
-fn puzzle_verdict(trial: Trial) -> Text {
+fn describe_puzzle_ending(trial: Trial) -> Text {
   game = trial.game()
   winner = game.winner() else return "That was your last move, and the crumb isn't home."
-  verdict(winner, game.delivered_to(), "{game.share_of(winner)} to {game.share_of(winner.rival())}")
+  describe_ending(winner, game.delivered_to(), score_for(winner, game))
 }
 
 pub view PuzzleEnding(trial: Trial) {
@@ -59,7 +61,7 @@ pub view PuzzleEnding(trial: Trial) {
         if @is_solved { "Puzzle solved!" } else { "Puzzle failed" }
       </h2>
       <p>
-        {puzzle_verdict(trial)}
+        {describe_puzzle_ending(trial)}
         if trial.mark() is some(mark) {
           " That earns a {mark.name}."
           if not marks.is_saved(trial.puzzle, mark) { " This browser couldn't save it." }
@@ -68,10 +70,10 @@ pub view PuzzleEnding(trial: Trial) {
     </div>
     <div class="row">
       if @is_solved and trial.puzzle.next() is some(next) {
-        <button class="primary" on.click={hand.open_puzzle(next)}>"Next puzzle"</button>
+        <button class="primary" on.click={navigation.open_puzzle(next)}>"Next puzzle"</button>
       }
-      <button on.click={hand.open_puzzle(trial.puzzle)}>"Try again"</button>
-      if not @is_solved { <button on.click={hand.undo()}>"Undo"</button> }
+      <button on.click={navigation.open_puzzle(trial.puzzle)}>"Try again"</button>
+      if not @is_solved { <button on.click={navigation.undo()}>"Undo"</button> }
     </div>
   </section>
 }

@@ -177,7 +177,7 @@ test "a game that's no longer the kept one still earns its ribbon at the rival's
 }
 
 test "a village that's outweighed by the pieces is told why it lost" {
-  expect verdict(:poppy, :bluebell, "12 to 9")
+  expect describe_ending(:poppy, :bluebell, "12 to 9")
     == "Bluebell has the crumb, but Poppy's pieces outweigh it, 12 to 9."
 }
 

@@ -1,12 +1,9 @@
 // The move that a person is in the middle of choosing.
-import storage
-import ./kept
 import ./picture/picture { Offer }
 import ./picture/targets { Marker, Target, markers_of }
 import ./rules/crew { Hauler }
 import ./rules/game { Move }
 import ./rules/grid { Direction }
-import ./rules/puzzle { Puzzle }
 import ./rules/turn { Turn }
 import ./session
 
@@ -28,9 +25,6 @@ pub live markers = @chosen.map(hauler => markers_of(session.game, hauler)) else 
 live considered: Move? = if @pointed is some(:move(move)) { move } else { @planned }
 pub live preview = if @considered is some(move) { Turn.of(session.game, move) } else { none }
 pub live offer = Offer { haulers: @usable, chosen: @chosen, markers: @markers, preview: @preview }
-
-// A move that was being chosen in one game can't be made in the one that takes its place.
-live saves = storage.watch(kept.prefix, on.outside_change: if session.recover() { clear() })
 
 pub fn choose(hauler: Hauler) {
   if not @usable.has(hauler) { return }
@@ -86,21 +80,6 @@ pub fn browse(step: Int) {
 
 pub fn confirm() {
   if @preview is some(turn) { play(turn.move) }
-}
-
-pub fn undo() {
-  clear()
-  session.undo()
-}
-
-pub fn open_puzzle(puzzle: Puzzle) {
-  clear()
-  session.open_puzzle(puzzle)
-}
-
-pub fn leave_puzzle() {
-  clear()
-  session.leave_puzzle()
 }
 
 // Any choice that the person makes meanwhile stops this, so that it can't overrule them.

@@ -2,6 +2,7 @@
 import widgets/shortcuts { Command }
 import ./board
 import ./hand
+import ./navigation
 import ./rules/grid { Direction }
 import ./session
 
@@ -35,7 +36,7 @@ pub fn press(event: KeyEvent) {
     :browse(step) => hand.browse(step)
     :put_down => hand.clear()
     :hint => hand.hint()
-    :undo => hand.undo()
+    :undo => navigation.undo()
   }
 
   // Enter then makes the move that's shown.

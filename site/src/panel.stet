@@ -2,6 +2,7 @@
 import icons { Icon }
 import ./board
 import ./hand
+import ./navigation
 import ./rules/crew { Hauler }
 import ./rules/turn { Turn }
 import ./session
@@ -24,7 +25,7 @@ pub view Prompt() {
       for hauler in @village.haulers() { <HaulerButton hauler={hauler}/> }
     </div>
     <div class="controls">
-      <button disabled={not session.can_undo} on.click={hand.undo()}>"Undo"</button>
+      <button disabled={not session.can_undo} on.click={navigation.undo()}>"Undo"</button>
       <button
         disabled={not session.is_waiting}
         aria-busy={hand.hint.running}

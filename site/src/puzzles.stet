@@ -1,13 +1,13 @@
 // The list of puzzles, and the way back from one.
 import icons { Icon }
 import widgets/dialog
-import ./hand
 import ./marks
+import ./navigation
 import ./rules/puzzle { Puzzle }
 
 pub view Puzzles(on.close) {
   fn open(puzzle: Puzzle) {
-    hand.open_puzzle(puzzle)
+    navigation.open_puzzle(puzzle)
     on.close()
   }
 
@@ -40,6 +40,6 @@ pub view Puzzles(on.close) {
 pub view Goal(puzzle: Puzzle) {
   <section class="goal">
     <p>"Bring the crumb to your barnyard in {puzzle.length.with_noun("move", "moves")}."</p>
-    <button on.click={hand.leave_puzzle()}>"Back to game"</button>
+    <button on.click={navigation.leave_puzzle()}>"Back to game"</button>
   </section>
 }

@@ -64,7 +64,7 @@ pub action play(move: Move) {
   if @trial is some(trial) {
     next = trial.with_move(move)
     if next.mark() is some(mark) { marks.award(next.puzzle, mark) }
-    show_trial(next)
+    @trial = next
   } else {
     add_to_game(turn)
   }
@@ -106,25 +106,32 @@ fn advance_to(end: F64) {
   }
 }
 
-pub fn start(meadow: Meadow, rival: Level?) {
+// Ends any heave that's playing out. Its move has been made already, and stays made.
+fn stop_heave() {
+  play.stop()
+  @playing = none
+}
+
+// The views reach these five through navigation.stet, which also drops a move that's being chosen.
+pub fn start_game(meadow: Meadow, rival: Level?) {
   leave_puzzle()
   go_to(Contest { meadow, rival })
 }
 
 pub fn open_puzzle(puzzle: Puzzle) {
-  play.stop()
-  show_trial(Trial { puzzle })
+  stop_heave()
+  @trial = Trial { puzzle }
 }
 
 pub fn leave_puzzle() {
-  play.stop()
-  show_trial(none)
+  stop_heave()
+  @trial = none
 }
 
 pub fn undo() {
   if not @can_undo { return }
-  play.stop()
-  if @trial is some(trial) { show_trial(trial.undone()) } else { go_to(@contest.undone()) }
+  stop_heave()
+  if @trial is some(trial) { @trial = trial.undone() } else { go_to(@contest.undone()) }
 }
 
 // Takes up the game that has come back after a crash, if there is one. Returns whether that
@@ -133,21 +140,14 @@ pub fn recover() -> Bool {
   recovered = kept.take_recovered() else return false
   @contest = recovered.mended()
   if @trial is not none { return false }
-  play.stop()
-  @playing = none
+  stop_heave()
   true
-}
-
-fn show_trial(trial: Trial?) {
-  @playing = none
-  @trial = trial
 }
 
 fn go_to(contest: Contest) {
   // Nothing that's done in a puzzle changes the game.
   proved require @trial is none
 
-  @playing = none
   @contest = contest
   kept.replace_with(contest)
 }

@@ -1,7 +1,7 @@
 // The dialog that starts a new game.
 import icons { Icon }
 import widgets/dialog
-import ./hand
+import ./navigation
 import ./ribbons
 import ./rules/meadow { Meadow }
 import ./rules/opponent { Level }
@@ -12,8 +12,7 @@ pub view Setup(on.close) {
   var rival = session.contest.rival
 
   fn start() {
-    hand.clear()
-    session.start(@field, @rival)
+    navigation.start_game(@field, @rival)
     on.close()
   }
 
