@@ -1,18 +1,18 @@
 // The game that's being played, and any puzzle that it's waiting for.
-import worker
 import ./kept
 import ./marks
 import ./picture/playback
 import ./ribbons
 import ./rules/contest { Contest }
 import ./rules/crew { Village }
-import ./rules/game { Game, Move }
+import ./rules/game { Move }
 import ./rules/meadow { Meadow }
-import ./rules/opponent { Level, choose_move }
+import ./rules/opponent { Level }
 import ./rules/puzzle { Puzzle }
-import ./rules/trial { Trial, Verdict }
+import ./rules/trial { Trial }
 import ./rules/turn { Turn }
 import ./sound
+import ./standing { Standing }
 
 const turn_milliseconds = 1400.0
 
@@ -27,31 +27,30 @@ pub var playing: Turn? = none
 pub var progress = 0.0
 
 // A turn is shown as made once it has played out, so that the score never gives away how it ends.
-live moves_made = @trial?.moves else @contest.moves
-live played_out = @moves_made[..@moves_made.size - if @playing is none { 0 } else { 1 }]
-
-pub live shown_trial = if @trial is some(trial) {
-  Trial { ..trial, moves: @played_out }
-} else {
-  none
+fn played_out(moves: [Move]) -> List<Move> {
+  if @playing is none { moves } else { moves[..moves.size - 1] }
 }
 
-pub live turns = @shown_trial?.turns() else (Contest { ..@contest, moves: @played_out }).turns()
-pub live game = @turns.last()?.after else @trial?.puzzle.start() else Game(@contest.meadow)
-pub live meadow = @trial?.puzzle.meadow else @contest.meadow
+pub live shown_trial = @trial.map(trial => Trial { ..trial, moves: played_out(trial.moves) })
 
-pub live verdict = if @shown_trial is some(trial) { trial.verdict() } else { none }
-pub live is_over = @game.is_over() or @verdict is not none
+live standing = match @shown_trial {
+  some(trial) => Standing.of_puzzle(trial)
+  none => Standing.of_game(Contest { ..@contest, moves: played_out(@contest.moves) })
+}
+
+pub live meadow = @standing.meadow
+pub live turns = @standing.turns
+pub live game = @standing.game
+pub live is_over = @standing.is_over
 
 // Whether the page plays Poppy.
-pub live has_rival = @trial is not none or @contest.rival is not none
-live is_rivals_turn = @trial?.is_rivals_turn() else @contest.is_rivals_turn()
+pub live has_rival = @standing.rival is not none
 
-// Whether a person can make a move now.
-pub live is_waiting = @playing is none and not @is_over and not @is_rivals_turn
-pub live is_thinking = @playing is none and not @is_over and @is_rivals_turn
+// Whether it's time for a person's move, and whether it's time for the page's.
+pub live is_waiting = @playing is none and not @is_over and not @standing.is_rivals_turn
+pub live is_thinking = @playing is none and not @is_over and @standing.is_rivals_turn
 
-pub live can_undo = not @moves_made.is_empty()
+pub live can_undo = @playing is not none or not @turns.is_empty()
 
 pub fn prefers_stillness() -> Bool { Window.matches_media("(prefers-reduced-motion: reduce)") }
 
@@ -61,13 +60,7 @@ pub action play(move: Move) {
   turn = Turn.of(@game, move) else return
 
   // Everything is saved first, since the page may be left before the turn has played out.
-  if @trial is some(trial) {
-    next = trial.with_move(move)
-    if next.mark() is some(mark) { marks.award(next.puzzle, mark) }
-    @trial = next
-  } else {
-    add_to_game(turn)
-  }
+  if @trial is some(trial) { add_to_puzzle(trial, move) } else { add_to_game(turn) }
 
   @playing = turn
   @progress = 0.0
@@ -77,11 +70,13 @@ pub action play(move: Move) {
   await advance_to(1.0)
 
   @playing = none
-  if @verdict is some(verdict) {
-    sound.finish(is_happy: verdict == :solved)
-  } else if @game.winner() is some(village) {
-    sound.finish(is_happy: village == :bluebell or @contest.rival is none)
-  }
+  if @is_over { sound.finish(is_happy: @standing.is_won) }
+}
+
+fn add_to_puzzle(trial: Trial, move: Move) {
+  next = trial.with_move(move)
+  if next.mark() is some(mark) { marks.award(next.puzzle, mark) }
+  @trial = next
 }
 
 fn add_to_game(turn: Turn) {
@@ -152,23 +147,10 @@ fn go_to(contest: Contest) {
   kept.replace_with(contest)
 }
 
-// A search runs on another core, so that the meadow keeps moving. If the worker's script can't
-// be loaded, it runs here instead.
-fn search(game: Game, level: Level) -> Move? {
-  seed = Random.below(1_000_000)
-  answer = await worker.run(() => choose_move(game, level, seed))
-  answer else choose_move(game, level, seed)
-}
-
-fn search_puzzle(trial: Trial) -> Move? {
-  answer = await worker.run(() => trial.best_move())
-  answer else trial.best_move()
-}
-
 pub fn find_hint() -> Move? {
-  current = @trial else return await search(@game, :cunning)
-  @trial = Trial { ..current, is_helped: true }
-  await search_puzzle(current)
+  // Asking costs a puzzle its star, even if the person doesn't wait for the answer.
+  if edit @trial is some(trial) { trial.is_helped = true }
+  await @standing.hint.run()
 }
 
 task take_rivals_turn {
@@ -177,10 +159,7 @@ task take_rivals_turn {
 
   // A pause lets the person take in their own move first.
   await sleep(450ms)
-  move = match @trial {
-    some(trial) => await search_puzzle(trial)
-    none => await search(@game, @contest.rival else return)
-  }
-
+  search = @standing.rival else return
+  move = await search.run()
   play(move else panic("the game isn't over, but there's no move"))
 }
