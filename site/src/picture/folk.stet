@@ -2,7 +2,7 @@
 import browser
 import ../rules/crew { Hauler }
 import ./brush { Pen, cream, disc, ink, line, oval, placed, polygon, stroke }
-import ./layout { Layout, Point }
+import ./layout { Layout, Point, cell_size }
 import ./scene { Figure }
 
 pub fn paint_peg(pen: Pen, layout: Layout, figure: Figure) {
@@ -11,12 +11,6 @@ pub fn paint_peg(pen: Pen, layout: Layout, figure: Figure) {
   line(pen, peg, at, "#5b3418", 11.0)
   line(pen, peg, at, "#c99a5b", 5.0)
   disc(pen, peg, 9.0, "#5b3418")
-}
-
-// An arrow's size goes by the hauler's strength. One that points up the screen has to clear their
-// hat.
-fn arrow_length(hauler: Hauler, angle: F64) -> F64 {
-  62.0 + 8.0 * F64(hauler.strength) + 22.0 * max(0.0, -angle.sin())
 }
 
 // An arrow as it lies in the picture. As far as `tucked` from its tail, it's behind the haulers.
@@ -29,14 +23,63 @@ pub data Arrow {
   tucked: F64,
 }
 
+// How far the head sticks out on each side of the shaft.
 const barb = 10.0
+
+// An arrow has one of two shapes, or is partway between them. `tail` is from its hauler's middle.
+data Shape { tail: Point, length: F64, half_width: F64 }
+
+// An arrow that points up the screen has this much further to go, to clear its hauler's hat.
+const hat_allowance = 22.0
+
+fn ordinary_length(hauler: Hauler, angle: F64) -> F64 {
+  upward = max(0.0, -angle.sin())
+  62.0 + 8.0 * F64(hauler.strength) + hat_allowance * upward
+}
+
+// It reaches from behind its hauler into the cell ahead. Its size goes by their strength.
+fn ordinary_shape(hauler: Hauler, angle: F64) -> Shape {
+  Shape {
+    tail: Point {},
+    length: ordinary_length(hauler, angle),
+    half_width: 3.5 + 1.5 * F64(hauler.strength),
+  }
+}
+
+// How far a crowded arrow's line is from its hauler's middle, so that it misses their number.
+const to_side = 31.0
+const to_feet = 37.0
+
+// How far it runs behind their middle and ahead of it. Their cell ends half a `cell_size` away.
+const crowded_behind = 32.0
+const crowded_ahead = 46.0
+
+// It's thinner, and stays in its hauler's own cell. It runs across their feet if they pull
+// sideways, down the right of the cell if they pull down, and up the left if they pull up.
+fn crowded_shape(hauler: Hauler, angle: F64) -> Shape {
+  way = Point.polar(angle, 1.0)
+  beside = Point { x: way.y * to_side * scale_of(hauler), y: way.x.abs() * to_feet }
+  Shape {
+    tail: beside - way * crowded_behind,
+    length: crowded_behind + crowded_ahead,
+    half_width: 3.5 + 0.9 * F64(hauler.strength),
+  }
+}
+
+fn Shape.toward(self, other: Shape, part: F64) -> Shape {
+  Shape {
+    tail: @tail.toward(other.tail, part),
+    length: @length + (other.length - @length) * part,
+    half_width: @half_width + (other.half_width - @half_width) * part,
+  }
+}
 
 fn cell_ahead(figure: Figure) -> Point {
   figure.at + (figure.hold.map(hold => Point.polar(hold.angle, 1.0)) else Point {})
 }
 
 // This is 1 if someone else stands in the cell ahead or points into it, and 0 if nobody does. It
-// changes smoothly as they move.
+// changes smoothly as they move, so that an arrow never jumps from one shape to the other.
 fn crowding(figure: Figure, figures: [Figure]) -> F64 {
   others = figures.filter(other => other.hauler != figure.hauler)
   taken = others.flat_map(other => [other.at, cell_ahead(other)])
@@ -44,37 +87,47 @@ fn crowding(figure: Figure, figures: [Figure]) -> F64 {
   max(0.0, 1.0 - nearest)
 }
 
-// An arrow reaches from its hauler into the cell ahead. If that's crowded, it stays in their own
-// cell, where it runs along their side or across their feet.
 pub fn arrows_of(layout: Layout, figures: [Figure]) -> List<Arrow> {
   figures.filter_map(figure => {
     (hauler, hold) = (figure.hauler, try figure.hold)
     angle = layout.angle() + hold.angle
-    way = Point.polar(angle, 1.0)
-    beside = Point { x: way.y * 31.0 * scale_of(hauler), y: way.x.abs() * 37.0 } - way * 32.0
-    aside = crowding(figure, figures)
-    reach = arrow_length(hauler, angle)
-    half_width = 3.5 + (1.5 - 0.6 * aside) * F64(hauler.strength)
+    how_crowded = crowding(figure, figures)
+    ordinary = ordinary_shape(hauler, angle)
+    shape = ordinary.toward(crowded_shape(hauler, angle), how_crowded)
+
+    // An ordinary arrow's whole shaft is behind the haulers, and none of a crowded one's is.
+    shaft = ordinary.length - brush.head_length(shape.half_width, barb)
     Arrow {
       hauler,
-      tail: layout.place(figure.at) + beside * aside,
+      tail: layout.place(figure.at) + shape.tail,
       angle,
-      length: reach + (78.0 - reach) * aside,
-      half_width,
-      tucked: (reach - brush.head_length(half_width, barb)) * (1.0 - aside),
+      length: shape.length,
+      half_width: shape.half_width,
+      tucked: shaft * (1.0 - how_crowded),
     }
   })
 }
 
-// Paints the part of the arrow that's `from` or more from its tail.
-pub fn paint_arrow(pen: Pen, arrow: Arrow, from: F64 = 0.0) {
+// An arrow passes both behind the haulers and in front of them, so it's painted in two coats. The
+// whole of it goes under them, and then the part that isn't tucked goes over them.
+pub fn paint_arrow_under(pen: Pen, arrow: Arrow) { paint_arrow_from(pen, arrow, 0.0) }
+pub fn paint_arrow_over(pen: Pen, arrow: Arrow) { paint_arrow_from(pen, arrow, arrow.tucked) }
+
+// Half of an arrow's cream edge lies outside its outline, and `edge_room` is enough for that.
+const edge_width = 3.5
+const edge_room = 2.0
+
+// Paints the part of the arrow that's `start` or more from its tail. A shorter arrow would have an
+// edge across its cut end, so this paints the whole one through a window. Only the window's near
+// side cuts anything, since no arrow is a cell wide or two cells long.
+fn paint_arrow_from(pen: Pen, arrow: Arrow, start: F64) {
   color = brush.colors_of(arrow.hauler.village).main
   placed(pen, arrow.tail, angle: arrow.angle, paint: () => {
     pen.begin_path()
-    pen.rect(from - 2.0, -50.0, 200.0, 100.0)
+    pen.rect(start - edge_room, -cell_size / 2.0, 2.0 * cell_size, cell_size)
     pen.clip()
     brush.arrow(pen, 0.0, arrow.length, arrow.half_width, barb, color)
-    stroke(pen, cream, 3.5)
+    stroke(pen, cream, edge_width)
   })
 }
 

@@ -12,7 +12,7 @@ test "wherever a hauler stands and however they pull, their arrow ends in the pi
   (layout, hauler, way) = (each(Layout.all), each(Hauler.all), each(Direction.all))
   angle = layout.angle() + angle_of(way)
   for cell in meadow.wall() {
-    tip = layout.place_cell(cell) + Point.polar(angle, arrow_length(hauler, angle))
+    tip = layout.place_cell(cell) + Point.polar(angle, ordinary_length(hauler, angle))
     expect 0.0 < tip.x < layout.width and 0.0 < tip.y < layout.height
   }
 }
