@@ -2,6 +2,7 @@
 import icons { Icon }
 import widgets/dialog
 import ./navigation
+import ./picture/ground { colors_of_ground, light_straw }
 import ./ribbons
 import ./rules/meadow { Meadow }
 import ./rules/opponent { Level }
@@ -80,19 +81,18 @@ view Rival(title: Str, blurb: Str, is_chosen: Bool, on.choose) {
 
 view Sketch(field: Meadow) {
   live crumb = field.crumb()
+  live colors = colors_of_ground(field.ground)
 
   <svg viewBox="0 0 {meadow.width} {meadow.height}" aria-hidden="true">
-    <rect width={meadow.width} height={meadow.height} fill="#ecd791"/>
-    if field.ground == :ice {
-      <rect x="1" width={meadow.width - 2} height={meadow.height} fill="#8ac7df"/>
+    <rect width={meadow.width} height={meadow.height} fill={light_straw}/>
+    <rect x="1" width={meadow.width - 2} height={meadow.height} fill={@colors.sketch}/>
+    if @colors.sketch_glint is some(glint) {
       <path
         d="M1.6 7.8l1.6-1.6m-0.6 1.6l0.8-0.8M8.4 2.8l1.6-1.6m-0.6 1.6l0.8-0.8"
-        stroke="#e4f4fa"
+        stroke={glint}
         stroke-width="0.2"
         stroke-linecap="round"
       />
-    } else {
-      <rect x="1" width={meadow.width - 2} height={meadow.height} fill="#a4cb6d"/>
     }
     for i, morsel in @crumb.morsels key i {
       cell = @crumb.pose.cell_of(morsel.offset)

@@ -2,7 +2,6 @@
 import browser
 import math { tau }
 import ../rules/crew { Village }
-import ../rules/meadow { Ground }
 import ./layout { Point }
 
 pub type Pen = CanvasRenderingContext2D
@@ -17,42 +16,6 @@ pub fn colors_of(village: Village) -> Colors {
   match village {
     :bluebell => Colors { main: "#3f6fe0", dark: "#24408f", pale: "#c5d6ff" }
     :poppy => Colors { main: "#e2462f", dark: "#922414", pale: "#ffcfc2" }
-  }
-}
-
-// `light` and `dark` are the cells, `landing` is where a preview puts the crumb, and the rest are
-// for the verge and the wall.
-pub data GroundColors {
-  light: Text,
-  dark: Text,
-  landing: Text,
-  verge: Text,
-  tuft: Text,
-  shade: Text,
-  moss: Text,
-}
-
-// The ice is blue and not white, so that the chalk line and the pale markers stand out on it.
-pub fn colors_of_ground(ground: Ground) -> GroundColors {
-  match ground {
-    :grass => GroundColors {
-      light: "#a9cf72",
-      dark: "#9fc768",
-      landing: "#dcebb4",
-      verge: "#6a9c48",
-      tuft: "#578739",
-      shade: "#4c7434",
-      moss: "#74a04e",
-    }
-    :ice => GroundColors {
-      light: "#89c7e0",
-      dark: "#78bad7",
-      landing: "#d3edf6",
-      verge: "#dde9f1",
-      tuft: "#b0c4cf",
-      shade: "#a3b9c9",
-      moss: "#f7fbfe",
-    }
   }
 }
 

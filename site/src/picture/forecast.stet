@@ -6,6 +6,7 @@ import ../rules/motion { Motion }
 import ../rules/turn { Turn }
 import ./bread { trace_crumb }
 import ./brush { Pen, cream, disc, fill, ink, line, placed, stroke }
+import ./ground { colors_of_ground }
 import ./layout { Layout, Point, angle_of }
 import ./scene { Figure, Stance, scene_of }
 
@@ -18,7 +19,7 @@ pub fn paint_landing(pen: Pen, layout: Layout, turn: Turn) {
   placed(pen, layout.place(stance.raisin), angle: layout.angle() + stance.angle, paint: () => {
     trace_crumb(pen, turn.after.crumb)
     stroke(pen, cream, 13.0)
-    fill(pen, brush.colors_of_ground(turn.before.ground).landing)
+    fill(pen, colors_of_ground(turn.before.ground).landing)
   })
 }
 

@@ -4,7 +4,8 @@ import math { tau }
 import ../rules/crew { Village }
 import ../rules/grid { Vector }
 import ../rules/meadow { Ground, Meadow, is_barnyard }
-import ./brush { Pen, box, colors_of_ground, disc, line, lump, oval, scatter }
+import ./brush { Pen, box, disc, line, lump, oval, scatter }
+import ./ground { colors_of_ground, dark_straw, light_straw, loose_straw }
 import ./layout { Layout, Point, cell_size }
 import ./village { paint_village }
 
@@ -32,7 +33,7 @@ fn paint_verge(pen: Pen, layout: Layout, ground: Ground) {
     if ground == :grass and seed % 8 == 0 {
       paint_daisy(pen, at)
     } else {
-      paint_tuft(pen, at, colors.tuft)
+      paint_tuft(pen, at, colors.verge_tuft)
     }
   }
 }
@@ -41,7 +42,7 @@ fn paint_ground(pen: Pen, layout: Layout, cell: Vector, ground: Ground) {
   colors = colors_of_ground(ground)
   is_light = (cell.x + cell.y) % 2 == 0
   color = if is_barnyard(cell) {
-    if is_light { "#ecd791" } else { "#e5cd82" }
+    if is_light { light_straw } else { dark_straw }
   } else {
     if is_light { colors.light } else { colors.dark }
   }
@@ -54,13 +55,13 @@ fn paint_ground(pen: Pen, layout: Layout, cell: Vector, ground: Ground) {
   if is_barnyard(cell) {
     for straw in 0..4 {
       at = middle + Point.polar(scatter(seed, straw) * tau, 26.0)
-      line(pen, at, at + Point.polar(scatter(seed, straw + 4) * tau, 20.0), "#cfae58", 3.0)
+      line(pen, at, at + Point.polar(scatter(seed, straw + 4) * tau, 20.0), loose_straw, 3.0)
     }
   } else if scatter(seed, 0) < 0.4 {
     way = scatter(seed, 1) * tau
     match ground {
-      :grass => paint_tuft(pen, middle + Point.polar(way, 28.0), "#8cb857")
-      :ice => paint_glint(pen, middle + Point.polar(way, 18.0))
+      :grass => paint_tuft(pen, middle + Point.polar(way, 28.0), colors.detail)
+      :ice => paint_glint(pen, middle + Point.polar(way, 18.0), colors.detail)
     }
   }
 }
@@ -93,8 +94,7 @@ fn paint_tuft(pen: Pen, at: Point, color: Str) {
   }
 }
 
-fn paint_glint(pen: Pen, at: Point) {
-  color = "rgb(255 255 255 / 0.5)"
+fn paint_glint(pen: Pen, at: Point, color: Str) {
   line(pen, at.shifted(-20.0, 16.0), at.shifted(16.0, -20.0), color, 5.0)
   line(pen, at.shifted(-2.0, 16.0), at.shifted(16.0, -2.0), color, 3.0)
 }
@@ -110,12 +110,12 @@ fn paint_daisy(pen: Pen, at: Point) {
 // The wall is mossy or snowy, so that it doesn't draw the eye from the pebbles.
 fn paint_wall_stone(pen: Pen, at: Point, seed: Int, ground: Ground) {
   colors = colors_of_ground(ground)
-  (hue, lightness) = if ground == :ice { (205, 66.0) } else { (85, 50.0) }
-  lump(pen, at.shifted(2.0, 7.0), 47.0, seed, colors.shade)
-  lump(pen, at, 46.0, seed, "hsl({hue} 13% {lightness + scatter(seed, 20) * 8.0}%)")
+  lightness = colors.stone_lightness + scatter(seed, 20) * 8.0
+  lump(pen, at.shifted(2.0, 7.0), 47.0, seed, colors.stone_shadow)
+  lump(pen, at, 46.0, seed, "hsl({colors.stone_hue} 13% {lightness}%)")
   lump(pen, at.shifted(-5.0, -7.0), 32.0, seed, "rgb(255 255 255 / 0.14)")
   if seed % 3 == 0 {
-    lump(pen, at.shifted(12.0, 14.0), 17.0, seed + 1, colors.moss)
+    lump(pen, at.shifted(12.0, 14.0), 17.0, seed + 1, colors.stone_patch)
   }
 }
 

@@ -315,7 +315,7 @@ pub fn Game.play(edit self, move: Move) -> Outcome {
   grips = regripped(@grips, grip)
   effort = total_effort(grips, @crumb.pose)
   prove every held in grips { @crumb.offers(held.handhold) }
-  outcome = heave(edit @crumb, effort, @obstacles.value, ground: @ground)
+  outcome = heave(edit @crumb, effort, @obstacles.value, @ground)
   prove every held in grips {
     @crumb.offers(held.handhold) == @crumb.has(held.handhold.offset)
   }

@@ -126,12 +126,7 @@ pub spec fn is_fate_of(
 
 // Moves the crumb if the effort is enough and the way is clear. If only corners are in the way,
 // they break off when the effort to spare is at least their weight, and the crumb stays put.
-pub fn heave(
-  edit crumb: Crumb,
-  effort: Effort,
-  obstacles: [Vector],
-  ground: Ground = :grass,
-) -> Outcome {
+pub fn heave(edit crumb: Crumb, effort: Effort, obstacles: [Vector], ground: Ground) -> Outcome {
   spec tried = attempt_on(ground, old crumb, effort, obstacles)
   claim result.motion() == tried?.motion
   claim if result.motion() is some(motion) and has_room(old crumb, motion, obstacles) {
@@ -186,7 +181,7 @@ data Heaved { outcome: Outcome, crumb: Crumb }
 
 fn heaved(crumb: Crumb, effort: Effort, obstacles: [Vector], ground: Ground) -> Heaved {
   var after = copy crumb
-  outcome = heave(edit after, effort, obstacles, ground: ground)
+  outcome = heave(edit after, effort, obstacles, ground)
   Heaved { outcome, crumb: after }
 }
 

@@ -21,13 +21,13 @@ fn plank() -> Crumb {
 
 test "too little effort does nothing" {
   var crumb = plank()
-  expect heave(edit crumb, Effort { pull: at(1, 1), twist: 5 }, []) == :still
+  expect heave(edit crumb, Effort { pull: at(1, 1), twist: 5 }, [], :grass) == :still
   expect crumb == plank()
 }
 
 test "the crumb slides one cell however hard it's pulled, and may brush past a pebble" {
   var crumb = plank()
-  expect heave(edit crumb, Effort { pull: at(20, 0) }, [at(8, 6), at(9, 5)])
+  expect heave(edit crumb, Effort { pull: at(20, 0) }, [at(8, 6), at(9, 5)], :grass)
     == :moved(:slide(:east))
   expect crumb.pose.raisin == at(6, 5)
 }
@@ -35,31 +35,32 @@ test "the crumb slides one cell however hard it's pulled, and may brush past a p
 test "a corner holds until the effort to spare matches its weight" {
   var crumb = plank()
   snag = Snag { motion: :slide(:south), morsels: [tip] }
-  expect heave(edit crumb, Effort { pull: at(0, 3) }, [at(7, 6)]) == :snagged(snag, 1)
+  expect heave(edit crumb, Effort { pull: at(0, 3) }, [at(7, 6)], :grass) == :snagged(snag, 1)
   expect crumb == plank()
 
   pieces: List<Piece> = [Piece { cell: at(7, 5), weight: 2 }]
-  expect heave(edit crumb, Effort { pull: at(0, 4) }, [at(7, 6)]) == :broke(snag, pieces)
+  expect heave(edit crumb, Effort { pull: at(0, 4) }, [at(7, 6)], :grass) == :broke(snag, pieces)
   expect crumb.pose == plank().pose and crumb.weight() == 13
-  expect heave(edit crumb, Effort { pull: at(0, 4) }, [at(7, 6)]) == :moved(:slide(:south))
+  expect heave(edit crumb, Effort { pull: at(0, 4) }, [at(7, 6)], :grass) == :moved(:slide(:south))
 }
 
 test "nothing breaks if a flat side strikes as well as a corner" {
   var crumb = plank()
-  expect heave(edit crumb, Effort { pull: at(0, 20) }, [at(6, 6), at(7, 6)]) is :blocked(_)
+  expect heave(edit crumb, Effort { pull: at(0, 20) }, [at(6, 6), at(7, 6)], :grass) is :blocked(_)
   expect crumb == plank()
 }
 
 test "a turn can't jump a pebble that's clear of where it starts and ends" {
   var crumb = plank()
-  expect heave(edit crumb, Effort { twist: 6 }, [at(7, 7)]) is :snagged(_, 2)
-  expect heave(edit crumb, Effort { twist: -6 }, [at(7, 7)]) == :moved(:turn(:counterclockwise))
+  expect heave(edit crumb, Effort { twist: 6 }, [at(7, 7)], :grass) is :snagged(_, 2)
+  expect heave(edit crumb, Effort { twist: -6 }, [at(7, 7)], :grass)
+    == :moved(:turn(:counterclockwise))
   expect crumb.pose.cell_of(tip.offset) == at(5, 3)
 }
 
 test "a hard turn snaps a corner off" {
   var crumb = plank()
-  expect heave(edit crumb, Effort { twist: 8 }, [at(7, 7)]).pieces().size == 1
+  expect heave(edit crumb, Effort { twist: 8 }, [at(7, 7)], :grass).pieces().size == 1
   expect crumb.pose == plank().pose
 }
 
@@ -70,15 +71,15 @@ test "two corners that strike at once hold until the effort to spare matches the
   crumb.morsels.push(other_tip)
   pebbles = [at(3, 6), at(7, 6)]
   snag = Snag { motion: :slide(:south), morsels: [tip, other_tip] }
-  expect heave(edit crumb, Effort { pull: at(0, 7) }, pebbles) == :snagged(snag, 1)
-  expect heave(edit crumb, Effort { pull: at(0, 8) }, pebbles).pieces()
+  expect heave(edit crumb, Effort { pull: at(0, 7) }, pebbles, :grass) == :snagged(snag, 1)
+  expect heave(edit crumb, Effort { pull: at(0, 8) }, pebbles, :grass).pieces()
     == [Piece { cell: at(7, 5), weight: 2 }, Piece { cell: at(3, 5), weight: 4 }]
 }
 
 // What a heave does to the plank on ice, and where that leaves its raisin.
 fn on_ice(effort: Effort, pebbles: [Vector]) -> (Outcome, Vector) {
   var crumb = plank()
-  outcome = heave(edit crumb, effort, pebbles, ground: :ice)
+  outcome = heave(edit crumb, effort, pebbles, :ice)
   (outcome, crumb.pose.raisin)
 }
 
@@ -105,7 +106,7 @@ test "a pebble in the way of a skid's second cell leaves a slide, and breaks not
 test "a skid can't jump a pebble, which jams, snags or breaks the crumb as it would on grass" {
   (pebble, pull) = (each(at(5, 6), at(7, 6)), each(3, 5, 20))
   var crumb = plank()
-  on_grass = heave(edit crumb, Effort { pull: at(0, pull) }, [pebble])
+  on_grass = heave(edit crumb, Effort { pull: at(0, pull) }, [pebble], :grass)
   expect on_grass.snag() is not none
   expect on_ice(Effort { pull: at(0, pull) }, [pebble]) == (on_grass, at(5, 5))
 }
@@ -113,8 +114,7 @@ test "a skid can't jump a pebble, which jams, snags or breaks the crumb as it wo
 test "a crumb that has lost a corner skids for less" {
   var crumb = plank()
   crumb.morsels[0].weight = 2
-  expect heave(edit crumb, Effort { pull: at(0, 4) }, [at(7, 6)], ground: :ice) is :broke(_, _)
+  expect heave(edit crumb, Effort { pull: at(0, 4) }, [at(7, 6)], :ice) is :broke(_, _)
   expect crumb.weight() == 12
-  expect heave(edit crumb, Effort { pull: at(0, 4) }, [at(7, 6)], ground: :ice)
-    == :moved(:skid(:south))
+  expect heave(edit crumb, Effort { pull: at(0, 4) }, [at(7, 6)], :ice) == :moved(:skid(:south))
 }
