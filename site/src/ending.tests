@@ -7,7 +7,8 @@ import ./playing {
 }
 import ./rules/contest { Contest }
 import ./rules/game { Game, Move, aim }
-import ./rules/opponent { after, choose_move }
+import ./rules/opponent { choose_move }
+import ./rules/turn { after_move }
 
 with test_tabs
 
@@ -152,7 +153,7 @@ fn lost_for_poppy() -> Contest {
     var contest = Contest { rival: :dozy }, game = Game(:picnic)
     while not game.is_over() {
       moves = game.moves()
-      is_lost = moves.all(move => after(game, move).winner() == Village.bluebell)
+      is_lost = moves.all(move => after_move(game, move).winner() == Village.bluebell)
       if is_lost and contest.is_rivals_turn() { return contest }
       move = moves[rng.below(moves.size)]
       contest.moves.push(move)

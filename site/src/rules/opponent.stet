@@ -5,7 +5,7 @@ import random
 import ./crew { Village }
 import ./game { Game, Move, greatest_weight, is_allowed, shares_add_up }
 import ./meadow
-import ./turn { Turn }
+import ./turn { after_move }
 
 part proofs/search
 
@@ -34,19 +34,19 @@ spec fn can_force(game: Game, village: Village, depth: Int, value: Int) -> Bool 
   } else if game.to_move() == village {
     any move: Move {
       is_allowed(game, move)
-        and if after(game, move) returns next { can_force(next, village, depth - 1, value) }
+        and if after_move(game, move) returns next { can_force(next, village, depth - 1, value) }
     }
   } else {
     every move: Move {
       not is_allowed(game, move)
-        or if after(game, move) returns next { can_force(next, village, depth - 1, value) }
+        or if after_move(game, move) returns next { can_force(next, village, depth - 1, value) }
     }
   }
 }
 
 // The same once this move has been made, which counts as the first of the turns.
 spec fn can_force_after(game: Game, move: Move, village: Village, depth: Int, value: Int) -> Bool {
-  if after(game, move) returns next { can_force(next, village, depth - 1, value) }
+  if after_move(game, move) returns next { can_force(next, village, depth - 1, value) }
 }
 
 // This move makes sure of some value, and the rival could hold any other move to no more. A value
@@ -112,7 +112,8 @@ pub proof fn levels_keep_their_word(game: Game, seed: Int) {
 }
 
 spec fn leads_to(game: Game, move: Move, end: Game) -> Bool {
-  after(game, move) returns _ and if after(game, move) returns next { identical(next, end) }
+  after_move(game, move) returns _
+    and if after_move(game, move) returns next { identical(next, end) }
 }
 
 // The most promising come first, which lets the search skip most of the rest.
@@ -126,23 +127,12 @@ fn branches(game: Game, moves: [Move]) -> List<Branch> {
   }
 
   var found = moves.map(move => {
-    next = after(game, move)
+    next = after_move(game, move)
     Branch { move, game: next, glance: appraise(next, game.to_move()) }
   })
 
   found.sort_by(branch => -branch.glance)
   found
-}
-
-pub fn after(game: Game, move: Move) -> Game {
-  claim result.to_move() == game.to_move().rival()
-
-  // What it foresees is what the page would play.
-  claim Turn.of(game, move) is some(turn) and identical(result, turn.after)
-
-  var next = copy game
-  _ = next.play(move) catch _ { panic("the game refused a move that it had listed") }
-  next
 }
 
 // What the game is worth to the village that's to move, by alpha-beta search. A value outside
@@ -168,7 +158,7 @@ fn value_of(game: Game, depth: Int, floor: Int, ceiling: Int) -> Int {
       invariant if best > floor { can_force(game, mover, depth, best) }
       invariant are_held_to(game, moves[..at], depth, best)
 
-      next = after(game, move)
+      next = after_move(game, move)
       value = appraise(next, game.to_move())
       proof ends_at(next, mover, 0, value)
       proof one_move_is_enough(game, move, depth, value)

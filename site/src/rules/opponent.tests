@@ -3,11 +3,13 @@ import ./effort { total_effort }
 import ./game { aim, grab }
 import ./meadow { Meadow }
 import ./sample_games { after_choices, game_after }
+import ./turn { Turn }
 
 // The search with nothing skipped.
 fn plain_value(game: Game, depth: Int) -> Int {
   if depth == 0 or game.is_over() { return appraise(game, game.to_move()) }
-  game.moves().map(move => -plain_value(after(game, move), depth - 1)).max() else panic("no move")
+  game.moves().map(move => -plain_value(after_move(game, move), depth - 1)).max()
+    else panic("no move")
 }
 
 test "the chosen move is as good as any that a plain search finds" {
@@ -15,7 +17,7 @@ test "the chosen move is as good as any that a plain search finds" {
   var rng = random.new(each(0..3))
   game = after_choices(each(Meadow.all), rng.bytes(rng.below(9)))
   move = choose_move(game, :crafty, 1) else panic("the game is already over")
-  expect -plain_value(after(game, move), 1) == plain_value(game, 2)
+  expect -plain_value(after_move(game, move), 1) == plain_value(game, 2)
 }
 
 test "skipping moves doesn't change a deeper search's answer" {
@@ -37,7 +39,7 @@ test "every level has a legal move until the game is over" (meadow: Meadow, choi
 test "it takes the crumb home when it can" {
   game = game_after(:picnic, [aim(:pip, :east), aim(:dot, :north), aim(:wren, :east)])
   move = choose_move(game, each(Level.hasty, Level.crafty, Level.cunning), 1) else panic("no move")
-  expect after(game, move).delivered_to() == Village.poppy
+  expect after_move(game, move).delivered_to() == Village.poppy
 }
 
 fn winner_between(bluebell: Level, poppy: Level, meadow: Meadow) -> Village? {
@@ -57,7 +59,7 @@ test "Crafty beats Dozy from either side of every meadow" {
 }
 
 fn turns_the_crumb(game: Game, move: Move) -> Bool {
-  after(game, move).crumb.pose.facing != game.crumb.pose.facing
+  after_move(game, move).crumb.pose.facing != game.crumb.pose.facing
 }
 
 fn bluebell_pull_eastward(game: Game) -> Int {
@@ -69,7 +71,7 @@ test "it picks a handhold for its twist, to turn Bluebell's strength toward its 
   game = game_after(:picnic, [aim(:pip, :east), aim(:dot, :south), aim(:bruno, :north)])
   move = choose_move(game, :crafty, 1) else panic("no move")
   expect turns_the_crumb(game, move)
-  expect bluebell_pull_eastward(game) < 0 < bluebell_pull_eastward(after(game, move))
+  expect bluebell_pull_eastward(game) < 0 < bluebell_pull_eastward(after_move(game, move))
 
   // The same pull from another handhold wouldn't have done it.
   :grab(chosen) = move.change else panic("it didn't change handholds")
@@ -109,10 +111,10 @@ test "Hasty looks one turn ahead, Crafty two and Cunning four" {
 
 test "Dozy takes the best of five moves, so it often misses the best of all" {
   game = crossroads()
-  values = game.moves().map(move => appraise(after(game, move), :poppy)).sorted()
+  values = game.moves().map(move => appraise(after_move(game, move), :poppy)).sorted()
   chosen = List.filled_by(200, seed => {
     move = choose_move(game, :dozy, seed) else panic("no move")
-    appraise(after(game, move), :poppy)
+    appraise(after_move(game, move), :poppy)
   })
 
   expect chosen.all(value => value >= values[4])
@@ -125,15 +127,15 @@ test "no crumb has so many handholds that a level above Dozy would overlook a mo
 }
 
 test "the seed chooses among moves that are equally good" {
-  game = after(Game(:picnic), aim(:bruno, :east))
-  values = game.moves().map(move => appraise(after(game, move), :poppy))
+  game = after_move(Game(:picnic), aim(:bruno, :east))
+  values = game.moves().map(move => appraise(after_move(game, move), :poppy))
   expect values.count(value => value == values.max()) == 2
   expect Set.of(List.filled_by(20, seed => choose_move(game, :hasty, seed))).size == 2
 }
 
 test "on ice, Bruno's pull toward Poppy is always answered by a skid that wins at once" {
   set_time_limit(120s)
-  game = after(Game(:puddle), aim(:bruno, :east))
+  game = after_move(Game(:puddle), aim(:bruno, :east))
   level = each(Level.hasty, Level.crafty, Level.cunning)
   move = choose_move(game, level, each(0..4)) else panic("no move")
   turn = Turn.of(game, move) else panic("the move isn't allowed")

@@ -1,7 +1,7 @@
 // The puzzles, shortest first. Each is the position after some moves of a real game.
 import ./game { Game, Move, aim, grab }
 import ./meadow { Meadow }
-import ./opponent { after }
+import ./turn { after_move }
 
 // `length` is how many moves Bluebell has. A clue names no direction, since a tall window turns
 // the meadow on end. Marks are saved under the names in the first column, so those have to stay.
@@ -71,11 +71,11 @@ pub fn Puzzle.opening(self) -> List<Move> {
 
 pub fn Puzzle.start(self) -> Game {
   var game = Game(@meadow)
-  for move in @opening() { game = after(game, move) }
+  for move in @opening() { game = after_move(game, move) }
   game
 }
 
-// Poppy answers every move but the last.
-pub fn Puzzle.turns(self) -> Int { 2 * @length - 1 }
+// How many turns a try can last. Poppy answers every move but the last.
+pub fn Puzzle.turn_limit(self) -> Int { 2 * @length - 1 }
 
 pub fn Puzzle.next(self) -> Puzzle? { Puzzle.all.get(Int(self) + 1) }

@@ -7,7 +7,7 @@ import ./turn { Turn }
 
 fn solutions(puzzle: Puzzle) -> List<Move> {
   game = puzzle.start()
-  game.moves().filter(move => solves_within(after(game, move), puzzle.turns() - 1))
+  game.moves().filter(move => solves_within(after_move(game, move), puzzle.turn_limit() - 1))
 }
 
 fn outcome_of(game: Game, move: Move) -> Outcome {
@@ -30,7 +30,7 @@ test "a real game reaches each, with Bluebell to move, and it ends before the li
   game = puzzle.start()
   expect turns.size == puzzle.opening().size and turns.last()?.after == game
   expect game.to_move() == :bluebell and not game.is_over()
-  expect game.turns_taken + puzzle.turns() <= rounds
+  expect game.turns_taken + puzzle.turn_limit() <= rounds
 }
 
 test "each is solved by one or two first moves, and can't be forced in fewer moves" {
@@ -46,7 +46,8 @@ test "a search that skips nothing finds the same solutions to the shorter ones" 
   set_time_limit(120s)
   puzzle = each(Puzzle.all.filter(it => it.length <= 2))
   game = puzzle.start()
-  expect game.moves().filter(move => turns_by(game, move, puzzle.turns()) == puzzle.turns())
+  expect game.moves()
+      .filter(move => turns_by(game, move, puzzle.turn_limit()) == puzzle.turn_limit())
     == solutions(puzzle)
 }
 
@@ -60,16 +61,16 @@ test "at least four begin with a turn, and at least two with a break" {
 fn hints_get_home(game: Game, turns: Int) -> Bool {
   if game.is_over() or turns == 0 { return is_home(game) }
   if game.to_move() == :poppy {
-    return game.moves().all(move => hints_get_home(after(game, move), turns - 1))
+    return game.moves().all(move => hints_get_home(after_move(game, move), turns - 1))
   }
 
-  hints_get_home(after(game, quickest_move(game, turns) else return false), turns - 1)
+  hints_get_home(after_move(game, quickest_move(game, turns) else return false), turns - 1)
 }
 
 test "following the hints solves each, whatever Poppy does" {
   set_time_limit(120s)
   puzzle = each(Puzzle.all)
-  expect hints_get_home(puzzle.start(), puzzle.turns())
+  expect hints_get_home(puzzle.start(), puzzle.turn_limit())
 }
 
 test "Poppy lets no wrong first move through" {
@@ -77,9 +78,9 @@ test "Poppy lets no wrong first move through" {
   puzzle = each(Puzzle.all.filter(it => it.length > 1))
   (start, right) = (puzzle.start(), solutions(puzzle))
   for move in start.moves().filter(move => not right.has(move)) {
-    game = after(start, move)
-    answered = after(game, found(toughest_answer(game, puzzle.turns() - 1)))
-    expect not is_home(answered) and quickest_move(answered, puzzle.turns() - 2) is none
+    game = after_move(start, move)
+    answered = after_move(game, found(toughest_answer(game, puzzle.turn_limit() - 1)))
+    expect not is_home(answered) and quickest_move(answered, puzzle.turn_limit() - 2) is none
   }
 }
 
@@ -89,7 +90,7 @@ test "On the Doorstep: two of 26 moves slide it home" {
   expect solutions(:doorstep) == [aim(:bruno, :west), grab(:bruno, -1, -2, :north)]
   for move in solutions(:doorstep) {
     expect outcome_of(game, move) == :moved(:slide(:west))
-    expect after(game, move).share_of(:bluebell) == 25
+    expect after_move(game, move).share_of(:bluebell) == 25
   }
 }
 
@@ -98,14 +99,14 @@ test "Snap!: one of 28 moves solves it, and Poppy's answer doesn't haul it home"
   expect start.moves().size == 28 and solutions(:snap) == [aim(:wren, :west)]
   expect outcome_of(start, aim(:wren, :west)).pieces().map(piece => piece.weight) == [1]
 
-  game = after(start, aim(:wren, :west))
-  holding = game.moves().filter(move => not is_home(after(game, move)))
+  game = after_move(start, aim(:wren, :west))
+  holding = game.moves().filter(move => not is_home(after_move(game, move)))
   expect (game.moves().size, holding.size) == (24, 11)
   expect holding.has(found(toughest_answer(game, 2)))
 }
 
 test "Snap!: after Bruno pulls up, Poppy plays one of the 20 answers that stop you" {
-  game = after(Puzzle.snap.start(), aim(:bruno, :north))
+  game = after_move(Puzzle.snap.start(), aim(:bruno, :north))
   stopping = game.moves().filter(move => turns_by(game, move, 2) > 2)
   expect (game.moves().size, stopping.size) == (22, 20)
   expect stopping.has(found(toughest_answer(game, 2)))
@@ -117,7 +118,7 @@ test "The Long Way Round: one of 26 moves solves it, and Poppy makes you use all
   expect start.moves().size == 26 and solutions(:roundabout) == [key]
   expect outcome_of(start, key) == :moved(:turn(:counterclockwise))
 
-  game = after(start, key)
+  game = after_move(start, key)
   longest = game.moves().filter(move => turns_by(game, move, 3) > 3)
   expect (game.moves().size, longest.size) == (26, 5)
   expect longest.has(found(toughest_answer(game, 4)))

@@ -1,7 +1,7 @@
 // Perfect play in a puzzle, for both villages. It counts turns, so a move and its answer are two.
 import ./crew { Village }
 import ./game { Game, Move, has_reached, is_allowed, shares_add_up }
-import ./opponent { after }
+import ./turn { after_move }
 
 // Bluebell has won, with the crumb touching its barnyard.
 pub fn is_home(game: Game) -> Bool {
@@ -22,18 +22,20 @@ pub spec fn can_solve(game: Game, turns: Int) -> Bool {
     is_home(game)
   } else if game.to_move() == :bluebell {
     any move: Move {
-      is_allowed(game, move) and if after(game, move) returns next { can_solve(next, turns - 1) }
+      is_allowed(game, move)
+        and if after_move(game, move) returns next { can_solve(next, turns - 1) }
     }
   } else {
     every move: Move {
-      not is_allowed(game, move) or if after(game, move) returns next { can_solve(next, turns - 1) }
+      not is_allowed(game, move)
+        or if after_move(game, move) returns next { can_solve(next, turns - 1) }
     }
   }
 }
 
 // The same once this move has been made, which counts as the first of the turns.
 pub spec fn can_solve_after(game: Game, move: Move, turns: Int) -> Bool {
-  if after(game, move) returns next { can_solve(next, turns - 1) }
+  if after_move(game, move) returns next { can_solve(next, turns - 1) }
 }
 
 proof fn more_turns_never_hurt(game: Game, turns: Int, more: Int) {
@@ -43,7 +45,7 @@ proof fn more_turns_never_hurt(game: Game, turns: Int, more: Int) {
     prove every move: Move {
       if turns <= more and can_solve_after(game, move, turns) { can_solve_after(game, move, more) }
     } by {
-      if after(game, move) returns next { more_turns_never_hurt(next, turns - 1, more - 1) }
+      if after_move(game, move) returns next { more_turns_never_hurt(next, turns - 1, more - 1) }
     }
   }
 }
@@ -53,7 +55,7 @@ proof fn more_turns_never_hurt_after(game: Game, move: Move, turns: Int, more: I
     can_solve_after(game, move, more)
   }
 
-  if after(game, move) returns next { more_turns_never_hurt(next, turns - 1, more - 1) }
+  if after_move(game, move) returns next { more_turns_never_hurt(next, turns - 1, more - 1) }
 }
 
 proof fn one_move_settles_it(game: Game, move: Move, turns: Int) {
@@ -87,7 +89,7 @@ pub fn solves_within(game: Game, turns: Int) -> Bool {
   for at, move in moves {
     invariant every done in moves[..at] { can_solve_after(game, done, turns) != wanted }
 
-    if solves_within(after(game, move), turns - 1) == wanted {
+    if solves_within(after_move(game, move), turns - 1) == wanted {
       proof one_move_settles_it(game, move, turns)
       return wanted
     }
@@ -110,7 +112,7 @@ fn first_move_that(game: Game, turns: Int, solves: Bool) -> Move? {
   for at, move in moves {
     invariant every done in moves[..at] { can_solve_after(game, done, turns) != solves }
 
-    if solves_within(after(game, move), turns - 1) == solves { return move }
+    if solves_within(after_move(game, move), turns - 1) == solves { return move }
   }
 
   none

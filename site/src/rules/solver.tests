@@ -35,7 +35,7 @@ pub fn turns_by(game: Game, move: Move, limit: Int) -> Int {
 
 test "with turns to spare, the quickest move still goes straight home" {
   move = quickest_move(at_the_door(), each(1, 3, 5)) else panic("no move")
-  expect is_home(after(at_the_door(), move))
+  expect is_home(after_move(at_the_door(), move))
 }
 
 test "there's no quickest move when the turns are too few" {
@@ -76,6 +76,6 @@ test "near the barn, both villages choose as well as a search that skips nothing
 
     expect (move is none) == (game.to_move() == :bluebell and best == never_home)
     if move is some(chosen) { expect turns_by(game, chosen, 3) == best }
-    game = after(game, game.moves()[rng.below(game.moves().size)])
+    game = after_move(game, game.moves()[rng.below(game.moves().size)])
   }
 }

@@ -20,7 +20,7 @@ pub fn Trial.turns(self) -> List<Turn> {
 
 pub fn Trial.game(self) -> Game { @turns().last()?.after else @puzzle.start() }
 
-fn Trial.turns_left(self) -> Int { @puzzle.turns() - @moves.size }
+fn Trial.turns_left(self) -> Int { @puzzle.turn_limit() - @moves.size }
 
 // This is none while the try goes on.
 fn verdict_on(game: Game, turns_left: Int) -> Verdict? {

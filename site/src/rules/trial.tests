@@ -1,8 +1,8 @@
 import random
 import ./crew { Hauler, Village }
 import ./game { aim }
-import ./opponent { after }
 import ./sample_games { found }
+import ./turn { after_move }
 
 test "hints and answers take each puzzle through all of its moves to the barn" {
   var trial = Trial { puzzle: each(Puzzle.all) }
@@ -58,7 +58,7 @@ test "a random try follows the game's rules, and ends with them or with your las
     expect trial.verdict() is none and trial.is_rivals_turn() == (game.to_move() == :poppy)
     if game.to_move() == :bluebell { yours += 1 }
     move = game.moves()[rng.below(game.moves().size)]
-    (trial, game) = (trial.with_move(move), after(game, move))
+    (trial, game) = (trial.with_move(move), after_move(game, move))
     expect trial.game() == game and trial.turns().map(turn => turn.move) == trial.moves
   }
 

@@ -39,6 +39,18 @@ pub fn Turn.of(before: Game, move: Move) -> Turn? {
   Turn { before, move, grip, grips: regripped(before.grips, grip), outcome, after }
 }
 
+// The game that an allowed move leads to, for code that has no use for the rest of the Turn.
+pub fn after_move(game: Game, move: Move) -> Game {
+  claim result.to_move() == game.to_move().rival()
+
+  // What a search foresees is what the page would play.
+  claim Turn.of(game, move) is some(turn) and identical(result, turn.after)
+
+  var next = copy game
+  _ = next.play(move) catch _ { panic("the game refused a move that it had listed") }
+  next
+}
+
 // The obstacles that stopped the crumb.
 pub fn Turn.struck_stones(self) -> List<Vector> {
   snag = @outcome.snag() else return []

@@ -27,7 +27,9 @@ proof fn less_is_easier(game: Game, village: Village, depth: Int, value: Int, le
         can_force_after(game, move, village, depth, less)
       }
     } by {
-      if after(game, move) returns next { less_is_easier(next, village, depth - 1, value, less) }
+      if after_move(game, move) returns next {
+        less_is_easier(next, village, depth - 1, value, less)
+      }
     }
   }
 }
@@ -60,7 +62,7 @@ proof fn one_more_is_held(
       can_force_after(game, each, rival, depth, -max(best, value))
     }
   } by {
-    if after(game, each) returns next {
+    if after_move(game, each) returns next {
       less_is_easier(next, rival, depth - 1, -best, -max(best, value))
       less_is_easier(next, rival, depth - 1, -value, -max(best, value))
     }
