@@ -1,13 +1,13 @@
 // A game: whose turn it is, which moves they have, and who wins.
 import json { Json }
 import ./crew { Grip, Hauler, Village }
-import ./crumb {
-  Crumb, Handhold, Piece, are_pieces_of, is_core, is_left_after, is_trail_over, is_whole,
-  lies_clear,
-}
+import ./crumb { Crumb, Handhold, Piece, is_trail_over, is_whole, lies_clear }
 import ./effort { Effort, total_effort }
 import ./grid { Direction, Vector }
-import ./heave { Outcome, attempt_on, has_room, heave, is_fate_of, passes_every_stone }
+import ./heave {
+  Outcome, follows_the_effort, heave, keeps_its_core, loses_just_what_broke, moves_just_if_clear,
+  passes_every_stone,
+}
 import ./meadow { Ground, Meadow, is_barnyard, is_inside, is_walled, owner_of }
 
 // The sun sets once each village has had this many turns.
@@ -238,77 +238,59 @@ pub fn Game.effort(self) -> Effort {
   total_effort(@grips, @crumb.pose)
 }
 
+// The mover has this new grip and the others keep theirs, unless their square has broken off.
+spec fn grips_follow(grip: Grip, before: Game, after: Game) -> Bool {
+  (every held in after.grips {
+    held == grip or (held.hauler != grip.hauler and before.grips.has(held))
+  })
+    and after.grips.has(grip) == after.crumb.has(grip.handhold.offset)
+    and every held in before.grips {
+      held.hauler == grip.hauler or after.grips.has(held) == after.crumb.has(held.handhold.offset)
+    }
+}
+
+// The mover rests, and so does the rival who moved last, and nobody else.
+spec fn rests_follow(mover: Hauler, before: Game, after: Game) -> Bool {
+  every hauler: Hauler {
+    after.is_resting(hauler)
+      == if hauler.village == mover.village { hauler == mover } else { before.is_resting(hauler) }
+  }
+}
+
 // Makes the move, and then everyone heaves. Whoever was holding a piece that breaks off lets go.
 pub fn Game.play(edit self, move: Move) -> Outcome {
+  // A move is made just when it's allowed. One that's refused changes nothing, and none changes the
+  // meadow or what landed on it.
   spec allowed = old @grip_after(move)
   claim succeeds == (allowed is not none)
-  claim if succeeds { @pieces == old @pieces + result.pieces() }
-  claim if succeeds { are_pieces_of(result.pieces(), old @crumb, @crumb.morsels) }
   claim if fails { identical(self, old self) }
   claim @ground == old @ground and @obstacles == old @obstacles and @full_weight == old @full_weight
+
+  // The crumb moves by everyone's effort, with the mover's new grip among them.
   claim if succeeds and allowed is some(grip) {
     total = total_effort(regripped(old @grips, grip), old @crumb.pose)
-    tried = attempt_on(@ground, old @crumb, total, @obstacles.value)
-    result.motion() == tried?.motion
-      and if tried is some(attempt) { is_fate_of(result, attempt, old @crumb, @obstacles.value) }
+    follows_the_effort(result, total, old @crumb, @obstacles.value, @ground)
   }
 
-  claim if succeeds and result is :broke(snag, _) {
-    is_left_after(@crumb.morsels, old @crumb.morsels, snag.morsels)
-  } else {
-    @crumb.morsels == old @crumb.morsels
-  }
-
-  claim every morsel in @crumb.morsels { (old @crumb.morsels).has(morsel) }
-  claim every morsel in old @crumb.morsels {
-    if is_core(morsel.offset) { @crumb.morsels.has(morsel) }
-  }
-
-  claim if succeeds
-      and result.motion() is some(motion)
-      and has_room(old @crumb, motion, @obstacles.value) {
-    result is :moved(_)
-  }
-
-  claim if succeeds and result is :moved(motion) {
-    @crumb.pose == (old @crumb.pose).after(motion)
-      and has_room(old @crumb, motion, @obstacles.value)
-  } else {
-    @crumb.pose == old @crumb.pose
-  }
-
-  // The mover has the grip that was asked for, and the others keep theirs. Just those let go whose
-  // square has broken off.
-  claim if succeeds and allowed is some(grip) {
-    (every held in @grips {
-      held == grip or (held.hauler != move.hauler and (old @grips).has(held))
-    })
-      and @grips.has(grip) == @crumb.has(grip.handhold.offset)
-      and every held in old @grips {
-        held.hauler == move.hauler or @grips.has(held) == @crumb.has(held.handhold.offset)
-      }
-  }
-
-  // The villages take turns. The mover rests, and so does the rival who moved last, and nobody
-  // else.
+  // It goes only where there's room, and never passes through an obstacle.
   claim if succeeds {
-    @turns_taken == old @turns_taken + 1 and @to_move() != old @to_move()
+    moves_just_if_clear(result, old @crumb, @crumb, @obstacles.value)
   }
 
-  claim if succeeds {
-    every hauler: Hauler {
-      @is_resting(hauler)
-        == if hauler.village == move.hauler.village {
-          hauler == move.hauler
-        } else {
-          (old self).is_resting(hauler)
-        }
-    }
-  }
-
-  // The crumb never passes through an obstacle.
   claim if succeeds and result is :moved(motion) {
     passes_every_stone(old @crumb, motion, @obstacles.value)
+  }
+
+  // What breaks off joins the pieces that were already there.
+  claim if succeeds { loses_just_what_broke(result, old @crumb, @crumb) }
+  claim if succeeds { @pieces == old @pieces + result.pieces() }
+  claim keeps_its_core(old @crumb, @crumb)
+
+  // The haulers hold on and rest as they should, and the villages take turns.
+  claim if succeeds and allowed is some(grip) { grips_follow(grip, old self, self) }
+  claim if succeeds { rests_follow(move.hauler, old self, self) }
+  claim if succeeds {
+    @turns_taken == old @turns_taken + 1 and @to_move() != old @to_move()
   }
 
   grip = @grip_after(move) else fail IllegalMove {}

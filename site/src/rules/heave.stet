@@ -124,42 +124,73 @@ pub spec fn is_fate_of(
   }
 }
 
+// The next four rules are claimed both by `heave` and by `Game.play`.
+
+// The motion that's tried is the one that the effort is enough for, and it meets that fate.
+pub spec fn follows_the_effort(
+  outcome: Outcome,
+  effort: Effort,
+  before: Crumb,
+  obstacles: [Vector],
+  ground: Ground,
+) -> Bool {
+  tried = attempt_on(ground, before, effort, obstacles)
+  outcome.motion() == tried?.motion
+    and if tried is some(attempt) { is_fate_of(outcome, attempt, before, obstacles) }
+}
+
+// The crumb makes that motion if there's room for it, and otherwise stays where it is.
+pub spec fn moves_just_if_clear(
+  outcome: Outcome,
+  before: Crumb,
+  after: Crumb,
+  obstacles: [Vector],
+) -> Bool {
+  is_clear = outcome.motion() is some(tried) and has_room(before, tried, obstacles)
+  match outcome {
+    :moved(motion) => is_clear and after.pose == before.pose.after(motion)
+    else => not is_clear and after.pose == before.pose
+  }
+}
+
+// The corners that broke become pieces, with whatever they alone held on. No other square goes, and
+// none is added.
+pub spec fn loses_just_what_broke(outcome: Outcome, before: Crumb, after: Crumb) -> Bool {
+  are_pieces_of(outcome.pieces(), before, after.morsels)
+    and (every morsel in after.morsels { before.morsels.has(morsel) })
+    and match outcome {
+      :broke(snag, _) => is_left_after(after.morsels, before.morsels, snag.morsels)
+      else => after.morsels == before.morsels
+    }
+}
+
+// However hard it's pulled, the raisin and the squares beside it never break.
+pub spec fn keeps_its_core(before: Crumb, after: Crumb) -> Bool {
+  every morsel in before.morsels {
+    if is_core(morsel.offset) { after.morsels.has(morsel) }
+  }
+}
+
 // Moves the crumb if the effort is enough and the way is clear. If only corners are in the way,
 // they break off when the effort to spare is at least their weight, and the crumb stays put.
 pub fn heave(edit crumb: Crumb, effort: Effort, obstacles: [Vector], ground: Ground) -> Outcome {
-  spec tried = attempt_on(ground, old crumb, effort, obstacles)
-  claim result.motion() == tried?.motion
-  claim if result.motion() is some(motion) and has_room(old crumb, motion, obstacles) {
-    result is :moved(_)
-  }
+  // Motion.
+  claim follows_the_effort(result, effort, old crumb, obstacles, ground)
+  claim moves_just_if_clear(result, old crumb, crumb, obstacles)
 
-  claim if result is :moved(motion) {
-    crumb.pose == (old crumb.pose).after(motion) and has_room(old crumb, motion, obstacles)
-  } else {
-    crumb.pose == old crumb.pose
-  }
-
-  claim if tried is some(attempt) { is_fate_of(result, attempt, old crumb, obstacles) }
-
+  // The crumb never comes to lie on a stone, or passes through one on the way.
   claim if lies_clear(old crumb, obstacles) { lies_clear(crumb, obstacles) }
   claim if lies_clear(old crumb, obstacles) and result is :moved(motion) {
     passes_every_stone(old crumb, motion, obstacles)
   }
 
+  // Breaking.
+  claim loses_just_what_broke(result, old crumb, crumb)
+  claim keeps_its_core(old crumb, crumb)
+
+  // No weight is lost or made, and what's left is in one piece.
   claim crumb.weight() + result.pieces().sum(piece => piece.weight) == old crumb.weight()
-  claim are_pieces_of(result.pieces(), old crumb, crumb.morsels)
-  claim match result {
-    :broke(snag, _) => is_left_after(crumb.morsels, old crumb.morsels, snag.morsels)
-    else => crumb.morsels == old crumb.morsels
-  }
-
-  // However hard it's pulled, there's one crumb left, with its raisin and the squares beside that.
   claim if is_whole(old crumb.morsels) { is_whole(crumb.morsels) }
-  claim every morsel in old crumb.morsels {
-    if is_core(morsel.offset) { crumb.morsels.has(morsel) }
-  }
-
-  claim every morsel in crumb.morsels { (old crumb.morsels).has(morsel) }
 
   attempt = attempt_on(ground, crumb, effort, obstacles) else return :still
   motion = attempt.motion
