@@ -1,4 +1,4 @@
-import test_tabs { BrowserTab, becomes_true, css, open_tab, wait }
+import test_tabs { becomes_true, css, open_tab, wait }
 import ./playing { come_to_rest, open_page, open_saved, pick_puzzle }
 import ./rules/contest { Contest }
 import ./rules/game { Move, aim, grab }

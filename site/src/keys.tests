@@ -1,4 +1,4 @@
-import test_tabs { BrowserTab, css, wait }
+import test_tabs { css, wait }
 import ./playing { advice, open_page, settle, type_keys }
 
 with test_tabs

@@ -1,5 +1,5 @@
 import json
-import test_tabs { BrowserTab, becomes_true, css, open_tab }
+import test_tabs { BrowserTab, css, open_tab }
 import ./playing { follow_hints, open_page, pick_puzzle, pull, settle, stored_game }
 import ./rules/contest { Contest }
 import ./rules/game { aim }

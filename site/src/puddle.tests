@@ -1,5 +1,5 @@
 // Frozen Puddle, played on the page.
-import test_tabs { BrowserTab, TestColor, becomes_true, css, wait }
+import test_tabs { BrowserTab, becomes_true, css, wait }
 import ./playing {
   advice, crumb_map, open_page, pick_puzzle, pull, score, settle, start_game, totals, try_move,
 }

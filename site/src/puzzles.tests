@@ -1,4 +1,4 @@
-import test_tabs { BrowserTab, becomes_true, css, wait }
+import test_tabs { BrowserTab, css, wait }
 import ./playing {
   advice, click, comes_to, crumb_map, follow_hints, open_page, pick_puzzle, pull, settle, tap,
 }

@@ -1,4 +1,3 @@
-import ./crew { Hauler }
 import ./effort { total_effort }
 import ./game { aim, grab }
 import ./meadow { Meadow }

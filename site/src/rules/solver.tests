@@ -1,5 +1,4 @@
 import random
-import ./crew { Hauler }
 import ./game { aim }
 import ./sample_games { game_after }
 

@@ -1,5 +1,5 @@
 import random
-import ./crew { Hauler, Village }
+import ./crew { Village }
 import ./game { aim }
 import ./sample_games { found }
 import ./turn { after_move }
