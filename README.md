@@ -1,120 +1,115 @@
 # The Enormous Crumb
 
-A crumb the size of a barn has landed between two tiny villages, and each has three haulers on it. You change one hauler a turn, and then all six heave. When the crumb turns, every pull turns with it, so the way to win is to get your rivals hauling it to your barn.
+The Enormous Crumb is a game that you play in a web browser, against the page or a friend. A crumb the size of a barn has landed between two tiny villages, Bluebell and Poppy, and each has three haulers on it. You change one hauler a turn, and then all six heave. When the crumb turns, every pull turns with it, so you can get your rivals hauling it to your barn.
 
-It's a web page, written in Stet and drawn on a canvas. Stet's pages are experimental, and this one has been tried only in Chromium.
+## Start it
 
-    stet run --watch    # serves it at http://127.0.0.1:8080, with Node 22.15 or later
-    stet test --scripts # the page's tests need Chromium, and so do the scripts in test/
-    stet prove
-    stet release        # writes the site to site/dist
+You need Stet, and Node 22.15 or later. Run this in the project's folder, and then open http://127.0.0.1:8080.
 
-## Playing
+    stet run --watch
 
-Click a hauler, and then an arrow beside them or a handhold on the crumb. Pointing at one first shows just what it would do, and the gold ones turn the crumb. On a touch screen, tap once to look and again to heave. With a keyboard, 1, 2 and 3 pick a hauler, the arrows, N and P try moves, and Enter heaves.
+## Play a first move
 
-Each hauler who has a hold shows an arrow, whose head is always in view while the crumb is at rest and nobody is picked. It reaches into the next cell. If someone else stands there or points there, it stays in the hauler's own cell, along their side or across their feet.
+On a first visit you are Bluebell, on Picnic Lawn, against a rival called Dozy. The score is 12 to 11, which is the weight on each side of the chalk line, with Bluebell's first. These steps suppose that your window is wider than it is tall.
 
-The preview gives the score that the move would leave, with Bluebell's first. It outlines where the crumb would land, and for a turn it shows each hauler's new pull as a pale arrow with their color and number. If someone stands in that cell now, the arrow starts from its corner. Nothing covers a hauler's number.
+1. Click Bruno, the blue hauler who wears a 5. Buttons appear for his moves, and the gold ones turn the crumb.
+2. Point at the gold button just above him. The meadow outlines where the crumb would land, and the panel says:
 
-**New game** has five meadows, four rivals, and a game for two people at one screen. There's **Undo**, and a **Hint**, which is dropped if you choose for yourself before it comes. Each meadow shows a ribbon for the hardest rival that you've beaten there, with hints and Undo or without.
+   > Bruno pulls up. The crumb turns clockwise. The score would be 14 to 9.
 
-**The browser keeps one game,** the one in which you last moved, took a move back or pressed Start. A rival's answer is kept with its game only while that's still the kept one. Any other tab goes on with its own game, which still earns its ribbon, and becomes the kept one if you move there. If two tabs have the kept game and both rivals answer, the first answer is kept, and a tab that you haven't played in takes it up. A game from an earlier version of the page opens only until this one has saved a game, so reload any tab that was open before an update.
+3. Click that button. Everyone heaves, the crumb turns, and the score becomes 14 to 9.
+4. Wait for Dozy to answer. Bruno is now resting, so pick Wren or Pip.
 
-**After a crash,** the kept game, the ribbons and the marks are as they were three seconds before it, or later. They may take a moment to appear. The game that comes back drops a move that you're only choosing, and waits behind a puzzle, but gives way if you've moved, taken a move back or pressed Start meanwhile.
+On a touch screen, tap a move once to look and again to heave. On a keyboard, that move is 1, the up arrow and Enter. The keys 1, 2 and 3 pick a hauler, and the arrows, N and P try moves.
+
+**New game** offers five meadows, four rivals and a game for two people at one screen. **Undo** takes back your latest move and any answer from the page. **Hint** shows a good move, unless you choose for yourself before it comes. Each meadow shows a ribbon for the hardest rival that you've beaten there, with or without help.
 
 ## The rules
 
-- **A move** gives one hauler a new direction, or a free handhold, from which they pull straight out. A handhold is free if nobody stands in the cell beside it, so a hauler in a notch takes up both of its handholds. That hauler goes on pulling, but can't be picked on their village's next turn.
-- **The sums.** The haulers' strengths are 5, 3 and 2. A hauler's twist is their strength times the cells by which their line of pull misses the raisin.
+- **Turns.** Bluebell starts, and the villages take turns. A hauler who has moved goes on pulling, but can't be picked on their village's next turn. Without that rest, nearly every move could be cancelled at once.
+- **Moves.** A move gives one hauler a new direction, or a free handhold, from which they pull straight out. A handhold is a bare side of the crumb. It's free if nobody stands in the cell beside it, so a hauler in a notch takes up both of its handholds.
+- **The sums.** The haulers' strengths are 5, 3 and 2. A hauler's twist is their strength times the cells by which their line of pull misses the raisin in the middle of the crumb.
 - **The heave.** A total twist of two fifths of the crumb's weight turns it a quarter round the raisin. Failing that, a total pull of a twelfth of its weight slides it one cell, along the stronger axis. A tie goes toward a barn.
-- **The skid.** Frozen Puddle is Picnic Lawn in winter. When the crumb slides there, and the total pull that way is a third of its present weight or more, it skids two cells in one heave. If a pebble or the wall is in the way of the second cell, it slides just one, and nothing breaks. If one is in the way of the first, it jams, snags or breaks as on any meadow. The sums say what pull makes it skid.
+- **The skid.** Frozen Puddle is Picnic Lawn in winter. A slide there skids two cells if the pull that way is a third of the crumb's present weight or more, and the sums say how much that is. If a stone is in the way of the second cell, the crumb slides just one, and nothing breaks. A stone in the way of the first acts as on any meadow.
 - **Stones.** Pebbles and the wall stop the crumb, at the end of a motion or anywhere along a turn. Haulers climb over them.
-- **Corners.** If only corners strike, and the effort to spare is at least their weight, they break off, with anything that they alone held on. That takes the turn, and whoever held them lets go. The raisin and the squares beside it never break. Pieces stay where they broke, even in a cell that already has one, and aren't obstacles.
-- **The end** comes when a heave leaves the crumb touching a barnyard, or at sunset after 15 rounds. The village with more weight on its side of the line wins, counting the pieces. Every crumb's weight is odd, so there are no draws.
+- **Corners.** If only corners strike, and the effort to spare is at least their total weight, they break off, with anything that they alone held on. The crumb stays where it is, and whoever held them lets go. The raisin and the four squares beside it never break. Pieces stay where they broke, even in a cell that already has one, and aren't obstacles.
+- **The end.** The game ends when a heave leaves the crumb touching a barnyard, which is the strip of straw at either end, or at sunset after 15 rounds. A tip that only swings across a barnyard doesn't end it. The village with more weight on its side of the line wins, counting the pieces. Every crumb's weight is odd, so there are no draws.
 
-The brief leaves the numbers, the ending and the resting to the builder. Resting is there because in trial games without it, nearly every move was simply cancelled by the next.
-
-## Puzzles
+### Puzzles
 
 **Puzzles** lists twelve positions from real games, in which you bring the crumb home for Bluebell in one, two or three moves. None can be forced in fewer, and at most two first moves solve each.
 
-- **The end.** The usual rules apply, apart from sunset. It's solved when Bluebell wins with the crumb touching its barnyard, by either village's heave. It's failed when your last move doesn't do that, and Poppy doesn't answer that move. It's also failed if the game ends any other way.
-- **Poppy** plays an answer that stops you if there is one, and otherwise one that holds out longest. In the same position it always plays the same one.
-- **Hint** shows a move that solves it in the fewest moves, or says that none can. **Undo** stops at the puzzle's start.
-- **Marks.** Solving a puzzle earns a tick, or a star if that try used neither Hint nor Undo. Asking for a hint counts, even if you choose before it comes. Try again, or picking from the list, begins a fresh try. A mark is saved as the solving move is made, and is never lost or lowered. Puzzles earn no ribbons.
-- **Your game waits,** and nothing in a puzzle changes it. Back to game returns to it, and so does a reload, since a try isn't saved. Starting a new game leaves the puzzle, and cancelling that dialog doesn't.
+- The usual rules apply, apart from sunset. A puzzle is solved when Bluebell wins with the crumb touching its barnyard, by either village's heave. It's failed if the game ends any other way, or if your last move doesn't solve it. Poppy doesn't answer that move.
+- Poppy plays an answer that stops you if there is one, and otherwise one that holds out longest. It always gives the same answer in the same position.
+- Hint shows a move that solves it in the fewest moves, or says that none can. Undo stops at the puzzle's start.
+- Solving it earns a mark and no ribbon. The mark is a star if that try used neither Hint nor Undo, and otherwise a tick. Asking for a hint counts, even if you don't wait for it. Try again, or picking from the list, begins a fresh try. A mark is saved as the solving move is made, and is never lost or lowered.
+- Your game waits unchanged. Back to game returns to it, and so does a reload, since a try isn't saved. Starting a new game leaves the puzzle, and cancelling that dialog doesn't.
+
+## Known limits
+
+- Stet's pages are experimental, and this one has been tried only in Chromium.
+- A double click on a hauler's hat or feet can make a move.
+- A stylus that doesn't hover heaves with no preview.
+- The N key does nothing on a Russian layout.
+- Large text can overflow a phone's width.
+- High contrast hides the score's bar and the gauges, though not their numbers.
+- The rival waits for as long as the worker's download hangs.
+- Setting the clock back near a crash may bring back the earlier of two games.
 
 ## What's proved
 
-These hold for every game, by claims in site/src/rules. The last one's claims are in session.stet and app.stet.
+Stet's prover has checked these for every game, leaving out only numbers far too large for this meadow. That the page follows the rules, in what it draws, says and saves, is only tested.
 
-The proofs are about the rules. That the page follows them is only tested: what it draws and says, what each button does, and that it saves the right game, ribbon or mark. They also leave out numbers too large for an Int, which a meadow of 12 by 9 doesn't reach.
+- **The heave.** The totals are exact whole-number sums, and the crumb tries a turn, a slide or a skid just as the rules say. It moves just when no square strikes a stone. Ice changes nothing but a skid's second cell.
+- **Stones.** The crumb stays in one piece and inside the wall, and never comes within 0.29 of a cell of a stone's middle. For a turn, that's proved at the angles whose sine and cosine are fractions, which come as close as you like to all the others. It's only tested that a stone clear of a turn's path doesn't stop it.
+- **Breaking.** Just the squares that the rule names break off, and they stay where they broke. No weight is lost or made.
+- **Moves.** A move is allowed, and listed, just when the rules say so, and a refused one changes nothing. Turns, rests and grips follow the rules. Nobody pulls twice, and no two holders stand on one spot.
+- **Undo and replay.** Undo takes back just what's said above, and never leaves the page to move. A saved game is replayed in order, up to its first move that isn't allowed.
+- **The end.** The game ends, the rounds are counted and the weight is shared out as the rules say. The winner has more than half.
+- **The rivals.** Any move that a rival chooses is allowed. Hasty, Crafty and Cunning choose as well as a search that skips nothing would, looking one, two and four turns ahead, with twist and skids included. They rank a win above an unfinished game, and that above a loss. They prefer a sooner win or a later loss, and after that more weight. The proof supposes that a village has from 1 to 999 moves until the game ends, which is only tested.
+- **Puzzles.** The searches for a hint and for Poppy's answer find what the rules promise, from any position. A try ends and earns its mark as the rules say, supposing that no crumb spans both barnyards. That Hint costs the star is only tested.
+- **Saving.** The code that saves your game and its ribbon never runs while a puzzle is open. Apart from that, only marks and the sound's setting are saved.
 
-**The heave**
-- The totals are the exact whole-number sums of every hauler's pull and twist, however the crumb has turned.
-- The crumb tries a turn or a slide just when those totals are enough, and in the direction that they give. A tie goes toward a barn.
-- A slide becomes a skid of two cells just when the game is on Frozen Puddle, the pull that way is a third of the present weight or more, and the crumb fits at both cells.
-- A heave on ice does just what it would on grass, except that a skid goes one cell further than the slide would have. So a skid breaks nothing.
-- The crumb never passes through a stone. All through a slide, a skid or a turn, the middle of each square stays a cell or more from the middle of each stone. So no part of the crumb comes within 0.29 of a cell of a stone's middle. For a turn, that's proved at the angles whose sine and cosine are fractions, which come as close as you like to every other angle.
-- It makes the motion if no square strikes a stone, and otherwise stays where it is. A slide strikes only a stone that it would land on. It's only tested that a turn isn't stopped by a stone that's clear of its path.
-- It's always in one piece, and inside the wall.
-
-**Breaking**
-- Squares break just when all that strike are corners, and the effort to spare covers their total weight. Those corners go, with whatever they alone held on, and nothing else does. The raisin and the four squares beside it never break.
-- No weight is lost or made. The pieces have the weights and places of the squares that went, and stay there.
-
-**Moves**
-- Bluebell starts, the villages take turns, and a hauler rests for just their village's next turn.
-- A move is allowed, and is in the list of moves, just when the rules above say so. One that's refused changes nothing.
-- After a move, the mover has the grip that was asked for and the others keep theirs, except that whoever's square broke off lets go.
-- A hauler who has a hold is on a bare side of the crumb. Nobody pulls twice, and no two holders stand on one spot.
-- A saved game is replayed in order from the start of its own meadow, and stops short only at a move that isn't allowed. Undo drops a person's latest move and the page's answer to it, and never leaves the page to move.
-
-**The end**
-- A game ends just when a heave leaves part of the crumb in a barnyard, or 15 rounds are up. A tip that swings across a barnyard during a turn doesn't end it.
-- The round's number goes up after each of Poppy's turns, and stops when the game ends.
-- Each square and each piece counts for the side that it lies on. The two scores add up to what landed, and the winner has more than half.
-
-**The opponent**
-- Any move that it chooses is allowed. That it always finds one is only tested.
-- Hasty, Crafty and Cunning choose as well as a search that skips nothing would, looking one, two and four turns ahead. That search plays by the rules above, twist and skids included. The proof supposes that a village always has between 1 and 999 moves until the game ends, which is only tested.
-- It ranks any win above an unfinished game, and that above any loss. It prefers a sooner win and a later loss whatever the scores, and after that the greater weight. How it ranks unfinished games among themselves is a matter of judgment, and is only tested.
-
-**Puzzles**
-- From any position, the search for a hint finds a move that solves it in the fewest turns, whatever Poppy does. It finds none only if no move can in the turns that are left.
-- The search for Poppy's answer finds one that stops you if any does, and otherwise one that holds out longest. It finds none only if Poppy has no move.
-- A try is solved just when the crumb is in Bluebell's barnyard and Bluebell has more than half of the weight, supposing that no crumb spans both barnyards. It goes on just while the game does and you have a move left.
-- A try earns a mark just when it's solved. That's a star if you had no help, and otherwise a tick. Undo counts as help. That Hint does too is only tested.
-- Undo takes back your latest move and any answer, and stops at the puzzle's start.
-- The code that saves your game and its ribbon never runs while a puzzle is open. The only other code that saves anything is for marks and the sound's setting. That Back to game finds your game as you left it is only tested.
-
-## What's checked as each game begins
-
-The proofs rely on how the crumb lands: clear of the stones, in one piece, inside the wall, with an odd weight of at most 99, and with its haulers apart. A game that didn't would panic, and a test starts one on every meadow.
+The proofs rely on the crumb landing clear of the stones, in one piece, inside the wall, with an odd weight of at most 99, and with its haulers apart. That's checked as each game begins, and a test starts one on every meadow.
 
 ## What's only tested
 
-- **The start.** Reading the pebbles and the crumb from a map, the haulers' strengths, and where they first stand. The pebbles lie alike for both villages, and Frozen Puddle starts as Picnic Lawn does.
-- **Whole games.** Random ones always have a move until they end. Forty on each of the four grassy meadows go just as they did before Frozen Puddle was added.
-- **The opponent's play.** Dozy takes the best of five moves, and Crafty beats Dozy on every meadow. Crafty picks a handhold whose twist turns your strength toward its barn. On ice, Hint and every rival but Dozy find a skid that wins at once.
-- **The twelve puzzles.** A real game reaches each, long before sunset. The proved search shows that each takes just its number of moves, and has one or two solutions. Following the hints solves each against every answer, and Poppy stops every wrong first move. A search that skips nothing agrees on those of one and two moves. Replaying a try from its puzzle's start is only tested, too.
-- **The page.** Tests play it by mouse, finger and keyboard, and read back the score, the sums, the sentences and the canvas's pixels. They check that it plays as the rival that was chosen, and gives Cunning's move as a hint. They also interrupt it with Undo, a new game, a reload, a second tab and a damaged save. They play puzzles in the same ways, and open and leave them in mid-heave and while Poppy is thinking.
-- **Saving.** Whatever is done in two tabs, and whenever their rivals answer, the game that a person last changed is the one that's kept. Marks outlast a reload, a worse try and another tab's saves. If the browser refuses to save one, the page says so. A script kills Chromium three seconds after a move, and finds the game, its ribbon and a star on reopening. In crashes that a test acts out, nothing that comes back replaces what was done since. What earlier versions saved still opens.
-- **The picture.** No piece hides another, and the page fits windows from 280 pixels across. For any two haulers, and all through random games, each arrow touches its own hauler, and its head is on the canvas and clear of the other arrows and the numbers. In some of those games, the pixels show that nothing is painted over a head. In one preview of a turn, the outline, the arrows and the haulers' numbers all show, and in random games no turned pull's number lands on another. The longest preview that a random search found fits a window of 320 by 568. A skid is one glide with the haulers riding along, and its preview is outlined where it ends. By day, the cells and the chalk line stand out on ice as much as on grass. A script restarts Chromium's graphics, in a game and a puzzle, and finds the same picture a second after the canvas is given back.
-- **High contrast.** A script turns on Chromium's forced colors, dark and light, and clicks each card of New game, each hauler's button and Sound. Just what's chosen or switched on stands out, and all of them can be read.
+- **The start.** Tests check the maps, the haulers' strengths and places, and that the pebbles lie alike for both villages. Random games on the grassy meadows still go as they did before Frozen Puddle was added.
+- **The rivals' judgment.** A rival always finds a move. Dozy takes the best of five, and Crafty beats Dozy on every meadow and picks a handhold for its twist. On ice, Hint and every rival but Dozy find a skid that wins at once.
+- **The twelve puzzles.** Each is as described above, and a try is replayed from its start. The hints solve each against every answer, and Poppy stops every wrong first move.
+- **The page.** Tests play it by mouse, finger and keyboard, including the first move above, and read back the scores, the sums and the sentences. They check that it plays as the chosen rival and gives Cunning's move as a hint, and that it still plays if the worker's script is missing.
+- **The fine points below.** Tests read the canvas's pixels, and act out two tabs, crashes and damaged saves. Scripts kill a real Chromium, restart its graphics and turn on high contrast.
 
-Nothing tests how it sounds, or the search that the page falls back on if its worker can't be loaded. A puzzle's hints and answers were timed by hand, in Chromium on a desktop, where the slowest took 0.6 seconds.
+Nothing tests how it sounds. A puzzle's hints and answers were timed by hand on a desktop, where the slowest took 0.6 seconds.
 
-## The code
+## Fine points
 
-| In site/src | |
+**Arrows.** Each hauler who has a hold shows an arrow, whose head is always in view while the crumb is at rest and nobody is picked. It reaches into the next cell. If someone else stands or points there, it stays in the hauler's own cell, along their side or across their feet. The preview of a turn shows each new pull as a pale arrow with its hauler's color and number, which starts from the cell's corner if someone stands there now.
+
+**The picture.** Nothing covers a hauler's number, and no piece hides another. A skid is one glide, with the haulers riding along. By day, the cells and the chalk line stand out on ice as much as on grass. The page fits windows from 280 pixels across, and its longest known preview can be read at 320 by 568. The picture comes back after a graphics reset, and what's chosen or switched on stands out in high contrast.
+
+**Several tabs.** The browser keeps one game, which is the one in which you last moved, took a move back or pressed Start. Any other tab goes on with its own game, which still earns its ribbon, and becomes the kept one if you move there. A rival's answer is kept only while its game is still the kept one. If two tabs have that game and both rivals answer, the first answer is kept, and a tab that you haven't played in takes it up.
+
+**Crashes.** After a crash, the kept game, the ribbons and the marks are as they were three seconds before it, or later. They may take a moment to appear. The game that comes back drops a move that you're only choosing, and waits behind a puzzle. It gives way if you've moved, taken a move back or pressed Start meanwhile.
+
+**Old and failed saves.** What earlier versions of the page saved still opens, but their game does so only until this version has saved one. So reload any tab that was open before an update. If the browser refuses a save, the page says so.
+
+## Working on the code
+
+The tests need Chromium. The last command writes the finished site to site/dist.
+
+    stet prove
+    stet test --scripts
+    stet release
+
+| In site/src | What it holds |
 |-|-|
-| rules/ | The game, the opponent, the puzzles and their solver, as plain functions on whole numbers |
-| rules/clearance.stet, rules/proofs/ | What it means to pass clear of a stone, and the lemmas for that and for the search |
-| picture/ | What to draw at each moment, and the painting of it |
-| session.stet, hand.stet | The game or the puzzle that's being played, and the move that's being chosen |
-| kept.stet, ribbons.stet, marks.stet | The game that the browser keeps, and what the player has earned |
+| rules/ | The game, the opponent, the puzzles and their solver, with their claims and lemmas |
+| picture/ | What to draw at each moment, and the painting of it. board.tests reads its pixels |
+| session.stet, standing.stet, search.stet | The game or puzzle that's being played, how it stands, and finding the page's moves and hints |
+| hand.stet, navigation.stet | The move that's being chosen, and each way to change the position without a move |
+| kept.stet, ribbons.stet, marks.stet, lasting.stet | What the browser saves, and the storage that outlasts a crash |
+| playing.tests, rules/sample_games.tests | The helpers that the tests share |
 | The rest | The views, the keys, the sentences and the sounds |
 
-It uses Stet's look, icons, dialog, shortcuts and data_table. It leaves out extra/undo, since a game is its list of moves, and Undo only has to shorten that. The puzzles are a list of buttons and not a data_table, since there's nothing to sort or compare.
+The page uses Stet's look, icons, dialog, shortcuts and data_table. It leaves out extra/undo, since a game is its list of moves, and Undo only has to shorten that. The puzzles are a list of buttons and not a data_table, since there's nothing to sort or compare.

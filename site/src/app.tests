@@ -1,5 +1,8 @@
 import test_tabs { becomes_true, css, open_tab, wait }
-import ./playing { come_to_rest, open_page, open_saved, pick_puzzle }
+import ./playing {
+  advice, click, come_to_rest, comes_to, gets_your_turn_in, open_page, open_saved, pick_puzzle,
+  point, score, try_move,
+}
 import ./rules/contest { Contest }
 import ./rules/game { Move, aim, grab }
 
@@ -81,6 +84,25 @@ test "the sound stays off once it's turned off" {
   tab.click("Sound")
   tab.reload()
   expect tab.attribute("Sound", "aria-pressed") == "false"
+}
+
+test "README.md's first move goes as it's shown there, by mouse or by keyboard" {
+  set_time_limit(120s)
+  tab = open_saved(none)
+  expect tab.texts(css(".matchup")) == ["Picnic Lawn, against Dozy"] and score(tab) == "12 to 11"
+  is_by_mouse = each(true, false)
+  if is_by_mouse {
+    click(tab, 3.0, 4.0)
+    point(tab, 3.0, 3.5)
+  } else {
+    try_move(tab, "1", "up")
+  }
+
+  expect advice(tab) == "Bruno pulls up. The crumb turns clockwise. The score would be 14 to 9."
+  if is_by_mouse { click(tab, 3.0, 3.5) } else { tab.press("enter") }
+  expect comes_to(tab, "Poppy's turn") and score(tab) == "14 to 9"
+  expect gets_your_turn_in(tab, 2)
+  expect tab.has_text("Bruno", "resting") and tab.is_enabled("Wren") and tab.is_enabled("Pip")
 }
 
 test "a whole game can be played against the page" {
