@@ -2,7 +2,7 @@
 import icons { Icon }
 import widgets/dialog
 import ./navigation
-import ./picture/ground { colors_of_ground, light_straw }
+import ./picture/ground { colors_of_ground, sketch_straw }
 import ./ribbons
 import ./rules/meadow { Meadow }
 import ./rules/opponent { Level }
@@ -84,12 +84,12 @@ view Sketch(field: Meadow) {
   live colors = colors_of_ground(field.ground)
 
   <svg viewBox="0 0 {meadow.width} {meadow.height}" aria-hidden="true">
-    <rect width={meadow.width} height={meadow.height} fill={light_straw}/>
-    <rect x="1" width={meadow.width - 2} height={meadow.height} fill={@colors.sketch}/>
+    <rect width={meadow.width} height={meadow.height} fill="#{sketch_straw}"/>
+    <rect x="1" width={meadow.width - 2} height={meadow.height} fill="#{@colors.sketch}"/>
     if @colors.sketch_glint is some(glint) {
       <path
         d="M1.6 7.8l1.6-1.6m-0.6 1.6l0.8-0.8M8.4 2.8l1.6-1.6m-0.6 1.6l0.8-0.8"
-        stroke={glint}
+        stroke="#{glint}"
         stroke-width="0.2"
         stroke-linecap="round"
       />

@@ -1,23 +1,23 @@
 // Every color that depends on what the ground is, for the meadow and for New game's sketch of it.
 import ../rules/meadow { Ground }
 
-// Each is a Literal, since a sketch's SVG takes no other kind of text for a color.
 pub data GroundColors {
   // The cells, the tuft or the glint that some have, and where a preview puts the crumb.
-  light: Literal,
-  dark: Literal,
-  detail: Literal,
-  landing: Literal,
+  light: Text,
+  dark: Text,
+  detail: Text,
+  landing: Text,
   // Outside the wall.
-  verge: Literal,
-  verge_tuft: Literal,
+  verge: Text,
+  verge_tuft: Text,
   // The wall's stones. Each has this hue and at least this lightness, as in CSS's hsl(), and some
   // have a patch of moss or snow.
   stone_hue: Int,
   stone_lightness: F64,
-  stone_shadow: Literal,
-  stone_patch: Literal,
-  // The sketch has one color for all of the cells, and one for its glints if it has any.
+  stone_shadow: Text,
+  stone_patch: Text,
+  // The sketch has one color for all of the cells, and one for its glints if it has any. These are
+  // bare hex digits, since the page's download grows by 5 KB unless the SVG writes the # itself.
   sketch: Literal,
   sketch_glint: Literal?,
 }
@@ -36,7 +36,7 @@ pub fn colors_of_ground(ground: Ground) -> GroundColors {
       stone_lightness: 50.0,
       stone_shadow: "#4c7434",
       stone_patch: "#74a04e",
-      sketch: "#a4cb6d",
+      sketch: "a4cb6d",
       sketch_glint: none,
     }
     :ice => GroundColors {
@@ -50,13 +50,14 @@ pub fn colors_of_ground(ground: Ground) -> GroundColors {
       stone_lightness: 66.0,
       stone_shadow: "#a3b9c9",
       stone_patch: "#f7fbfe",
-      sketch: "#8ac7df",
-      sketch_glint: "#e4f4fa",
+      sketch: "8ac7df",
+      sketch_glint: "e4f4fa",
     }
   }
 }
 
 // The barnyards are the same on any ground.
-pub const light_straw: Literal = "#ecd791"
-pub const dark_straw: Literal = "#e5cd82"
-pub const loose_straw: Literal = "#cfae58"
+pub const light_straw = "#ecd791"
+pub const dark_straw = "#e5cd82"
+pub const loose_straw = "#cfae58"
+pub const sketch_straw: Literal = "ecd791"
